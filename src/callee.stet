@@ -1,0 +1,4 @@
+// One callee's settings.
+import ./names { ZoneName }
+
+pub data Callee { zone: ZoneName }

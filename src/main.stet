@@ -1,0 +1,44 @@
+// followme --listen HOST:PORT [--data DIR]
+//
+// Tells phones and trunks which devices to ring for a call. README.md has the protocol.
+import cli
+import net
+import system
+import server/config
+import server/listener
+import server/state_machine
+import ./office
+import ./talk { Engine }
+
+data Options is cli.Cli {
+  listen: net.Address,  // where phones and trunks connect
+  data: cli.File?,      // the folder that holds the schedules (data by default)
+}
+
+fn serve(address: net.Address) {
+  has_listened = listener.serve(
+    address.host,
+    address.port,
+    talk.options,
+    port => Console.line("listening on {address.line_with_port(port)}"),
+    connection => talk.handle_connection(edit connection),
+    talk.send_goodbye,
+  )
+  if not has_listened { fail config.exit_error(1, "can't listen for connections") }
+}
+
+fn main() {
+  system.private_file_modes()  // so that this machine's other users can't read the schedules
+  options = cli.read<Options>("followme")
+  folder: Path = options.data?.path() else "data"
+  with Engine = state_machine.new() {
+    state_machine.run(
+      Engine,
+      folder,
+      office.new,
+      execute: (state, command) => state.execute(command),
+      look_up: (state, query) => state.look_up(query),
+      serve: () => serve(options.listen),
+    )
+  }
+}

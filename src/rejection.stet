@@ -1,0 +1,14 @@
+// Why a request was rejected. The client gets "ERR", the case's name and its message.
+pub table Rejection | message: Str {
+  unknown           | "there's no such command"
+  arguments         | "the command has too many or too few words"
+  bad_name          | "a name is 1 to 32 of a-z 0-9 - _ ."
+  bad_zone          | "a zone is an IANA name, such as Europe/Berlin"
+  no_callee         | "there's no such callee"
+  exists            | "there's already a callee of that name"
+  too_many          | "that would go over one of the server's limits"
+  too_long          | "the line is too long"
+  full              | "the server has no room for another connection"
+  down              | "the server can't do that now, and nothing was changed"
+  unsure            | "the server failed, and the change may or may not have been saved"
+}
