@@ -1,4 +1,4 @@
-// followme --listen HOST:PORT [--data DIR]
+// TOKENS=name:token,... followme --listen HOST:PORT [--data DIR]
 //
 // Tells phones and trunks which devices to ring for a call. README.md has the protocol.
 import cli
@@ -15,13 +15,13 @@ data Options is cli.Cli {
   data: cli.File?,      // the folder that holds the schedules (data by default)
 }
 
-fn serve(address: net.Address) {
+fn serve(address: net.Address, tokens: config.Tokens) {
   has_listened = listener.serve(
     address.host,
     address.port,
     talk.options,
     port => Console.line("listening on {address.line_with_port(port)}"),
-    connection => talk.handle_connection(edit connection),
+    connection => talk.handle_connection(edit connection, tokens),
     talk.send_goodbye,
   )
   if not has_listened { fail config.exit_error(1, "can't listen for connections") }
@@ -30,6 +30,7 @@ fn serve(address: net.Address) {
 fn main() {
   system.private_file_modes()  // so that this machine's other users can't read the schedules
   options = cli.read<Options>("followme")
+  tokens = config.tokens_from_env("TOKENS")
   folder: Path = options.data?.path() else "data"
   with Engine = state_machine.new() {
     state_machine.run(
@@ -38,7 +39,7 @@ fn main() {
       office.new,
       execute: (state, command) => state.execute(command),
       look_up: (state, query) => state.look_up(query),
-      serve: () => serve(options.listen),
+      serve: () => serve(options.listen, tokens),
     )
   }
 }

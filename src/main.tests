@@ -1,13 +1,27 @@
 // These tests run the real main on a simulated network, disk and clock. Each begins on Monday
 // 2027-03-01, just after 09:00 UTC.
 import tasks
-import server/scenarios { checkpoint, power_loss, send_sigterm, set_disk_fault, start, write_bytes }
+import server/scenarios {
+  checkpoint, power_loss, send_sigterm, set_disk_fault, start, wait, write_bytes,
+}
 
 with scenarios
 
+fn token(user: Str) -> Text { "a-secret-token-for-{user}" }
+
+// Starts the server, and opens a connection named "admin" that's signed in.
 fn with_server(scenario: fn()) {
-  scenarios.run(main, settings: ["--listen", "127.0.0.1:8090"], scenario)
+  tokens = ["admin", "trunk", "ann", "bo"].map(user => "{user}:{token(user)}").join(",")
+  scenarios.run(main, settings: ["--listen", "127.0.0.1:8090", "TOKENS={tokens}"], () => {
+    sign_in("admin")
+    scenario()
+  })
 }
+
+// Opens a new connection that has the user's name.
+fn sign_in(user: Str) { sign_in_as(user, user) }
+
+fn sign_in_as(connection: Str, user: Str) { expect send(connection, "AUTH {token(user)}") == "OK" }
 
 // Sends a request on the named connection, which stays open. Returns the reply, which is empty if
 // there wasn't one.
@@ -41,15 +55,46 @@ test "callees are added, listed and removed" {
 
 test "a line that isn't a command closes the connection, and the lines after it aren't run" {
   with_server(() => {
-    reply = write_bytes("stranger", "HELLO\nADD ann UTC\n", 1s)
+    reply = write_bytes("admin", "HELLO\nADD ann UTC\n", 1s)
     expect reply.bytes() == "ERR unknown there's no such command\n"
+    expect reply.is_closed()
+    sign_in_as("later", "admin")
+    expect send("later", "CALLEES") == "OK 0"
+  })
+}
+
+test "without a valid token, nothing is run and the connection is closed" {
+  with_server(() => {
+    reply = write_bytes("stranger", "{each("AUTH wrong", "AUTH", "CALLEES")}\nADD ann UTC\n", 1s)
+    expect reply.bytes().starts_with("ERR bad_token ")
     expect reply.is_closed()
     expect send("admin", "CALLEES") == "OK 0"
   })
 }
 
+test "a silent stranger is disconnected, and a silent user isn't" {
+  with_server(() => {
+    expect not write_bytes("stranger", "", 1s).is_closed()
+    wait(1h, jumps: 10)
+    expect write_bytes("stranger", "", 1s).is_closed()
+    expect send("admin", "CALLEES") == "OK 0"
+  })
+}
+
+test "a callee may change only their own settings" {
+  with_server(() => {
+    set_up("admin", ["ADD ann UTC", "ADD bo UTC", "ZONE bo Europe/Lisbon"])
+    sign_in("ann")
+    set_up("ann", ["ZONE ann Europe/Berlin"])
+    for request in ["ZONE bo UTC", "ZONE nobody UTC", "ADD cy UTC", "REMOVE ann", "CALLEES"] {
+      expect rejection("ann", request) == "forbidden"
+    }
+  })
+}
+
 test "when two clients add the same callee at once, only one succeeds" {
   with_server(() => {
+    for name in ["a", "b"] { sign_in_as(name, "admin") }
     replies = simulate(only: [], () => tasks.map(["a", "b"], name => send(name, "ADD ann UTC")))
     expect replies.sorted() == ["ERR exists there's already a callee of that name", "OK"]
   })
@@ -68,6 +113,7 @@ test "whatever fails, a confirmed change is kept" {
     reply = simulate(() => send("admin", "ADD ann UTC"))
     power_loss()
     start([])
+    sign_in_as("later", "admin")
     listing = send("later", "CALLEES")
     expect listing == "OK 1\nann" or (listing == "OK 0" and reply != "OK")
   })

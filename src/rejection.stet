@@ -6,6 +6,8 @@ pub table Rejection | message: Str {
   bad_zone          | "a zone is an IANA name, such as Europe/Berlin"
   no_callee         | "there's no such callee"
   exists            | "there's already a callee of that name"
+  bad_token         | "a connection begins with AUTH and a valid token"
+  forbidden         | "this token doesn't allow that"
   too_many          | "that would go over one of the server's limits"
   too_long          | "the line is too long"
   full              | "the server has no room for another connection"

@@ -2,28 +2,36 @@
 import error
 import logging
 import net
+import server/auth_throttle
+import server/config
 import server/listener
 import server/state_machine
+import ./access
 import ./office { Answer, Command, Office, Query }
 import ./protocol
 import ./rejection { Rejection }
 
 const max_line_size = 16 << 10
+const max_sign_in_size = 512
+const sign_in_timeout = 10s
 
 pub shared port Engine = state_machine.Machine<Office, Command, Query, Answer, Rejection, Answer>
 
 pub const options: listener.Options = listener.Options {
-  idle_timeout: 5m,
   request_read_timeout: 30s,
   shutdown_timeout: 4s,
   memory_per_connection: 64 << 10,
 }
 
-pub fn handle_connection(edit connection: listener.Connection) {
+pub fn handle_connection(edit connection: listener.Connection, tokens: config.Tokens) {
+  user = sign_in(edit connection, tokens)
+    else return connection.send(protocol.rejection_text(:bad_token))
+
+  connection.send("OK\n")
   loop {
     connection.mark_idle()  // A shutdown doesn't wait for a connection that is between requests.
     line = connection.read_line(max_line_size)
-    reply = protocol.answer_text(respond(line)) catch e {
+    reply = protocol.answer_text(respond(user, line)) catch e {
       match e {
         // The client may be speaking another protocol, so its later lines mustn't run as commands.
         Rejection(:unknown) => return connection.send(protocol.rejection_text(:unknown))
@@ -36,8 +44,22 @@ pub fn handle_connection(edit connection: listener.Connection) {
   }
 }
 
-fn respond(line: [u8]) -> Answer {
-  match protocol.parse(line) {
+// Reads the first line, and returns the name of its token.
+fn sign_in(edit connection: listener.Connection, tokens: config.Tokens) -> Text? {
+  connection.idle_timeout = sign_in_timeout
+  connection.mark_idle()
+  token = try protocol.parse_sign_in(connection.read_line(max_sign_in_size))
+  :valid(user) = auth_throttle.verify_token_text(connection.socket, token, tokens) else return none
+
+  // A trunk stays connected however rarely it has a call. TCP keepalive drops a dead one.
+  connection.idle_timeout = forever
+  user
+}
+
+fn respond(user: Str, line: [u8]) -> Answer {
+  request = protocol.parse(line)
+  if not access.is_allowed(user, request) { fail Rejection.forbidden }
+  match request {
     :command(command) => state_machine.execute(Engine, command)
     :query(query) => state_machine.look_up(Engine, query)
   }

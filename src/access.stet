@@ -1,0 +1,20 @@
+// Who may ask for what. A user is the name that a token has in TOKENS.
+import ./protocol { Request }
+
+const administrator = "admin"
+
+pub fn is_allowed(user: Str, request: Request) -> Bool {
+  claim if user == "admin" { result }
+  claim if user != "admin" {
+    result == match request {
+      :command(:change(callee, _)) => callee == user
+      else => false
+    }
+  }
+
+  if user == administrator { return true }
+  match request {
+    :command(:change(callee, _)) => callee == user
+    :command(:add_callee(..) | :remove_callee(_)) | :query(:callees) => false
+  }
+}
