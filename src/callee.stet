@@ -1,18 +1,45 @@
-// One callee's settings.
+// One callee's settings, and what happens when they're called.
 import bytes { Bytes }
-import ./names { ZoneName }
+import tzdata
+import zone { Zone }
+import ./local_time { Instant }
+import ./names { Name, ZoneName }
+import ./schedule { Devices, Match, Route, Rule, Schedule }
 
-pub type Callee { zone: ZoneName }
+pub type Callee { zone_name: ZoneName, schedule: Schedule }
 
 pub Callee is Bytes
 
 // What a callee may change for themselves.
-pub type Change = set_zone(ZoneName)
+pub type Change = set_zone(ZoneName) | put_rule(Rule) | drop_rule(Name)
 
-pub fn Callee.new(zone: ZoneName) -> Callee { Callee { zone } }
+// Why a call rings nothing.
+pub type Obstacle = unavailable
+
+pub type Outcome = ring(Devices) | busy(Obstacle)
+
+pub data Decision { matched: Match, outcome: Outcome }
+
+pub fn Callee.new(zone_name: ZoneName) -> Callee { Callee { zone_name, schedule: Schedule.new() } }
 
 pub fn Callee.apply(edit self, change: Change) {
   match change {
-    :set_zone(zone) => @zone = zone
+    :set_zone(name) => @zone_name = name
+    :put_rule(rule) => @schedule.put_rule(rule)
+    :drop_rule(name) => @schedule.drop_rule(name)
+  }
+}
+
+fn Callee.zone(self) -> Zone {
+  tzdata.load(@zone_name) else panic("a ZoneName names a zone")
+}
+
+fn Callee.route(self, now: Instant) -> Route { @schedule.route(local_time.reached(@zone(), now)) }
+
+pub fn Callee.decide(self, now: Instant) -> Decision {
+  Route { matched, devices } = @route(now)
+  Decision {
+    matched,
+    outcome: if devices.is_empty() { :busy(:unavailable) } else { :ring(devices) },
   }
 }

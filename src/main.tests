@@ -1,8 +1,9 @@
 // These tests run the real main on a simulated network, disk and clock. Each begins on Monday
 // 2027-03-01, just after 09:00 UTC.
 import tasks
+import time
 import server/scenarios {
-  checkpoint, power_loss, send_sigterm, set_disk_fault, start, wait, write_bytes,
+  checkpoint, move_clock, power_loss, send_sigterm, set_disk_fault, start, wait, write_bytes,
 }
 
 with scenarios
@@ -86,7 +87,9 @@ test "a callee may change only their own settings" {
     set_up("admin", ["ADD ann UTC", "ADD bo UTC", "ZONE bo Europe/Lisbon"])
     sign_in("ann")
     set_up("ann", ["ZONE ann Europe/Berlin"])
-    for request in ["ZONE bo UTC", "ZONE nobody UTC", "ADD cy UTC", "REMOVE ann", "CALLEES"] {
+    for request in [
+      "ZONE bo UTC", "ZONE nobody UTC", "DROP bo work", "ADD cy UTC", "REMOVE ann", "CALLEES",
+    ] {
       expect rejection("ann", request) == "forbidden"
     }
   })
@@ -126,5 +129,60 @@ test "a shutdown doesn't wait for an idle client" {
     send_sigterm()
     expect since.exit_codes() == [0]
     expect checkpoint().at - since.at < 1000
+  })
+}
+
+// ## Calls
+
+// It's 10:00 in Berlin when a test begins.
+fn with_ann(scenario: fn()) {
+  with_server(() => {
+    set_up("admin", [
+      "ADD ann Europe/Berlin",
+      "FOLLOW ann work mon-fri 09:00-17:00 desk mobile",
+      "FOLLOW ann evening daily 17:00-22:00 mobile",
+    ])
+    sign_in("trunk")
+    scenario()
+  })
+}
+
+fn call_ann() -> Text { send("trunk", "CALL ann +15550100") }
+
+fn set_clock(date_and_time: Str) {
+  target = time.parse(date_and_time) else panic("not a time")
+  move_clock(target - Moment.from_ms(checkpoint().at))
+}
+
+test "calls follow a callee through the day, in their own zone" {
+  with_ann(() => {
+    expect call_ann() == "RING desk mobile"
+    set_up("admin", ["ZONE ann Asia/Tokyo"])
+    expect call_ann() == "RING mobile"
+    set_clock("2027-03-01T22:00:00+09:00")
+    expect call_ann() == "BUSY unavailable"
+    expect rejection("trunk", "CALL nobody +15550100") == "no_callee"
+  })
+}
+
+test "a malformed rule is rejected, and the old one stays" {
+  with_ann(() => {
+    expect rejection("admin", "FOLLOW ann work mon-fri 09:00-17:00") == "arguments"
+    expect rejection("admin", "FOLLOW ann work mon-fri 9-17 lobby") == "bad_period"
+    expect rejection("admin", "FOLLOW ann work mon-fri 09:00-17:00 lobby lobby") == "bad_devices"
+    expect rejection("admin", "FOLLOW ann Work mon-fri 09:00-17:00 lobby") == "bad_name"
+    expect call_ann() == "RING desk mobile"
+    set_up("admin", ["DROP ann work"])
+    expect call_ann() == "BUSY unavailable"
+  })
+}
+
+test "each decision is logged with its callee, rule and devices" {
+  with_ann(() => {
+    since = checkpoint()
+    _ = call_ann()
+    expect since.was_logged(
+      `callee="ann" caller="+15550100" user="trunk" rule="follow:work" devices="desk mobile"`
+    )
   })
 }

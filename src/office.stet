@@ -1,8 +1,9 @@
 // All that the server saves, and the commands and queries on it. Nothing here waits or reads a
 // clock, since a restart runs the logged commands again.
 import bytes { Bytes }
-import ./callee { Callee, Change }
-import ./names { Name, ZoneName }
+import ./callee { Callee, Change, Decision }
+import ./local_time { Instant }
+import ./names { Address, Name, ZoneName }
 import ./rejection { Rejection }
 
 const max_callees = 1000
@@ -18,9 +19,14 @@ pub type Command =
 
 pub Command is Bytes
 
-pub type Query = callees
+pub data Call { callee: Name, caller: Address }
 
-pub type Answer = done | listing(List<Text>)
+pub type Query = callees | decide(call: Call, now: Instant)
+
+pub type Answer = done | listing(List<Text>) | decided(Decision)
+
+// The engine doesn't let a query fail, so its rejection is a result.
+pub type Finding = found(Answer) | rejected(Rejection)
 
 pub fn new() -> Office { Office {} }
 
@@ -37,10 +43,20 @@ pub fn Office.execute(edit self, command: Command) -> Answer {
   :done
 }
 
-pub fn Office.look_up(self, query: Query) -> Answer {
+pub fn Office.look_up(self, query: Query) -> Finding {
+  answer = @answer(query) catch reason { return :rejected(reason) }
+  :found(answer)
+}
+
+fn Office.answer(self, query: Query) -> Answer {
   match query {
     :callees => :listing(@callees.map((name, _) => "{name}").sorted())
+    :decide(call, now) => :decided(@callee(call.callee).decide(now))
   }
+}
+
+fn Office.callee(self, name: Name) -> read Callee {
+  @callees.get(name) else fail Rejection.no_callee
 }
 
 fn Office.add_callee(edit self, name: Name, zone: ZoneName) {

@@ -1,10 +1,12 @@
 // Parses a line into a request, and words the reply. README.md lists the commands.
-import ./callee { Change }
-import ./names { Name, ZoneName }
-import ./office { Answer, Command, Query }
+import ./callee { Change, Obstacle, Outcome }
+import ./names { Address, Name, ZoneName }
+import ./office { Answer, Call, Command, Query }
+import ./period { Period }
+import ./schedule { Action, Devices, Match, Rule }
 import ./rejection { Rejection }
 
-pub type Request = command(Command) | query(Query)
+pub type Request = call(Call) | command(Command) | query(Query)
 
 // Returns the token in the line that a connection has to begin with.
 pub fn parse_sign_in(line: [u8]) -> Text? {
@@ -14,22 +16,40 @@ pub fn parse_sign_in(line: [u8]) -> Text? {
 
 pub fn parse(line: [u8]) -> Request {
   text = line.utf8() else fail Rejection.unknown
-  match text.words().list()[..] {
+  words = text.words().list()
+  match words[..] {
+    ["CALL", callee, caller] =>
+      :call(Call { callee: parse_name(callee), caller: parse_address(caller) })
     ["ADD", name, zone] => :command(:add_callee(parse_name(name), parse_zone(zone)))
     ["REMOVE", name] => :command(:remove_callee(parse_name(name)))
     ["ZONE", name, zone] => change(name, :set_zone(parse_zone(zone)))
+    ["FOLLOW", name, rule, days, hours, _, ..] =>
+      change(name, put_rule(rule, days, hours, :follow(parse_devices(words[5..]))))
+    ["DROP", name, rule] => change(name, :drop_rule(parse_name(rule)))
     ["CALLEES"] => :query(:callees)
     [word, ..] if is_command(word) => fail Rejection.arguments
     else => fail Rejection.unknown
   }
 }
 
-fn is_command(word: Str) -> Bool { word is "ADD" | "REMOVE" | "CALLEES" | "ZONE" }
+fn is_command(word: Str) -> Bool {
+  word is "ADD" | "REMOVE" | "CALLEES" | "ZONE" | "CALL" | "FOLLOW" | "DROP"
+}
 
 fn change(callee: Str, take change: Change) -> Request {
   :command(:change(parse_name(callee), change))
 }
 
+fn put_rule(name: Str, days: Str, hours: Str, take action: Action) -> Change {
+  period = Period.parse(days, hours) else fail Rejection.bad_period
+  :put_rule(Rule { name: parse_name(name), period, action })
+}
+
+fn parse_devices(words: [Str]) -> Devices {
+  Devices.of(words.map(word => parse_address(word))) else fail Rejection.bad_devices
+}
+
+fn parse_address(word: Str) -> Address { Address.of(word) else fail Rejection.bad_address }
 fn parse_name(word: Str) -> Name { Name.of(word) else fail Rejection.bad_name }
 fn parse_zone(word: Str) -> ZoneName { ZoneName.of(word) else fail Rejection.bad_zone }
 
@@ -37,6 +57,27 @@ pub fn answer_text(answer: Answer) -> Text {
   match answer {
     :done => "OK\n"
     :listing(lines) => "OK {lines.size}\n" + lines.map(line => "{line}\n").join("")
+    :decided(decision) => "{outcome_text(decision.outcome)}\n"
+  }
+}
+
+pub fn outcome_text(outcome: Outcome) -> Text {
+  match outcome {
+    :ring(devices) => "RING {devices.join(" ")}"
+    :busy(obstacle) => "BUSY {obstacle_text(obstacle)}"
+  }
+}
+
+fn obstacle_text(obstacle: Obstacle) -> Text {
+  match obstacle {
+    :unavailable => "unavailable"
+  }
+}
+
+pub fn match_text(matched: Match) -> Text {
+  match matched {
+    :follow(rule) => "follow:{rule}"
+    :no_rule => "none"
   }
 }
 

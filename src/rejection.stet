@@ -8,6 +8,10 @@ pub table Rejection | message: Str {
   exists            | "there's already a callee of that name"
   bad_token         | "a connection begins with AUTH and a valid token"
   forbidden         | "this token doesn't allow that"
+  bad_address       | "an address is 1 to 96 visible ASCII characters"
+  bad_devices       | "a list has up to 10 devices, all different"
+  bad_period        | "a period is days and hours, such as mon-fri,sun 09:00-17:00"
+  no_rule           | "there's no such rule"
   too_many          | "that would go over one of the server's limits"
   too_long          | "the line is too long"
   full              | "the server has no room for another connection"

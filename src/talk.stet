@@ -7,7 +7,9 @@ import server/config
 import server/listener
 import server/state_machine
 import ./access
-import ./office { Answer, Command, Office, Query }
+import ./callee { Decision }
+import ./local_time { Instant }
+import ./office { Answer, Call, Command, Finding, Office, Query }
 import ./protocol
 import ./rejection { Rejection }
 
@@ -15,7 +17,7 @@ const max_line_size = 16 << 10
 const max_sign_in_size = 512
 const sign_in_timeout = 10s
 
-pub shared port Engine = state_machine.Machine<Office, Command, Query, Answer, Rejection, Answer>
+pub shared port Engine = state_machine.Machine<Office, Command, Query, Answer, Rejection, Finding>
 
 pub const options: listener.Options = listener.Options {
   request_read_timeout: 30s,
@@ -60,9 +62,37 @@ fn respond(user: Str, line: [u8]) -> Answer {
   request = protocol.parse(line)
   if not access.is_allowed(user, request) { fail Rejection.forbidden }
   match request {
+    :call(call) => route_call(user, call)
     :command(command) => state_machine.execute(Engine, command)
-    :query(query) => state_machine.look_up(Engine, query)
+    :query(query) => look_up(query)
   }
+}
+
+fn look_up(query: Query) -> Answer {
+  match state_machine.look_up(Engine, query) {
+    :found(answer) => answer
+    :rejected(reason) => fail reason
+  }
+}
+
+fn route_call(user: Str, call: Call) -> Answer {
+  now = Instant.of(Clock.now()) else panic("the machine's date is before 1970 or after 8999")
+  answer = look_up(:decide(call, now))
+  :decided(decision) = answer else panic("a call's answer is a decision")
+  log_decision(user, call, decision)
+  answer
+}
+
+fn log_decision(user: Str, call: Call, decision: Decision) {
+  devices = if decision.outcome is :ring(rung) { rung.join(" ") } else { "" }
+  logging.info("routed", [
+    ("callee", "{call.callee}"),
+    ("caller", "{call.caller}"),
+    ("user", "{user}"),
+    ("rule", "{protocol.match_text(decision.matched)}"),
+    ("devices", "{devices}"),
+    ("reply", "{protocol.outcome_text(decision.outcome)}"),
+  ])
 }
 
 // Logs that the engine couldn't carry out a request, and returns the reply.
