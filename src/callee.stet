@@ -11,10 +11,10 @@ pub type Callee { zone_name: ZoneName, schedule: Schedule }
 pub Callee is Bytes
 
 // What a callee may change for themselves.
-pub type Change = set_zone(ZoneName) | put_rule(Rule) | drop_rule(Name)
+pub type Change = set_zone(ZoneName) | put_rule(Rule) | drop_rule(Name) | set_breakthrough(Devices)
 
 // Why a call rings nothing.
-pub type Obstacle = unavailable
+pub type Obstacle = unavailable | do_not_disturb
 
 pub type Outcome = ring(Devices) | busy(Obstacle)
 
@@ -27,6 +27,7 @@ pub fn Callee.apply(edit self, change: Change) {
     :set_zone(name) => @zone_name = name
     :put_rule(rule) => @schedule.put_rule(rule)
     :drop_rule(name) => @schedule.drop_rule(name)
+    :set_breakthrough(devices) => @schedule.breakthrough = devices
   }
 }
 
@@ -38,8 +39,16 @@ fn Callee.route(self, now: Instant) -> Route { @schedule.route(local_time.reache
 
 pub fn Callee.decide(self, now: Instant) -> Decision {
   Route { matched, devices } = @route(now)
-  Decision {
-    matched,
-    outcome: if devices.is_empty() { :busy(:unavailable) } else { :ring(devices) },
+  if devices.is_empty() {
+    return Decision { matched, outcome: :busy(why_no_devices(matched)) }
+  }
+
+  Decision { matched, outcome: :ring(devices) }
+}
+
+fn why_no_devices(matched: Match) -> Obstacle {
+  match matched {
+    :do_not_disturb(_) => :do_not_disturb
+    :follow(_) | :no_rule => :unavailable
   }
 }

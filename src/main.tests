@@ -186,3 +186,41 @@ test "each decision is logged with its callee, rule and devices" {
     )
   })
 }
+
+test "during do-not-disturb, only breakthrough devices ring" {
+  with_ann(() => {
+    set_up("admin", ["DND ann night daily 21:00-07:00"])
+    set_clock("2027-03-01T21:30:00+01:00")
+    expect call_ann() == "BUSY dnd"
+    set_up("admin", ["BREAKTHROUGH ann pager bedside"])
+    expect call_ann() == "RING pager bedside"
+    set_up("admin", ["BREAKTHROUGH ann"])
+    expect call_ann() == "BUSY dnd"
+  })
+}
+
+// In Berlin, 02:00 to 03:00 is skipped on 2027-03-28, and repeated on 2027-10-31.
+test "hours that end in a gap end as the clocks jump" {
+  with_ann(() => {
+    set_up("admin", [
+      "DND ann night daily 22:00-02:30",
+      "FOLLOW ann early daily 02:30-06:00 bakery",
+    ])
+    set_clock("2027-03-28T01:59:58+01:00")
+    expect call_ann() == "BUSY dnd"
+    set_clock("2027-03-28T03:00:00+02:00")
+    expect call_ann() == "RING bakery"
+  })
+}
+
+test "hours that end in an overlap end the first time, and don't come back" {
+  with_ann(() => {
+    set_up("admin", ["FOLLOW ann late daily 22:00-02:30 bar", "DND ann night daily 02:30-09:00"])
+    set_clock("2027-10-31T02:29:58+02:00")
+    expect call_ann() == "RING bar"
+    set_clock("2027-10-31T02:30:00+02:00")
+    expect call_ann() == "BUSY dnd"
+    set_clock("2027-10-31T02:10:00+01:00")
+    expect call_ann() == "BUSY dnd"
+  })
+}

@@ -25,6 +25,8 @@ pub fn parse(line: [u8]) -> Request {
     ["ZONE", name, zone] => change(name, :set_zone(parse_zone(zone)))
     ["FOLLOW", name, rule, days, hours, _, ..] =>
       change(name, put_rule(rule, days, hours, :follow(parse_devices(words[5..]))))
+    ["DND", name, rule, days, hours] => change(name, put_rule(rule, days, hours, :do_not_disturb))
+    ["BREAKTHROUGH", name, ..] => change(name, :set_breakthrough(parse_devices(words[2..])))
     ["DROP", name, rule] => change(name, :drop_rule(parse_name(rule)))
     ["CALLEES"] => :query(:callees)
     [word, ..] if is_command(word) => fail Rejection.arguments
@@ -33,7 +35,8 @@ pub fn parse(line: [u8]) -> Request {
 }
 
 fn is_command(word: Str) -> Bool {
-  word is "ADD" | "REMOVE" | "CALLEES" | "ZONE" | "CALL" | "FOLLOW" | "DROP"
+  word is "ADD" | "REMOVE" | "CALLEES" | "ZONE" | "CALL" | "FOLLOW" | "DROP" | "DND"
+    | "BREAKTHROUGH"
 }
 
 fn change(callee: Str, take change: Change) -> Request {
@@ -71,12 +74,14 @@ pub fn outcome_text(outcome: Outcome) -> Text {
 fn obstacle_text(obstacle: Obstacle) -> Text {
   match obstacle {
     :unavailable => "unavailable"
+    :do_not_disturb => "dnd"
   }
 }
 
 pub fn match_text(matched: Match) -> Text {
   match matched {
     :follow(rule) => "follow:{rule}"
+    :do_not_disturb(rule) => "dnd:{rule}"
     :no_rule => "none"
   }
 }

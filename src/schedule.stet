@@ -12,16 +12,16 @@ const max_devices = 10
 pub type Devices = List<Address>
   where it.size <= max_devices and it.all(device => it.count(other => other == device) == 1)
 
-pub type Action = follow(Devices)
+pub type Action = follow(Devices) | do_not_disturb
 
 pub data Rule { name: Name, period: Period, action: Action }
 
 // What in a schedule decided a route.
-pub type Match = follow(rule: Name) | no_rule
+pub type Match = follow(rule: Name) | do_not_disturb(rule: Name) | no_rule
 
 pub data Route { matched: Match, devices: Devices }
 
-pub type Schedule { pub readonly rules: List<Rule> = [] }
+pub type Schedule { pub readonly rules: List<Rule> = [], pub breakthrough: Devices = [] }
 
 pub Schedule is Bytes
 
@@ -42,19 +42,33 @@ pub fn Schedule.drop_rule(edit self, name: Str) {
   _ = @rules.remove(at)
 }
 
-// The last rule that covers this time decides, so that an exception can be added on top.
+pub spec fn Schedule.has_quiet_hours(self, wall: WallTime) -> Bool {
+  any rule in @rules { rule.action is :do_not_disturb and rule.period.covers(wall) }
+}
+
+// Do-not-disturb beats every follow-me rule. Among those, the last that covers this time decides,
+// so that an exception can be added on top.
 pub fn Schedule.route(self, wall: WallTime) -> Route {
+  claim if @has_quiet_hours(wall) { result.devices == @breakthrough }
+
   claim every at, rule in @rules {
-    if rule.period.covers(wall) and not @rules[at + 1..].any(later => later.period.covers(wall)) {
+    is_last =
+      rule.period.covers(wall) and not @rules[at + 1..].any(later => later.period.covers(wall))
+    if is_last and not @has_quiet_hours(wall) {
       rule.action is :follow(devices) and result.devices == devices
     }
   }
 
   claim if not @rules.any(rule => rule.period.covers(wall)) { result.devices.is_empty() }
 
-  rule = @rules.last_where(rule => rule.period.covers(wall))
-    else return Route { matched: :no_rule, devices: [] }
+  rule = @deciding_rule(wall) else return Route { matched: :no_rule, devices: [] }
   match rule.action {
+    :do_not_disturb => Route { matched: :do_not_disturb(rule.name), devices: @breakthrough }
     :follow(devices) => Route { matched: :follow(rule.name), devices }
   }
+}
+
+fn Schedule.deciding_rule(self, wall: WallTime) -> read Rule? {
+  @rules.last_where(rule => rule.action is :do_not_disturb and rule.period.covers(wall))
+    else @rules.last_where(rule => rule.period.covers(wall))
 }

@@ -45,3 +45,19 @@ test "a full schedule takes no new rule, but can still replace one" {
   schedule.put_rule(follow("r0", "daily", "10:00-11:00", ["mobile"]))
   expect schedule.route(monday("10:30")).devices == ["mobile"]
 }
+
+fn quiet(name: Name, days: Str, hours: Str) -> Rule {
+  Rule { ..follow(name, days, hours, []), action: :do_not_disturb }
+}
+
+test "do-not-disturb beats a follow-me rule, whichever came first" {
+  var schedule = working_day()
+  schedule.put_rule(quiet("meeting", "mon", "11:00-12:30"))
+  schedule.put_rule(follow("always", "daily", "00:00-24:00", ["lobby"]))
+  expect schedule.route(monday("12:15"))
+    == Route { matched: :do_not_disturb("meeting"), devices: [] }
+
+  schedule.breakthrough = ["pager", "mobile"]
+  expect schedule.route(monday("12:15")).devices == ["pager", "mobile"]
+  expect schedule.route(monday("12:30")).devices == ["lobby"]
+}
