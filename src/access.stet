@@ -7,7 +7,7 @@ pub fn is_allowed(user: Str, request: Request) -> Bool {
   claim if user == "admin" { result }
   claim if user != "admin" {
     result == match request {
-      :call(_) => true
+      :call(_) | :query(:calendars | :calendar(_)) => true
       :command(:change(callee, _)) => callee == user
       else => false
     }
@@ -15,8 +15,9 @@ pub fn is_allowed(user: Str, request: Request) -> Bool {
 
   if user == administrator { return true }
   match request {
-    :call(_) => true
+    :call(_) | :query(:calendars | :calendar(_)) => true
     :command(:change(callee, _)) => callee == user
-    :command(:add_callee(..) | :remove_callee(_)) | :query(:callees | :decide(..)) => false
+    :command(:add_callee(..) | :remove_callee(_) | :put_calendar(..) | :remove_calendar(_)) => false
+    :query(:callees | :decide(..)) => false
   }
 }

@@ -13,6 +13,8 @@ fn is_supported(t: Moment) -> Bool { 0 <= t.micros() < 221_845_392_000_000_000 }
 // What a clock shows, held as the Moment at which a clock on UTC shows the same.
 pub data WallTime { on_utc: Moment }
 
+pub fn WallTime.date(self) -> time.Date { time.date(@on_utc) }
+
 // Reads a local time such as 2027-03-28T02:30, which may have seconds.
 pub fn WallTime.parse(text: Str) -> WallTime? {
   (date, time_of_day) = text.cut('T')

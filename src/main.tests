@@ -224,3 +224,51 @@ test "hours that end in an overlap end the first time, and don't come back" {
     expect call_ann() == "BUSY dnd"
   })
 }
+
+// ## Holidays
+
+test "a holiday is do-not-disturb from midnight to midnight, in the callee's zone" {
+  with_ann(() => {
+    set_up("admin", [
+      "HOLIDAYS jp 01-01 2027-03-22",
+      "ZONE ann Asia/Tokyo",
+      "OBSERVE ann jp",
+      "FOLLOW ann always daily 00:00-24:00 lobby",
+      "BREAKTHROUGH ann pager",
+    ])
+    for (at, reply) in [
+      ("2027-03-21T23:59:58+09:00", "RING lobby"),
+      ("2027-03-22T00:00:00+09:00", "RING pager"),
+      ("2027-03-22T23:59:58+09:00", "RING pager"),
+      ("2027-03-23T00:00:00+09:00", "RING lobby"),
+      ("2028-03-22T12:00:00+09:00", "RING lobby"),
+      ("2031-01-01T12:00:00+09:00", "RING pager"),
+    ] {
+      set_clock(at)
+      expect call_ann() == reply
+    }
+  })
+}
+
+test "a calendar is shared and can be replaced, but can't be removed while it's observed" {
+  with_ann(() => {
+    expect rejection("admin", "OBSERVE ann de") == "no_calendar"
+    set_up("admin", ["HOLIDAYS de 12-25", "OBSERVE ann de"])
+    expect call_ann() == "RING desk mobile"
+    set_up("admin", ["HOLIDAYS de 12-25 2027-03-01"])
+    expect call_ann() == "BUSY dnd"
+
+    expect rejection("admin", "HOLIDAYS de 12-32") == "bad_date"
+    expect rejection("admin", "FORGET de") == "observed"
+    for request in ["HOLIDAYS de 12-25", "FORGET de"] {
+      expect rejection("trunk", request) == "forbidden"
+    }
+
+    expect send("trunk", "CALENDARS") == "OK 1\nde"
+    expect send("trunk", "CALENDAR de") == "OK 2\n12-25\n2027-03-01"
+
+    set_up("admin", ["OBSERVE ann", "FORGET de"])
+    expect call_ann() == "RING desk mobile"
+    expect rejection("trunk", "CALENDAR de") == "no_calendar"
+  })
+}

@@ -1,14 +1,20 @@
 // All that the server saves, and the commands and queries on it. Nothing here waits or reads a
 // clock, since a restart runs the logged commands again.
 import bytes { Bytes }
+import ./calendar { Calendar, Holiday }
 import ./callee { Callee, Change, Decision }
 import ./local_time { Instant }
 import ./names { Address, Name, ZoneName }
 import ./rejection { Rejection }
 
 const max_callees = 1000
+const max_calendars = 300
 
-pub type Office { callees: Map<Name, Callee> = Map() }
+pub type Office { callees: Map<Name, Callee> = Map(), calendars: Map<Name, Calendar> = Map() }
+  // Nobody's holidays vanish from under them.
+  claim every _, callee in @callees {
+    if callee.calendar is some(name) { @calendars.has(name) }
+  }
 
 pub Office is Bytes
 
@@ -16,12 +22,14 @@ pub type Command =
   | add_callee(name: Name, zone: ZoneName)
   | remove_callee(name: Name)
   | change(callee: Name, change: Change)
+  | put_calendar(name: Name, holidays: Calendar)
+  | remove_calendar(name: Name)
 
 pub Command is Bytes
 
 pub data Call { callee: Name, caller: Address }
 
-pub type Query = callees | decide(call: Call, now: Instant)
+pub type Query = callees | calendars | calendar(name: Name) | decide(call: Call, now: Instant)
 
 pub type Answer = done | listing(List<Text>) | decided(Decision)
 
@@ -38,6 +46,8 @@ pub fn Office.execute(edit self, command: Command) -> Answer {
     :add_callee(name, zone) => @add_callee(name, zone)
     :remove_callee(name) => _ = @callees.swap_remove(name) else fail Rejection.no_callee
     :change(name, change) => @change(name, change)
+    :put_calendar(name, holidays) => @put_calendar(name, holidays)
+    :remove_calendar(name) => @remove_calendar(name)
   }
 
   :done
@@ -51,8 +61,23 @@ pub fn Office.look_up(self, query: Query) -> Finding {
 fn Office.answer(self, query: Query) -> Answer {
   match query {
     :callees => :listing(@callees.map((name, _) => "{name}").sorted())
-    :decide(call, now) => :decided(@callee(call.callee).decide(now))
+    :calendars => :listing(@calendars.map((name, _) => "{name}").sorted())
+    :calendar(name) => {
+      holidays = @calendars.get(name) else fail Rejection.no_calendar
+      :listing(holidays.map(holiday => holiday.word()))
+    }
+    :decide(call, now) => :decided(@decide(call, now))
   }
+}
+
+fn Office.decide(self, call: Call, now: Instant) -> Decision {
+  callee = @callee(call.callee)
+  callee.decide(now, @holidays_of(callee))
+}
+
+fn Office.holidays_of(self, callee: Callee) -> [Holiday] {
+  name = callee.calendar else return []
+  @calendars.get(name) else panic("a calendar that's observed exists")
 }
 
 fn Office.callee(self, name: Name) -> read Callee {
@@ -66,6 +91,17 @@ fn Office.add_callee(edit self, name: Name, zone: ZoneName) {
 }
 
 fn Office.change(edit self, name: Name, change: Change) {
+  if change is :observe(some(wanted)) and not @calendars.has(wanted) { fail Rejection.no_calendar }
   edit callee = @callees.get(name) else fail Rejection.no_callee
   callee.apply(change)
+}
+
+fn Office.put_calendar(edit self, name: Name, holidays: Calendar) {
+  if not @calendars.has(name) and @calendars.size >= max_calendars { fail Rejection.too_many }
+  @calendars[name] = holidays
+}
+
+fn Office.remove_calendar(edit self, name: Name) {
+  if @callees.any((_, callee) => callee.calendar == name) { fail Rejection.observed }
+  _ = @calendars.swap_remove(name) else fail Rejection.no_calendar
 }

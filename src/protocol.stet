@@ -1,4 +1,5 @@
 // Parses a line into a request, and words the reply. README.md lists the commands.
+import ./calendar { Calendar, Holiday }
 import ./callee { Change, Obstacle, Outcome }
 import ./names { Address, Name, ZoneName }
 import ./office { Answer, Call, Command, Query }
@@ -28,7 +29,14 @@ pub fn parse(line: [u8]) -> Request {
     ["DND", name, rule, days, hours] => change(name, put_rule(rule, days, hours, :do_not_disturb))
     ["BREAKTHROUGH", name, ..] => change(name, :set_breakthrough(parse_devices(words[2..])))
     ["DROP", name, rule] => change(name, :drop_rule(parse_name(rule)))
+    ["OBSERVE", name] => change(name, :observe(none))
+    ["OBSERVE", name, wanted] => change(name, :observe(parse_name(wanted)))
+    ["HOLIDAYS", name, _, ..] =>
+      :command(:put_calendar(parse_name(name), parse_calendar(words[2..])))
+    ["FORGET", name] => :command(:remove_calendar(parse_name(name)))
     ["CALLEES"] => :query(:callees)
+    ["CALENDARS"] => :query(:calendars)
+    ["CALENDAR", name] => :query(:calendar(parse_name(name)))
     [word, ..] if is_command(word) => fail Rejection.arguments
     else => fail Rejection.unknown
   }
@@ -36,7 +44,7 @@ pub fn parse(line: [u8]) -> Request {
 
 fn is_command(word: Str) -> Bool {
   word is "ADD" | "REMOVE" | "CALLEES" | "ZONE" | "CALL" | "FOLLOW" | "DROP" | "DND"
-    | "BREAKTHROUGH"
+    | "BREAKTHROUGH" | "OBSERVE" | "HOLIDAYS" | "FORGET" | "CALENDARS" | "CALENDAR"
 }
 
 fn change(callee: Str, take change: Change) -> Request {
@@ -50,6 +58,11 @@ fn put_rule(name: Str, days: Str, hours: Str, take action: Action) -> Change {
 
 fn parse_devices(words: [Str]) -> Devices {
   Devices.of(words.map(word => parse_address(word))) else fail Rejection.bad_devices
+}
+
+fn parse_calendar(words: [Str]) -> Calendar {
+  holidays = words.map(word => Holiday.parse(word) else fail Rejection.bad_date)
+  Calendar.of(holidays) else fail Rejection.too_many
 }
 
 fn parse_address(word: Str) -> Address { Address.of(word) else fail Rejection.bad_address }
@@ -82,6 +95,7 @@ pub fn match_text(matched: Match) -> Text {
   match matched {
     :follow(rule) => "follow:{rule}"
     :do_not_disturb(rule) => "dnd:{rule}"
+    :holiday => "holiday"
     :no_rule => "none"
   }
 }

@@ -12,6 +12,9 @@ pub table Rejection | message: Str {
   bad_devices       | "a list has up to 10 devices, all different"
   bad_period        | "a period is days and hours, such as mon-fri,sun 09:00-17:00"
   no_rule           | "there's no such rule"
+  bad_date          | "a holiday is a date such as 2027-03-29, or 12-25 for every year"
+  no_calendar       | "there's no such calendar"
+  observed          | "a callee still observes that calendar"
   too_many          | "that would go over one of the server's limits"
   too_long          | "the line is too long"
   full              | "the server has no room for another connection"

@@ -1,5 +1,6 @@
 // A callee's rules, and the devices that they give for a local time.
 import bytes { Bytes }
+import ./calendar { Holiday, has_holiday_on }
 import ./local_time { WallTime }
 import ./names { Address, Name }
 import ./period { Period }
@@ -17,7 +18,7 @@ pub type Action = follow(Devices) | do_not_disturb
 pub data Rule { name: Name, period: Period, action: Action }
 
 // What in a schedule decided a route.
-pub type Match = follow(rule: Name) | do_not_disturb(rule: Name) | no_rule
+pub type Match = follow(rule: Name) | do_not_disturb(rule: Name) | holiday | no_rule
 
 pub data Route { matched: Match, devices: Devices }
 
@@ -42,24 +43,32 @@ pub fn Schedule.drop_rule(edit self, name: Str) {
   _ = @rules.remove(at)
 }
 
-pub spec fn Schedule.has_quiet_hours(self, wall: WallTime) -> Bool {
-  any rule in @rules { rule.action is :do_not_disturb and rule.period.covers(wall) }
+// Whether this time is do-not-disturb.
+pub spec fn Schedule.is_quiet(self, wall: WallTime, holidays: [Holiday]) -> Bool {
+  has_holiday_on(holidays, wall.date())
+    or any rule in @rules { rule.action is :do_not_disturb and rule.period.covers(wall) }
 }
 
 // Do-not-disturb beats every follow-me rule. Among those, the last that covers this time decides,
 // so that an exception can be added on top.
-pub fn Schedule.route(self, wall: WallTime) -> Route {
-  claim if @has_quiet_hours(wall) { result.devices == @breakthrough }
+pub fn Schedule.route(self, wall: WallTime, holidays: [Holiday]) -> Route {
+  claim if @is_quiet(wall, holidays) { result.devices == @breakthrough }
 
   claim every at, rule in @rules {
     is_last =
       rule.period.covers(wall) and not @rules[at + 1..].any(later => later.period.covers(wall))
-    if is_last and not @has_quiet_hours(wall) {
+    if is_last and not @is_quiet(wall, holidays) {
       rule.action is :follow(devices) and result.devices == devices
     }
   }
 
-  claim if not @rules.any(rule => rule.period.covers(wall)) { result.devices.is_empty() }
+  claim if not @is_quiet(wall, holidays) and not @rules.any(rule => rule.period.covers(wall)) {
+    result.devices.is_empty()
+  }
+
+  if has_holiday_on(holidays, wall.date()) {
+    return Route { matched: :holiday, devices: @breakthrough }
+  }
 
   rule = @deciding_rule(wall) else return Route { matched: :no_rule, devices: [] }
   match rule.action {

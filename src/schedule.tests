@@ -20,18 +20,19 @@ fn working_day() -> Schedule {
 
 test "the last rule that covers a time gives the devices" {
   schedule = working_day()
-  expect schedule.route(monday("10:00"))
+  expect schedule.route(monday("10:00"), [])
     == Route { matched: :follow("work"), devices: ["desk", "mobile"] }
-  expect schedule.route(monday("12:30")) == Route { matched: :follow("lunch"), devices: ["mobile"] }
-  expect schedule.route(monday("18:00")) == Route { matched: :no_rule, devices: [] }
+  expect schedule.route(monday("12:30"), [])
+    == Route { matched: :follow("lunch"), devices: ["mobile"] }
+  expect schedule.route(monday("18:00"), []) == Route { matched: :no_rule, devices: [] }
 }
 
 test "a replaced rule keeps its place, and a dropped one no longer matches" {
   var schedule = working_day()
   schedule.put_rule(follow("work", "daily", "08:00-20:00", ["lobby"]))
-  expect schedule.route(monday("12:30")).devices == ["mobile"]
+  expect schedule.route(monday("12:30"), []).devices == ["mobile"]
   schedule.drop_rule("lunch")
-  expect schedule.route(monday("12:30")).devices == ["lobby"]
+  expect schedule.route(monday("12:30"), []).devices == ["lobby"]
   expect schedule.drop_rule("lunch") fails :no_rule
 }
 
@@ -43,7 +44,7 @@ test "a full schedule takes no new rule, but can still replace one" {
 
   expect schedule.put_rule(follow("extra", "daily", "09:00-10:00", ["desk"])) fails :too_many
   schedule.put_rule(follow("r0", "daily", "10:00-11:00", ["mobile"]))
-  expect schedule.route(monday("10:30")).devices == ["mobile"]
+  expect schedule.route(monday("10:30"), []).devices == ["mobile"]
 }
 
 fn quiet(name: Name, days: Str, hours: Str) -> Rule {
@@ -54,10 +55,10 @@ test "do-not-disturb beats a follow-me rule, whichever came first" {
   var schedule = working_day()
   schedule.put_rule(quiet("meeting", "mon", "11:00-12:30"))
   schedule.put_rule(follow("always", "daily", "00:00-24:00", ["lobby"]))
-  expect schedule.route(monday("12:15"))
+  expect schedule.route(monday("12:15"), [])
     == Route { matched: :do_not_disturb("meeting"), devices: [] }
 
   schedule.breakthrough = ["pager", "mobile"]
-  expect schedule.route(monday("12:15")).devices == ["pager", "mobile"]
-  expect schedule.route(monday("12:30")).devices == ["lobby"]
+  expect schedule.route(monday("12:15"), []).devices == ["pager", "mobile"]
+  expect schedule.route(monday("12:30"), []).devices == ["lobby"]
 }
