@@ -1,0 +1,99 @@
+// Caps how often a callee is rung, over a rolling window.
+//
+// A rate_limit.Window can't be saved, and needs the same limit on every call. So with one of those,
+// a restart or a change of cap would forget the rings so far.
+import bytes { Bytes }
+import ./local_time { Instant }
+
+const max_rings = 1000
+
+pub type Rings = Int where 1 <= it <= max_rings
+pub type WindowSeconds = Int where 1 <= it <= 86_400
+
+// At most `rings` in any `seconds`.
+pub data Cap { rings: Rings, seconds: WindowSeconds }
+
+// The times of the latest rings. It keeps as many as the largest cap allows, however old they are,
+// so that a new cap counts the rings from before it was set.
+pub type RingLog { pub readonly times: List<Instant> = [] }
+  claim @times.size <= max_rings and @times.is_sorted()
+
+pub RingLog is Bytes
+
+pub fn RingLog.new() -> RingLog { RingLog {} }
+
+// Whether the cap's worth of rings are still inside the window at `now`, in microseconds.
+pub spec fn RingLog.is_full(self, cap: Cap, now: Int) -> Bool {
+  count_after(@times, now - cap.seconds * 1_000_000) >= cap.rings
+}
+
+pub spec fn count_after(times: [Instant], cutoff: Int) -> Int {
+  times.count(t => t.micros() > cutoff)
+}
+
+// In sorted times, one look at the nth from the end says whether n of them are after a cutoff.
+proof fn nth_latest_decides(times: [Instant], n: Int, cutoff: Int) {
+  require times.is_sorted() and n >= 1
+
+  claim (count_after(times, cutoff) >= n)
+    == (n <= times.size and times[times.size - n].micros() > cutoff)
+
+  if 1 < n <= times.size { nth_latest_decides(times[..times.size - 1], n - 1, cutoff) }
+}
+
+// Returns how long it is until the cap allows a ring, or none if it allows one now.
+pub fn RingLog.wait(self, cap: Cap, now: Instant) -> Duration? {
+  claim (result is not none) == @is_full(cap, now.micros())
+
+  // The wait is long enough, and no shorter one is.
+  claim if result is some(delay) {
+    ends = now.micros() + delay.micros()
+    @is_full(cap, ends - 1) and not @is_full(cap, ends)
+  }
+
+  if @times.size < cap.rings { return none }
+  frees_at = @times[@times.size - cap.rings] + 1s * cap.seconds
+  proof nth_latest_decides(@times, cap.rings, now.micros() - cap.seconds * 1_000_000)
+  proof nth_latest_decides(@times, cap.rings, @times[@times.size - cap.rings].micros() - 1)
+  proof nth_latest_decides(@times, cap.rings, @times[@times.size - cap.rings].micros())
+  if now < frees_at { frees_at - now } else { none }
+}
+
+// Calls may reach the log slightly out of order. A late one counts from the ring before it, which
+// keeps it in the window for longer and never for less.
+pub fn RingLog.record(edit self, now: Instant) {
+  claim @times == (old @times + [max(now, (old @times).last() else now)]).last_items(max_rings)
+
+  at = max(now, @times.last() else now)
+  if @times.size == max_rings { _ = @times.remove(0) }
+  @times.push(at)
+}
+
+// The rule over a whole history, however much of it the log has dropped. It returns the calls that
+// ring, out of any that arrive in order.
+pub fn calls_that_ring(cap: Cap, calls: [Instant]) -> List<Instant> {
+  require calls.is_sorted()
+
+  // No window, wherever it begins, holds one ring more than the cap.
+  claim result.is_sorted()
+  claim every i in cap.rings..result.size {
+    result[i].micros() - result[i - cap.rings].micros() >= cap.seconds * 1_000_000
+  }
+
+  var log = RingLog.new(), rung = List<Instant>()
+  for at, call in calls {
+    invariant log.times == rung.last_items(max_rings) and rung.is_sorted()
+    invariant rung.is_empty() or (at > 0 and rung[rung.size - 1] <= calls[at - 1])
+    invariant every i in cap.rings..rung.size {
+      rung[i].micros() - rung[i - cap.rings].micros() >= cap.seconds * 1_000_000
+    }
+
+    if log.wait(cap, call) is none {
+      proof nth_latest_decides(log.times, cap.rings, call.micros() - cap.seconds * 1_000_000)
+      log.record(call)
+      rung.push(call)
+    }
+  }
+
+  rung
+}
