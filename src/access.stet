@@ -18,6 +18,8 @@ pub fn is_allowed(user: Str, request: Request) -> Bool {
     :call(_) | :query(:calendars | :calendar(_)) => true
     :command(:change(callee, _)) => callee == user
     :command(:add_callee(..) | :remove_callee(_) | :put_calendar(..) | :remove_calendar(_)) => false
-    :query(:callees | :decide(..)) => false
+    :query(:callees) => false
+    // Only the server makes these, from a call.
+    :command(:take_call(..)) | :query(:decide(..)) => false
   }
 }

@@ -5,12 +5,17 @@ import zone { Zone }
 import ./calendar { Holiday }
 import ./local_time { Instant }
 import ./names { Name, ZoneName }
+import ./ring_cap { Cap, RingLog }
 import ./schedule { Devices, Match, Route, Rule, Schedule }
+
+const default_cap = Cap { rings: 10, seconds: 60 }
 
 pub type Callee {
   zone_name: ZoneName,
   pub readonly schedule: Schedule,
   pub readonly calendar: Name? = none,
+  pub readonly cap: Cap = default_cap,
+  pub readonly rings: RingLog = RingLog.new(),
 }
 
 pub Callee is Bytes
@@ -22,9 +27,10 @@ pub type Change =
   | drop_rule(Name)
   | set_breakthrough(Devices)
   | observe(calendar: Name?)
+  | set_cap(Cap)
 
 // Why a call rings nothing.
-pub type Obstacle = unavailable | do_not_disturb
+pub type Obstacle = unavailable | do_not_disturb | capped(wait: Duration)
 
 pub type Outcome = ring(Devices) | busy(Obstacle)
 
@@ -33,12 +39,16 @@ pub data Decision { matched: Match, outcome: Outcome }
 pub fn Callee.new(zone_name: ZoneName) -> Callee { Callee { zone_name, schedule: Schedule.new() } }
 
 pub fn Callee.apply(edit self, change: Change) {
+  // No setting makes the cap forget a ring.
+  claim @rings == old @rings
+
   match change {
     :set_zone(name) => @zone_name = name
     :put_rule(rule) => @schedule.put_rule(rule)
     :drop_rule(name) => @schedule.drop_rule(name)
     :set_breakthrough(devices) => @schedule.breakthrough = devices
     :observe(name) => @calendar = name
+    :set_cap(cap) => @cap = cap
   }
 }
 
@@ -50,13 +60,44 @@ fn Callee.route(self, now: Instant, holidays: [Holiday]) -> Route {
   @schedule.route(local_time.reached(@zone(), now), holidays)
 }
 
+// Says what a call would get, without counting it.
 pub fn Callee.decide(self, now: Instant, holidays: [Holiday]) -> Decision {
+  // A call rings exactly when the schedule has devices for it and the cap has room.
+  spec wall = local_time.reached(@zone(), now)
+  spec scheduled = @schedule.route(wall, holidays).devices
+  claim (result.outcome is :ring(_))
+    == (not scheduled.is_empty() and not @rings.is_full(@cap, now.micros()))
+  claim if result.outcome is :ring(rung) { rung == scheduled }
+
+  // Nothing but a breakthrough device disturbs the callee.
+  claim if result.outcome is :ring(rung) and @schedule.is_quiet(wall, holidays) {
+    every device in rung { @schedule.breakthrough.has(device) }
+  }
+
   Route { matched, devices } = @route(now, holidays)
   if devices.is_empty() {
     return Decision { matched, outcome: :busy(why_no_devices(matched)) }
   }
 
+  if @rings.wait(@cap, now) is some(wait) {
+    return Decision { matched, outcome: :busy(:capped(wait)) }
+  }
+
   Decision { matched, outcome: :ring(devices) }
+}
+
+// Decides a call, and counts it if it rings.
+pub fn Callee.take_call(edit self, now: Instant, holidays: [Holiday]) -> Decision {
+  claim result == (old self).decide(now, holidays)
+  claim if result.outcome is :ring(_) {
+    @rings.has_recorded(old @rings, now)
+  } else {
+    self == old self
+  }
+
+  decision = @decide(now, holidays)
+  if decision.outcome is :ring(_) { @rings.record(now) }
+  decision
 }
 
 fn why_no_devices(matched: Match) -> Obstacle {

@@ -24,6 +24,7 @@ pub type Command =
   | change(callee: Name, change: Change)
   | put_calendar(name: Name, holidays: Calendar)
   | remove_calendar(name: Name)
+  | take_call(call: Call, now: Instant)
 
 pub Command is Bytes
 
@@ -48,6 +49,7 @@ pub fn Office.execute(edit self, command: Command) -> Answer {
     :change(name, change) => @change(name, change)
     :put_calendar(name, holidays) => @put_calendar(name, holidays)
     :remove_calendar(name) => @remove_calendar(name)
+    :take_call(call, now) => return :decided(@take_call(call, now))
   }
 
   :done
@@ -72,12 +74,19 @@ fn Office.answer(self, query: Query) -> Answer {
 
 fn Office.decide(self, call: Call, now: Instant) -> Decision {
   callee = @callee(call.callee)
-  callee.decide(now, @holidays_of(callee))
+  callee.decide(now, observed_holidays(@calendars, callee.calendar))
 }
 
-fn Office.holidays_of(self, callee: Callee) -> [Holiday] {
-  name = callee.calendar else return []
-  @calendars.get(name) else panic("a calendar that's observed exists")
+fn Office.take_call(edit self, call: Call, now: Instant) -> Decision {
+  edit callee = @callees.get(call.callee) else fail Rejection.no_callee
+  callee.take_call(now, observed_holidays(@calendars, callee.calendar))
+}
+
+fn observed_holidays(calendars: Map<Name, Calendar>, observed: Name?) -> [Holiday] {
+  from calendars
+
+  name = observed else return []
+  calendars.get(name) else panic("a calendar that's observed exists")
 }
 
 fn Office.callee(self, name: Name) -> read Callee {

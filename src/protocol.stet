@@ -4,6 +4,7 @@ import ./callee { Change, Obstacle, Outcome }
 import ./names { Address, Name, ZoneName }
 import ./office { Answer, Call, Command, Query }
 import ./period { Period }
+import ./ring_cap { Cap, Rings, WindowSeconds }
 import ./schedule { Action, Devices, Match, Rule }
 import ./rejection { Rejection }
 
@@ -31,6 +32,8 @@ pub fn parse(line: [u8]) -> Request {
     ["DROP", name, rule] => change(name, :drop_rule(parse_name(rule)))
     ["OBSERVE", name] => change(name, :observe(none))
     ["OBSERVE", name, wanted] => change(name, :observe(parse_name(wanted)))
+    ["CAP", name, rings, seconds] =>
+      change(name, :set_cap(parse_cap(rings, seconds) else fail Rejection.bad_cap))
     ["HOLIDAYS", name, _, ..] =>
       :command(:put_calendar(parse_name(name), parse_calendar(words[2..])))
     ["FORGET", name] => :command(:remove_calendar(parse_name(name)))
@@ -44,7 +47,7 @@ pub fn parse(line: [u8]) -> Request {
 
 fn is_command(word: Str) -> Bool {
   word is "ADD" | "REMOVE" | "CALLEES" | "ZONE" | "CALL" | "FOLLOW" | "DROP" | "DND"
-    | "BREAKTHROUGH" | "OBSERVE" | "HOLIDAYS" | "FORGET" | "CALENDARS" | "CALENDAR"
+    | "BREAKTHROUGH" | "OBSERVE" | "HOLIDAYS" | "FORGET" | "CALENDARS" | "CALENDAR" | "CAP"
 }
 
 fn change(callee: Str, take change: Change) -> Request {
@@ -63,6 +66,13 @@ fn parse_devices(words: [Str]) -> Devices {
 fn parse_calendar(words: [Str]) -> Calendar {
   holidays = words.map(word => Holiday.parse(word) else fail Rejection.bad_date)
   Calendar.of(holidays) else fail Rejection.too_many
+}
+
+fn parse_cap(rings: Str, seconds: Str) -> Cap? {
+  Cap {
+    rings: try Rings.of(try rings.parse_digits(10)),
+    seconds: try WindowSeconds.of(try seconds.parse_digits(10)),
+  }
 }
 
 fn parse_address(word: Str) -> Address { Address.of(word) else fail Rejection.bad_address }
@@ -88,6 +98,7 @@ fn obstacle_text(obstacle: Obstacle) -> Text {
   match obstacle {
     :unavailable => "unavailable"
     :do_not_disturb => "dnd"
+    :capped(wait) => "cap {wait.round_up(1s).seconds()}"
   }
 }
 

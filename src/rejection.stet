@@ -15,6 +15,7 @@ pub table Rejection | message: Str {
   bad_date          | "a holiday is a date such as 2027-03-29, or 12-25 for every year"
   no_calendar       | "there's no such calendar"
   observed          | "a callee still observes that calendar"
+  bad_cap           | "a cap is 1 to 1000 rings in 1 to 86400 seconds"
   too_many          | "that would go over one of the server's limits"
   too_long          | "the line is too long"
   full              | "the server has no room for another connection"

@@ -59,10 +59,15 @@ pub fn RingLog.wait(self, cap: Cap, now: Instant) -> Duration? {
   if now < frees_at { frees_at - now } else { none }
 }
 
+// Whether this log is `before` with a ring at `now` added.
+pub spec fn RingLog.has_recorded(self, before: RingLog, now: Instant) -> Bool {
+  @times == (before.times + [max(now, before.times.last() else now)]).last_items(max_rings)
+}
+
 // Calls may reach the log slightly out of order. A late one counts from the ring before it, which
 // keeps it in the window for longer and never for less.
 pub fn RingLog.record(edit self, now: Instant) {
-  claim @times == (old @times + [max(now, (old @times).last() else now)]).last_items(max_rings)
+  claim @has_recorded(old self, now)
 
   at = max(now, @times.last() else now)
   if @times.size == max_rings { _ = @times.remove(0) }

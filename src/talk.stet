@@ -62,7 +62,7 @@ fn respond(user: Str, line: [u8]) -> Answer {
   request = protocol.parse(line)
   if not access.is_allowed(user, request) { fail Rejection.forbidden }
   match request {
-    :call(call) => route_call(user, call)
+    :call(call) => :decided(route_call(user, call))
     :command(command) => state_machine.execute(Engine, command)
     :query(query) => look_up(query)
   }
@@ -75,12 +75,25 @@ fn look_up(query: Query) -> Answer {
   }
 }
 
-fn route_call(user: Str, call: Call) -> Answer {
-  now = Instant.of(Clock.now()) else panic("the machine's date is before 1970 or after 8999")
-  answer = look_up(:decide(call, now))
-  :decided(decision) = answer else panic("a call's answer is a decision")
+// A call that's turned away is answered by a query, so a redialer costs no writes. One that would
+// ring is decided again by a command, which checks the cap and counts the ring in one step.
+fn route_call(user: Str, call: Call) -> Decision {
+  var decision = decision_in(look_up(:decide(call, read_clock())))
+  if decision.outcome is :ring(_) {
+    decision = decision_in(state_machine.execute(Engine, :take_call(call, read_clock())))
+  }
+
   log_decision(user, call, decision)
-  answer
+  decision
+}
+
+fn decision_in(answer: Answer) -> Decision {
+  :decided(decision) = answer else panic("a call's answer is a decision")
+  decision
+}
+
+fn read_clock() -> Instant {
+  Instant.of(Clock.now()) else panic("the machine's date is before 1970 or after 8999")
 }
 
 fn log_decision(user: Str, call: Call, decision: Decision) {
