@@ -19,7 +19,7 @@ pub fn is_allowed(user: Str, request: Request) -> Bool {
     :command(:change(callee, _)) => callee == user
     :command(:add_callee(..) | :remove_callee(_) | :put_calendar(..) | :remove_calendar(_)) => false
     :query(:callees) => false
-    // Only the server makes these, from a call.
-    :command(:take_call(..)) | :query(:decide(..)) => false
+    // Only the server makes these.
+    :command(:take_call(..)) | :query(:decide(..) | :last_call) => false
   }
 }

@@ -7,6 +7,7 @@ import ./local_time { Instant }
 import ./names { Name, ZoneName }
 import ./ring_cap { Cap, RingLog }
 import ./schedule { Devices, Match, Route, Rule, Schedule }
+import ./steady_clock { Now }
 
 const default_cap = Cap { rings: 10, seconds: 60 }
 
@@ -61,12 +62,12 @@ fn Callee.route(self, now: Instant, holidays: [Holiday]) -> Route {
 }
 
 // Says what a call would get, without counting it.
-pub fn Callee.decide(self, now: Instant, holidays: [Holiday]) -> Decision {
+pub fn Callee.decide(self, now: Now, holidays: [Holiday]) -> Decision {
   // A call rings exactly when the schedule has devices for it and the cap has room.
-  spec wall = local_time.reached(@zone(), now)
+  spec wall = local_time.reached(@zone(), now.actual)
   spec scheduled = @schedule.route(wall, holidays).devices
   claim (result.outcome is :ring(_))
-    == (not scheduled.is_empty() and not @rings.is_full(@cap, now.micros()))
+    == (not scheduled.is_empty() and not @rings.is_full(@cap, now.steady.micros()))
   claim if result.outcome is :ring(rung) { rung == scheduled }
 
   // Nothing but a breakthrough device disturbs the callee.
@@ -74,12 +75,12 @@ pub fn Callee.decide(self, now: Instant, holidays: [Holiday]) -> Decision {
     every device in rung { @schedule.breakthrough.has(device) }
   }
 
-  Route { matched, devices } = @route(now, holidays)
+  Route { matched, devices } = @route(now.actual, holidays)
   if devices.is_empty() {
     return Decision { matched, outcome: :busy(why_no_devices(matched)) }
   }
 
-  if @rings.wait(@cap, now) is some(wait) {
+  if @rings.wait(@cap, now.steady) is some(wait) {
     return Decision { matched, outcome: :busy(:capped(wait)) }
   }
 
@@ -87,16 +88,16 @@ pub fn Callee.decide(self, now: Instant, holidays: [Holiday]) -> Decision {
 }
 
 // Decides a call, and counts it if it rings.
-pub fn Callee.take_call(edit self, now: Instant, holidays: [Holiday]) -> Decision {
+pub fn Callee.take_call(edit self, now: Now, holidays: [Holiday]) -> Decision {
   claim result == (old self).decide(now, holidays)
   claim if result.outcome is :ring(_) {
-    @rings.has_recorded(old @rings, now)
+    @rings.has_recorded(old @rings, now.steady)
   } else {
     self == old self
   }
 
   decision = @decide(now, holidays)
-  if decision.outcome is :ring(_) { @rings.record(now) }
+  if decision.outcome is :ring(_) { @rings.record(now.steady) }
   decision
 }
 

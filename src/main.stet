@@ -16,12 +16,13 @@ data Options is cli.Cli {
 }
 
 fn serve(address: net.Address, tokens: config.Tokens) {
+  clock = talk.resume_clock()
   has_listened = listener.serve(
     address.host,
     address.port,
     talk.options,
     port => Console.line("listening on {address.line_with_port(port)}"),
-    connection => talk.handle_connection(edit connection, tokens),
+    connection => talk.handle_connection(edit connection, tokens, clock),
     talk.send_goodbye,
   )
   if not has_listened { fail config.exit_error(1, "can't listen for connections") }

@@ -3,7 +3,8 @@
 import tasks
 import time
 import server/scenarios {
-  checkpoint, kill, move_clock, power_loss, send_sigterm, set_disk_fault, start, wait, write_bytes,
+  checkpoint, day, kill, move_clock, power_loss, send_sigterm, set_disk_fault, start, wait,
+  write_bytes,
 }
 
 with scenarios
@@ -368,5 +369,46 @@ test "on a full disk nothing rings, and a call that's turned away still gets its
     set_disk_fault(:full)
     expect rejection("trunk", "CALL ann 100") == "down"
     expect send("trunk", "CALL bo 100") == "BUSY unavailable"
+  })
+}
+
+test "setting the date doesn't shorten or lengthen a wait" {
+  with_ann(() => {
+    set_up("admin", ["CAP ann 1 60"])
+    expect call_ann() == rings_ann
+    move_clock(day * 7 * each(1, -1))
+    expect call_ann() == "BUSY cap 60"
+    wait(60s)
+    expect call_ann() == rings_ann
+  })
+}
+
+test "a ring under a date far in the future counts for one window after a restart" {
+  with_ann(() => {
+    set_up("admin", ["CAP ann 1 60"])
+    send_sigterm()
+    move_clock(day * 7000)
+    start([])
+    sign_in_as("future", "trunk")
+    expect send("future", "CALL ann 100") == rings_ann
+    send_sigterm()
+    move_clock(day * -7000)
+    start([])
+    sign_in_as("later", "trunk")
+    expect is_capped(send("later", "CALL ann 100"))
+    wait(60s)
+    expect send("later", "CALL ann 100") == rings_ann
+  })
+}
+
+test "the time that the server is down counts toward a wait" {
+  with_ann(() => {
+    set_up("admin", ["CAP ann 1 60"])
+    expect call_ann() == rings_ann
+    send_sigterm()
+    wait(60s)
+    start([])
+    sign_in_as("later", "trunk")
+    expect send("later", "CALL ann 100") == rings_ann
   })
 }

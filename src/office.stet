@@ -3,14 +3,18 @@
 import bytes { Bytes }
 import ./calendar { Calendar, Holiday }
 import ./callee { Callee, Change, Decision }
-import ./local_time { Instant }
 import ./names { Address, Name, ZoneName }
 import ./rejection { Rejection }
+import ./steady_clock { Now }
 
 const max_callees = 1000
 const max_calendars = 300
 
-pub type Office { callees: Map<Name, Callee> = Map(), calendars: Map<Name, Calendar> = Map() }
+pub type Office {
+  callees: Map<Name, Callee> = Map(),
+  calendars: Map<Name, Calendar> = Map(),
+  last_call: Now? = none,
+}
   // Nobody's holidays vanish from under them.
   claim every _, callee in @callees {
     if callee.calendar is some(name) { @calendars.has(name) }
@@ -24,15 +28,20 @@ pub type Command =
   | change(callee: Name, change: Change)
   | put_calendar(name: Name, holidays: Calendar)
   | remove_calendar(name: Name)
-  | take_call(call: Call, now: Instant)
+  | take_call(call: Call, now: Now)
 
 pub Command is Bytes
 
 pub data Call { callee: Name, caller: Address }
 
-pub type Query = callees | calendars | calendar(name: Name) | decide(call: Call, now: Instant)
+pub type Query =
+  | callees
+  | calendars
+  | calendar(name: Name)
+  | decide(call: Call, now: Now)
+  | last_call
 
-pub type Answer = done | listing(List<Text>) | decided(Decision)
+pub type Answer = done | listing(List<Text>) | decided(Decision) | last_call(Now?)
 
 // The engine doesn't let a query fail, so its rejection is a result.
 pub type Finding = found(Answer) | rejected(Rejection)
@@ -69,16 +78,18 @@ fn Office.answer(self, query: Query) -> Answer {
       :listing(holidays.map(holiday => holiday.word()))
     }
     :decide(call, now) => :decided(@decide(call, now))
+    :last_call => :last_call(@last_call)
   }
 }
 
-fn Office.decide(self, call: Call, now: Instant) -> Decision {
+fn Office.decide(self, call: Call, now: Now) -> Decision {
   callee = @callee(call.callee)
   callee.decide(now, observed_holidays(@calendars, callee.calendar))
 }
 
-fn Office.take_call(edit self, call: Call, now: Instant) -> Decision {
+fn Office.take_call(edit self, call: Call, now: Now) -> Decision {
   edit callee = @callees.get(call.callee) else fail Rejection.no_callee
+  @last_call = now
   callee.take_call(now, observed_holidays(@calendars, callee.calendar))
 }
 

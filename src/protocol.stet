@@ -84,6 +84,7 @@ pub fn answer_text(answer: Answer) -> Text {
     :done => "OK\n"
     :listing(lines) => "OK {lines.size}\n" + lines.map(line => "{line}\n").join("")
     :decided(decision) => "{outcome_text(decision.outcome)}\n"
+    :last_call(_) => panic("no request asks for the last call")
   }
 }
 

@@ -8,10 +8,10 @@ import server/listener
 import server/state_machine
 import ./access
 import ./callee { Decision }
-import ./local_time { Instant }
 import ./office { Answer, Call, Command, Finding, Office, Query }
 import ./protocol
 import ./rejection { Rejection }
+import ./steady_clock { SteadyClock }
 
 const max_line_size = 16 << 10
 const max_sign_in_size = 512
@@ -25,7 +25,17 @@ pub const options: listener.Options = listener.Options {
   memory_per_connection: 64 << 10,
 }
 
-pub fn handle_connection(edit connection: listener.Connection, tokens: config.Tokens) {
+pub fn resume_clock() -> SteadyClock {
+  :found(:last_call(last)) =
+    state_machine.look_up(Engine, :last_call) else panic("that query is never rejected")
+  SteadyClock.resume(last)
+}
+
+pub fn handle_connection(
+  edit connection: listener.Connection,
+  tokens: config.Tokens,
+  clock: SteadyClock,
+) {
   user = sign_in(edit connection, tokens)
     else return connection.send(protocol.rejection_text(:bad_token))
 
@@ -33,7 +43,7 @@ pub fn handle_connection(edit connection: listener.Connection, tokens: config.To
   loop {
     connection.mark_idle()  // A shutdown doesn't wait for a connection that is between requests.
     line = connection.read_line(max_line_size)
-    reply = protocol.answer_text(respond(user, line)) catch e {
+    reply = protocol.answer_text(respond(user, line, clock)) catch e {
       match e {
         // The client may be speaking another protocol, so its later lines mustn't run as commands.
         Rejection(:unknown) => return connection.send(protocol.rejection_text(:unknown))
@@ -58,11 +68,11 @@ fn sign_in(edit connection: listener.Connection, tokens: config.Tokens) -> Text?
   user
 }
 
-fn respond(user: Str, line: [u8]) -> Answer {
+fn respond(user: Str, line: [u8], clock: SteadyClock) -> Answer {
   request = protocol.parse(line)
   if not access.is_allowed(user, request) { fail Rejection.forbidden }
   match request {
-    :call(call) => :decided(route_call(user, call))
+    :call(call) => :decided(route_call(user, call, clock))
     :command(command) => state_machine.execute(Engine, command)
     :query(query) => look_up(query)
   }
@@ -77,10 +87,10 @@ fn look_up(query: Query) -> Answer {
 
 // A call that's turned away is answered by a query, so a redialer costs no writes. One that would
 // ring is decided again by a command, which checks the cap and counts the ring in one step.
-fn route_call(user: Str, call: Call) -> Decision {
-  var decision = decision_in(look_up(:decide(call, read_clock())))
+fn route_call(user: Str, call: Call, clock: SteadyClock) -> Decision {
+  var decision = decision_in(look_up(:decide(call, clock.now())))
   if decision.outcome is :ring(_) {
-    decision = decision_in(state_machine.execute(Engine, :take_call(call, read_clock())))
+    decision = decision_in(state_machine.execute(Engine, :take_call(call, clock.now())))
   }
 
   log_decision(user, call, decision)
@@ -90,10 +100,6 @@ fn route_call(user: Str, call: Call) -> Decision {
 fn decision_in(answer: Answer) -> Decision {
   :decided(decision) = answer else panic("a call's answer is a decision")
   decision
-}
-
-fn read_clock() -> Instant {
-  Instant.of(Clock.now()) else panic("the machine's date is before 1970 or after 8999")
 }
 
 fn log_decision(user: Str, call: Call, decision: Decision) {
