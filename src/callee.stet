@@ -4,7 +4,7 @@ import tzdata
 import zone { Zone }
 import ./calendar { Holiday }
 import ./local_time { Instant }
-import ./names { Name, ZoneName }
+import ./names { Address, Name, ZoneName }
 import ./ring_cap { Cap, RingLog }
 import ./schedule { Devices, Match, Route, Rule, Schedule }
 import ./steady_clock { Now }
@@ -16,6 +16,7 @@ pub type Callee {
   pub readonly schedule: Schedule,
   pub readonly calendar: Name? = none,
   pub readonly cap: Cap = default_cap,
+  pub readonly divert: Address? = none,  // where a call goes if it rings nothing
   pub readonly rings: RingLog = RingLog.new(),
 }
 
@@ -29,11 +30,15 @@ pub type Change =
   | set_breakthrough(Devices)
   | observe(calendar: Name?)
   | set_cap(Cap)
+  | set_divert(Address?)
+
+// `via` lists those who have already diverted or forwarded this call.
+pub data Call { callee: Name, caller: Address, via: List<Address> = [] }
 
 // Why a call rings nothing.
-pub type Obstacle = unavailable | do_not_disturb | capped(wait: Duration)
+pub type Obstacle = unavailable | do_not_disturb | capped(wait: Duration) | looped
 
-pub type Outcome = ring(Devices) | busy(Obstacle)
+pub type Outcome = ring(Devices) | busy(Obstacle) | divert(Address, Obstacle)
 
 pub data Decision { matched: Match, outcome: Outcome }
 
@@ -50,6 +55,7 @@ pub fn Callee.apply(edit self, change: Change) {
     :set_breakthrough(devices) => @schedule.breakthrough = devices
     :observe(name) => @calendar = name
     :set_cap(cap) => @cap = cap
+    :set_divert(target) => @divert = target
   }
 }
 
@@ -62,12 +68,15 @@ fn Callee.route(self, now: Instant, holidays: [Holiday]) -> Route {
 }
 
 // Says what a call would get, without counting it.
-pub fn Callee.decide(self, now: Now, holidays: [Holiday]) -> Decision {
-  // A call rings exactly when the schedule has devices for it and the cap has room.
+pub fn Callee.decide(self, call: Call, now: Now, holidays: [Holiday]) -> Decision {
+  // A call rings exactly when the schedule has devices for it, the cap has room and it
+  // hasn't been here before.
   spec wall = local_time.reached(@zone(), now.actual)
   spec scheduled = @schedule.route(wall, holidays).devices
   claim (result.outcome is :ring(_))
-    == (not scheduled.is_empty() and not @rings.is_full(@cap, now.steady.micros()))
+    == (not scheduled.is_empty()
+      and not @rings.is_full(@cap, now.steady.micros())
+      and not call.via.has(call.callee))
   claim if result.outcome is :ring(rung) { rung == scheduled }
 
   // Nothing but a breakthrough device disturbs the callee.
@@ -75,28 +84,41 @@ pub fn Callee.decide(self, now: Now, holidays: [Holiday]) -> Decision {
     every device in rung { @schedule.breakthrough.has(device) }
   }
 
+  // A call is never sent to where it has already been, so a loop of diverts ends.
+  claim if result.outcome is :divert(target, _) {
+    @divert == target and target != call.callee and not call.via.has(target)
+  }
+
   Route { matched, devices } = @route(now.actual, holidays)
-  if devices.is_empty() {
-    return Decision { matched, outcome: :busy(why_no_devices(matched)) }
+  outcome: Outcome = if call.via.has(call.callee) {
+    :busy(:looped)
+  } else if devices.is_empty() {
+    @turn_away(call, why_no_devices(matched))
+  } else if @rings.wait(@cap, now.steady) is some(wait) {
+    @turn_away(call, :capped(wait))
+  } else {
+    :ring(devices)
   }
 
-  if @rings.wait(@cap, now.steady) is some(wait) {
-    return Decision { matched, outcome: :busy(:capped(wait)) }
-  }
+  Decision { matched, outcome }
+}
 
-  Decision { matched, outcome: :ring(devices) }
+fn Callee.turn_away(self, call: Call, obstacle: Obstacle) -> Outcome {
+  target = @divert else return :busy(obstacle)
+  if target == call.callee or call.via.has(target) { return :busy(obstacle) }
+  :divert(target, obstacle)
 }
 
 // Decides a call, and counts it if it rings.
-pub fn Callee.take_call(edit self, now: Now, holidays: [Holiday]) -> Decision {
-  claim result == (old self).decide(now, holidays)
+pub fn Callee.take_call(edit self, call: Call, now: Now, holidays: [Holiday]) -> Decision {
+  claim result == (old self).decide(call, now, holidays)
   claim if result.outcome is :ring(_) {
     @rings.has_recorded(old @rings, now.steady)
   } else {
     self == old self
   }
 
-  decision = @decide(now, holidays)
+  decision = @decide(call, now, holidays)
   if decision.outcome is :ring(_) { @rings.record(now.steady) }
   decision
 }

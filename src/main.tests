@@ -412,3 +412,37 @@ test "the time that the server is down counts toward a wait" {
     expect send("later", "CALL ann 100") == rings_ann
   })
 }
+
+// ## Diverts and loops
+
+test "with a divert, a call that rings nothing is sent on, with the reason" {
+  with_ann(() => {
+    set_up("admin", ["CAP ann 1 60", "DIVERT ann voicemail"])
+    expect call_ann() == rings_ann
+    expect call_ann() == "DIVERT voicemail cap 60"
+    set_clock("2027-03-01T23:00:00+01:00")
+    expect call_ann() == "DIVERT voicemail unavailable"
+    set_up("admin", ["DND ann night daily 22:00-07:00"])
+    expect call_ann() == "DIVERT voicemail dnd"
+    set_up("admin", ["DIVERT ann"])
+    expect call_ann() == "BUSY dnd"
+  })
+}
+
+test "callees who divert to each other, or to themselves, end in busy" {
+  with_ann(() => {
+    set_up("admin", ["ADD bo UTC", "ADD cy UTC", "DIVERT bo cy", "DIVERT cy bo"])
+    expect send("trunk", "CALL bo 100") == "DIVERT cy unavailable"
+    expect send("trunk", "CALL cy 100 bo") == "BUSY unavailable"
+    set_up("admin", ["DIVERT bo bo"])
+    expect send("trunk", "CALL bo 100") == "BUSY unavailable"
+  })
+}
+
+test "a call that comes back to a callee neither rings nor counts" {
+  with_ann(() => {
+    set_up("admin", ["CAP ann 1 60", "DIVERT ann voicemail"])
+    expect send("trunk", "CALL ann 100 ann mobile") == "BUSY loop"
+    expect send("trunk", "CALL ann 100 bo") == rings_ann
+  })
+}

@@ -4,8 +4,8 @@ import tzdata
 // Names a callee, a rule or a calendar. It has no capitals, so each name has just one spelling.
 pub type Name = Text where is_name(it)
 
-// A device or a caller, in whatever form the phones use: an extension, a number or a SIP URI.
-// A whole list of devices has to fit in one value of a log line, which is cut at 1,000 bytes.
+// A device, a caller or a divert, in whatever form the phones use: an extension, a number or a SIP
+// URI. A whole list of devices has to fit in one value of a log line, which is cut at 1,000 bytes.
 pub type Address = Text where 1 <= it.size <= 96 and it.bytes.all(c => c is '!'..='~')
 
 // An IANA name, such as Europe/Berlin.

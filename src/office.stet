@@ -2,8 +2,8 @@
 // clock, since a restart runs the logged commands again.
 import bytes { Bytes }
 import ./calendar { Calendar, Holiday }
-import ./callee { Callee, Change, Decision }
-import ./names { Address, Name, ZoneName }
+import ./callee { Call, Callee, Change, Decision }
+import ./names { Name, ZoneName }
 import ./rejection { Rejection }
 import ./steady_clock { Now }
 
@@ -31,8 +31,6 @@ pub type Command =
   | take_call(call: Call, now: Now)
 
 pub Command is Bytes
-
-pub data Call { callee: Name, caller: Address }
 
 pub type Query =
   | callees
@@ -84,13 +82,13 @@ fn Office.answer(self, query: Query) -> Answer {
 
 fn Office.decide(self, call: Call, now: Now) -> Decision {
   callee = @callee(call.callee)
-  callee.decide(now, observed_holidays(@calendars, callee.calendar))
+  callee.decide(call, now, observed_holidays(@calendars, callee.calendar))
 }
 
 fn Office.take_call(edit self, call: Call, now: Now) -> Decision {
   edit callee = @callees.get(call.callee) else fail Rejection.no_callee
   @last_call = now
-  callee.take_call(now, observed_holidays(@calendars, callee.calendar))
+  callee.take_call(call, now, observed_holidays(@calendars, callee.calendar))
 }
 
 fn observed_holidays(calendars: Map<Name, Calendar>, observed: Name?) -> [Holiday] {

@@ -1,8 +1,8 @@
 // Parses a line into a request, and words the reply. README.md lists the commands.
 import ./calendar { Calendar, Holiday }
-import ./callee { Change, Obstacle, Outcome }
+import ./callee { Call, Change, Obstacle, Outcome }
 import ./names { Address, Name, ZoneName }
-import ./office { Answer, Call, Command, Query }
+import ./office { Answer, Command, Query }
 import ./period { Period }
 import ./ring_cap { Cap, Rings, WindowSeconds }
 import ./schedule { Action, Devices, Match, Rule }
@@ -20,8 +20,11 @@ pub fn parse(line: [u8]) -> Request {
   text = line.utf8() else fail Rejection.unknown
   words = text.words().list()
   match words[..] {
-    ["CALL", callee, caller] =>
-      :call(Call { callee: parse_name(callee), caller: parse_address(caller) })
+    ["CALL", callee, caller, ..] => :call(Call {
+      callee: parse_name(callee),
+      caller: parse_address(caller),
+      via: parse_addresses(words[3..]),
+    })
     ["ADD", name, zone] => :command(:add_callee(parse_name(name), parse_zone(zone)))
     ["REMOVE", name] => :command(:remove_callee(parse_name(name)))
     ["ZONE", name, zone] => change(name, :set_zone(parse_zone(zone)))
@@ -34,6 +37,8 @@ pub fn parse(line: [u8]) -> Request {
     ["OBSERVE", name, wanted] => change(name, :observe(parse_name(wanted)))
     ["CAP", name, rings, seconds] =>
       change(name, :set_cap(parse_cap(rings, seconds) else fail Rejection.bad_cap))
+    ["DIVERT", name] => change(name, :set_divert(none))
+    ["DIVERT", name, target] => change(name, :set_divert(parse_address(target)))
     ["HOLIDAYS", name, _, ..] =>
       :command(:put_calendar(parse_name(name), parse_calendar(words[2..])))
     ["FORGET", name] => :command(:remove_calendar(parse_name(name)))
@@ -48,6 +53,7 @@ pub fn parse(line: [u8]) -> Request {
 fn is_command(word: Str) -> Bool {
   word is "ADD" | "REMOVE" | "CALLEES" | "ZONE" | "CALL" | "FOLLOW" | "DROP" | "DND"
     | "BREAKTHROUGH" | "OBSERVE" | "HOLIDAYS" | "FORGET" | "CALENDARS" | "CALENDAR" | "CAP"
+    | "DIVERT"
 }
 
 fn change(callee: Str, take change: Change) -> Request {
@@ -60,7 +66,7 @@ fn put_rule(name: Str, days: Str, hours: Str, take action: Action) -> Change {
 }
 
 fn parse_devices(words: [Str]) -> Devices {
-  Devices.of(words.map(word => parse_address(word))) else fail Rejection.bad_devices
+  Devices.of(parse_addresses(words)) else fail Rejection.bad_devices
 }
 
 fn parse_calendar(words: [Str]) -> Calendar {
@@ -74,6 +80,8 @@ fn parse_cap(rings: Str, seconds: Str) -> Cap? {
     seconds: try WindowSeconds.of(try seconds.parse_digits(10)),
   }
 }
+
+fn parse_addresses(words: [Str]) -> List<Address> { words.map(word => parse_address(word)) }
 
 fn parse_address(word: Str) -> Address { Address.of(word) else fail Rejection.bad_address }
 fn parse_name(word: Str) -> Name { Name.of(word) else fail Rejection.bad_name }
@@ -92,6 +100,7 @@ pub fn outcome_text(outcome: Outcome) -> Text {
   match outcome {
     :ring(devices) => "RING {devices.join(" ")}"
     :busy(obstacle) => "BUSY {obstacle_text(obstacle)}"
+    :divert(target, obstacle) => "DIVERT {target} {obstacle_text(obstacle)}"
   }
 }
 
@@ -100,6 +109,7 @@ fn obstacle_text(obstacle: Obstacle) -> Text {
     :unavailable => "unavailable"
     :do_not_disturb => "dnd"
     :capped(wait) => "cap {wait.round_up(1s).seconds()}"
+    :looped => "loop"
   }
 }
 

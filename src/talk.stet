@@ -7,8 +7,8 @@ import server/config
 import server/listener
 import server/state_machine
 import ./access
-import ./callee { Decision }
-import ./office { Answer, Call, Command, Finding, Office, Query }
+import ./callee { Call, Decision }
+import ./office { Answer, Command, Finding, Office, Query }
 import ./protocol
 import ./rejection { Rejection }
 import ./steady_clock { SteadyClock }
