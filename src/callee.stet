@@ -3,8 +3,9 @@ import bytes { Bytes }
 import tzdata
 import zone { Zone }
 import ./calendar { Holiday }
-import ./local_time { Instant }
+import ./local_time { Instant, WallTime }
 import ./names { Address, Name, ZoneName }
+import ./rejection { Rejection }
 import ./ring_cap { Cap, RingLog }
 import ./schedule { Devices, Match, Route, Rule, Schedule }
 import ./steady_clock { Now }
@@ -12,7 +13,7 @@ import ./steady_clock { Now }
 const default_cap = Cap { rings: 10, seconds: 60 }
 
 pub type Callee {
-  zone_name: ZoneName,
+  pub readonly zone_name: ZoneName,
   pub readonly schedule: Schedule,
   pub readonly calendar: Name? = none,
   pub readonly cap: Cap = default_cap,
@@ -42,6 +43,11 @@ pub type Outcome = ring(Devices) | busy(Obstacle) | divert(Address, Obstacle)
 
 pub data Decision { matched: Match, outcome: Outcome }
 
+// A time on the callee's own clocks, or one that came with its offset from UTC.
+pub type When = local(WallTime) | exact(Instant)
+
+pub data Preview { at: Instant, route: Route }
+
 pub fn Callee.new(zone_name: ZoneName) -> Callee { Callee { zone_name, schedule: Schedule.new() } }
 
 pub fn Callee.apply(edit self, change: Change) {
@@ -65,6 +71,16 @@ fn Callee.zone(self) -> Zone {
 
 fn Callee.route(self, now: Instant, holidays: [Holiday]) -> Route {
   @schedule.route(local_time.reached(@zone(), now), holidays)
+}
+
+// Says what the schedule gives at any time. The cap plays no part.
+pub fn Callee.preview(self, when: When, holidays: [Holiday]) -> Preview {
+  at = match when {
+    :exact(instant) => instant
+    :local(wall) => Instant.of(local_time.resolve(@zone(), wall)) else fail Rejection.bad_time
+  }
+
+  Preview { at, route: @route(at, holidays) }
 }
 
 // Says what a call would get, without counting it.

@@ -446,3 +446,60 @@ test "a call that comes back to a callee neither rings nor counts" {
     expect send("trunk", "CALL ann 100 bo") == rings_ann
   })
 }
+
+// ## Looking at a schedule
+
+test "a callee's settings are shown as the commands that make them, and outlast a restart" {
+  with_server(() => {
+    settings = [
+      "ZONE ann Europe/Berlin",
+      "CAP ann 3 120",
+      "DIVERT ann sip:voicemail@example.com",
+      "OBSERVE ann de",
+      "BREAKTHROUGH ann pager mobile",
+      "FOLLOW ann work mon,tue,fri 09:00-24:00 desk mobile",
+      "DND ann night daily 22:00-07:00",
+    ]
+    set_up("admin", ["ADD ann UTC", "HOLIDAYS de 12-25 2027-03-29"])
+    expect send("admin", "SHOW ann") == "OK 2\nZONE ann UTC\nCAP ann 10 60"
+    set_up("admin", settings)
+
+    // After a shutdown the server loads a snapshot, and after a kill it replays its log.
+    if each(true, false) { send_sigterm() } else { kill() }
+    start([])
+    sign_in("ann")
+    expect send("ann", "SHOW ann") == "OK 7\n{settings.join("\n")}"
+    expect send("ann", "CALENDAR de") == "OK 2\n12-25\n2027-03-29"
+  })
+}
+
+test "a preview resolves a local time, and rings nothing" {
+  with_ann(() => {
+    set_up("admin", ["CAP ann 1 60", "DND ann night daily 22:00-02:30"])
+    sign_in("ann")
+    for (when, reply) in [
+      ("2027-03-01T10:00", "OK 2027-03-01T09:00:00.000Z follow:work desk mobile"),
+      ("2027-03-28T02:15", "OK 2027-03-28T01:00:00.000Z none"),
+      ("2027-10-31T02:15", "OK 2027-10-31T00:15:00.000Z dnd:night"),
+      ("2027-10-31T02:15:00+01:00", "OK 2027-10-31T01:15:00.000Z none"),
+      ("8999-12-31T23:59", "OK 8999-12-31T22:59:00.000Z dnd:night"),
+    ] {
+      expect send("ann", "PREVIEW ann {when}") == reply
+    }
+
+    for when in ["tomorrow", "1970-01-01T00:00", "9999-12-31T23:59:59Z"] {
+      expect rejection("ann", "PREVIEW ann {when}") == "bad_time"
+    }
+
+    expect call_ann() == rings_ann
+  })
+}
+
+test "nobody but the administrator sees another's schedule" {
+  with_ann(() => {
+    sign_in("bo")
+    for request in ["SHOW ann", "PREVIEW ann 2027-03-01T10:00"] {
+      expect rejection("bo", request) == "forbidden"
+    }
+  })
+}

@@ -2,7 +2,7 @@
 // clock, since a restart runs the logged commands again.
 import bytes { Bytes }
 import ./calendar { Calendar, Holiday }
-import ./callee { Call, Callee, Change, Decision }
+import ./callee { Call, Callee, Change, Decision, Preview, When }
 import ./names { Name, ZoneName }
 import ./rejection { Rejection }
 import ./steady_clock { Now }
@@ -36,10 +36,18 @@ pub type Query =
   | callees
   | calendars
   | calendar(name: Name)
+  | settings(callee: Name)
+  | preview(callee: Name, when: When)
   | decide(call: Call, now: Now)
   | last_call
 
-pub type Answer = done | listing(List<Text>) | decided(Decision) | last_call(Now?)
+pub type Answer =
+  | done
+  | listing(List<Text>)
+  | settings(name: Name, callee: Callee)
+  | previewed(Preview)
+  | decided(Decision)
+  | last_call(Now?)
 
 // The engine doesn't let a query fail, so its rejection is a result.
 pub type Finding = found(Answer) | rejected(Rejection)
@@ -74,6 +82,11 @@ fn Office.answer(self, query: Query) -> Answer {
     :calendar(name) => {
       holidays = @calendars.get(name) else fail Rejection.no_calendar
       :listing(holidays.map(holiday => holiday.word()))
+    }
+    :settings(name) => :settings(name, @callee(name))
+    :preview(name, when) => {
+      callee = @callee(name)
+      :previewed(callee.preview(when, observed_holidays(@calendars, callee.calendar)))
     }
     :decide(call, now) => :decided(@decide(call, now))
     :last_call => :last_call(@last_call)

@@ -1,6 +1,8 @@
 // Parses a line into a request, and words the reply. README.md lists the commands.
+import time
 import ./calendar { Calendar, Holiday }
-import ./callee { Call, Change, Obstacle, Outcome }
+import ./callee { Call, Callee, Change, Obstacle, Outcome, Preview, When }
+import ./local_time { Instant, WallTime }
 import ./names { Address, Name, ZoneName }
 import ./office { Answer, Command, Query }
 import ./period { Period }
@@ -42,6 +44,9 @@ pub fn parse(line: [u8]) -> Request {
     ["HOLIDAYS", name, _, ..] =>
       :command(:put_calendar(parse_name(name), parse_calendar(words[2..])))
     ["FORGET", name] => :command(:remove_calendar(parse_name(name)))
+    ["SHOW", name] => :query(:settings(parse_name(name)))
+    ["PREVIEW", name, when] =>
+      :query(:preview(parse_name(name), parse_when(when) else fail Rejection.bad_time))
     ["CALLEES"] => :query(:callees)
     ["CALENDARS"] => :query(:calendars)
     ["CALENDAR", name] => :query(:calendar(parse_name(name)))
@@ -53,7 +58,7 @@ pub fn parse(line: [u8]) -> Request {
 fn is_command(word: Str) -> Bool {
   word is "ADD" | "REMOVE" | "CALLEES" | "ZONE" | "CALL" | "FOLLOW" | "DROP" | "DND"
     | "BREAKTHROUGH" | "OBSERVE" | "HOLIDAYS" | "FORGET" | "CALENDARS" | "CALENDAR" | "CAP"
-    | "DIVERT"
+    | "DIVERT" | "SHOW" | "PREVIEW"
 }
 
 fn change(callee: Str, take change: Change) -> Request {
@@ -81,6 +86,11 @@ fn parse_cap(rings: Str, seconds: Str) -> Cap? {
   }
 }
 
+fn parse_when(word: Str) -> When? {
+  if WallTime.parse(word) is some(wall) { return :local(wall) }
+  :exact(try Instant.of(try time.parse(word)))
+}
+
 fn parse_addresses(words: [Str]) -> List<Address> { words.map(word => parse_address(word)) }
 
 fn parse_address(word: Str) -> Address { Address.of(word) else fail Rejection.bad_address }
@@ -90,10 +100,43 @@ fn parse_zone(word: Str) -> ZoneName { ZoneName.of(word) else fail Rejection.bad
 pub fn answer_text(answer: Answer) -> Text {
   match answer {
     :done => "OK\n"
-    :listing(lines) => "OK {lines.size}\n" + lines.map(line => "{line}\n").join("")
+    :listing(lines) => listing_text(lines)
+    :settings(name, callee) => listing_text(settings_lines(name, callee))
+    :previewed(preview) => preview_text(preview)
     :decided(decision) => "{outcome_text(decision.outcome)}\n"
     :last_call(_) => panic("no request asks for the last call")
   }
+}
+
+fn listing_text(lines: [Text]) -> Text {
+  "OK {lines.size}\n" + lines.map(line => "{line}\n").join("")
+}
+
+// The commands that would give a new callee these settings.
+fn settings_lines(name: Name, callee: Callee) -> List<Text> {
+  var lines: List<Text> = [
+    "ZONE {name} {callee.zone_name}",
+    "CAP {name} {callee.cap.rings} {callee.cap.seconds}",
+  ]
+  if callee.divert is some(target) { lines.push("DIVERT {name} {target}") }
+  if callee.calendar is some(observed) { lines.push("OBSERVE {name} {observed}") }
+
+  breakthrough = callee.schedule.breakthrough
+  if not breakthrough.is_empty() { lines.push("BREAKTHROUGH {name} {breakthrough.join(" ")}") }
+
+  for rule in callee.schedule.rules {
+    lines.push(match rule.action {
+      :follow(devices) => "FOLLOW {name} {rule.name} {rule.period.words()} {devices.join(" ")}"
+      :do_not_disturb => "DND {name} {rule.name} {rule.period.words()}"
+    })
+  }
+
+  lines
+}
+
+fn preview_text(preview: Preview) -> Text {
+  devices = preview.route.devices.map(device => " {device}").join("")
+  "OK {time.format(preview.at)} {match_text(preview.route.matched)}{devices}\n"
 }
 
 pub fn outcome_text(outcome: Outcome) -> Text {

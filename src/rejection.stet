@@ -16,6 +16,7 @@ pub table Rejection | message: Str {
   no_calendar       | "there's no such calendar"
   observed          | "a callee still observes that calendar"
   bad_cap           | "a cap is 1 to 1000 rings in 1 to 86400 seconds"
+  bad_time          | "a time is like 2027-03-28T02:30 or 2027-03-28T02:30:00Z, in 1970 to 8999"
   too_many          | "that would go over one of the server's limits"
   too_long          | "the line is too long"
   full              | "the server has no room for another connection"
