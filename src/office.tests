@@ -1,0 +1,195 @@
+// Drives the office through the protocol's text, with no server around it.
+import time
+import tzdata
+import zone
+import ./local_time { Instant }
+import ./protocol
+
+fn run(edit office: Office, line: Str) -> Answer {
+  match protocol.parse(line) {
+    :command(command) => office.execute(command)
+    :query(query) => office.answer(query)
+    :call(call) => office.execute(:take_call(call, now_at(Moment.from_seconds(1_800_000_000))))
+  }
+}
+
+fn now_at(t: Moment) -> Now {
+  instant = Instant.of(t) else panic("out of range")
+  Now { actual: instant, steady: instant }
+}
+
+// Returns the devices that a call to ann rings.
+fn call_ann(edit office: Office, t: Moment) -> List<Text> {
+  answer = office.execute(:take_call(Call { callee: "ann", caller: "100" }, now_at(t)))
+  :decided(decision) = answer else panic("not a decision")
+  if decision.outcome is :ring(devices) { devices.map(device => "{device}") } else { [] }
+}
+
+// ## A slow model of the spec
+// It turns each day's hours into two instants with the zone library, and calls none of our code.
+
+// Each has a clock change on its date: gaps and overlaps of an hour, of half an hour, at midnight
+// and across midnight, and a day that was skipped.
+table ClockChange   | zone_name: Str        | date: Str {
+  berlin_gap        | "Europe/Berlin"       | "2027-03-28"
+  berlin_overlap    | "Europe/Berlin"       | "2027-10-31"
+  lord_howe_gap     | "Australia/Lord_Howe" | "2027-10-03"
+  lord_howe_overlap | "Australia/Lord_Howe" | "2027-04-04"
+  santiago_gap      | "America/Santiago"    | "2022-09-11"
+  santiago_overlap  | "America/Santiago"    | "2023-04-02"
+  st_johns_overlap  | "America/St_Johns"    | "2010-11-07"
+  apia_gap          | "Pacific/Apia"        | "2011-12-30"
+}
+
+type Quarter = Int where 0 <= it < 96  // Quarters of an hour since midnight.
+type Length = Int where 1 <= it < 96
+type NearbyDay = Int where -1 <= it <= 1
+
+// Hours that begin on one day near the clock change.
+data Hours { day: NearbyDay, start: Quarter, length: Length, is_quiet: Bool }
+
+fn model_instant(place: zone.Zone, date: time.Date, quarters: Int) -> Moment {
+  shown = date.start_of_day() + 15m * quarters
+  match place.to_moment(zone.LocalTime { date: time.date(shown), time: time.time_of_day(shown) }) {
+    :unique(only) => only
+    :ambiguous(earlier, _) => earlier
+    :skipped(before_jump, _) => place.next_change(before_jump) else panic("a gap has a jump")
+  }
+}
+
+fn model_devices(
+  place: zone.Zone,
+  date: time.Date,
+  rules: [Hours],
+  holiday: NearbyDay?,
+  t: Moment,
+) -> List<Text> {
+  if holiday is some(day)
+      and model_instant(place, date, day * 96) <= t < model_instant(place, date, day * 96 + 96) {
+    return ["pager"]
+  }
+
+  var devices = List<Text>()
+  for i, hours in rules {
+    start = hours.day * 96 + hours.start
+    if model_instant(place, date, start) <= t < model_instant(place, date, start + hours.length) {
+      if hours.is_quiet { return ["pager"] }
+      devices = ["desk-{i}", "mobile-{i}"]
+    }
+  }
+
+  devices
+}
+
+fn quarter_text(quarters: Int) -> Text {
+  "{(quarters / 4 % 24).zero_pad(2)}:{(quarters % 4 * 15).zero_pad(2)}"
+}
+
+test "calls around a clock change ring what the model says" (
+  change: ClockChange,
+  rules: [Hours; 3],
+  holiday: NearbyDay?,
+) {
+  set_time_limit(120s)
+  place = tzdata.load(change.zone_name) else panic("no such zone")
+  date = time.Date.parse(change.date) else panic("not a date")
+  var office = new()
+  for line in ["ADD ann {change.zone_name}", "BREAKTHROUGH ann pager"] {
+    _ = run(edit office, line)
+  }
+
+  if holiday is some(day) {
+    _ = run(edit office, "HOLIDAYS home {time.date(date.start_of_day() + 24h * day)}")
+    _ = run(edit office, "OBSERVE ann home")
+  }
+
+  for i, hours in rules {
+    weekday = zone.format("%a", date.start_of_day() + 24h * hours.day).lower_ascii()
+    words =
+      "ann r{i} {weekday} {quarter_text(hours.start)}-{quarter_text(hours.start + hours.length)}"
+    _ = run(
+      edit office,
+      if hours.is_quiet { "DND {words}" } else { "FOLLOW {words} desk-{i} mobile-{i}" },
+    )
+  }
+
+  midnight = model_instant(place, date, 0)
+  for quarter in -24..24 {
+    for t in [midnight + 15m * quarter - 1us, midnight + 15m * quarter] {
+      expect call_ann(edit office, t) == model_devices(place, date, rules, holiday, t)
+    }
+  }
+}
+
+// ## The cap
+
+type Few = Int where 1 <= it <= 4
+type Step = call | pause(seconds: Few) | set_cap(rings: Few, seconds: Few) | save_and_load
+
+test "a call rings exactly when its window has room, through changes of cap and reloads" (
+  steps: [Step],
+) {
+  var office = new(), rung = List<Moment>(), t = Moment.from_seconds(1_800_000_000)
+  var allowed = 2, window = 3s
+  for line in ["ADD ann UTC", "FOLLOW ann always daily 00:00-24:00 desk", "CAP ann 2 3"] {
+    _ = run(edit office, line)
+  }
+
+  for step in steps {
+    match step {
+      :call => {
+        has_room = rung.count(earlier => t - earlier < window) < allowed
+        expect call_ann(edit office, t).is_empty() != has_room
+        if has_room { rung.push(t) }
+      }
+      :pause(seconds) => t += 1s * seconds
+      :set_cap(rings, seconds) => {
+        _ = run(edit office, "CAP ann {rings} {seconds}")
+        allowed = rings
+        window = 1s * seconds
+      }
+      :save_and_load =>
+        office = bytes.try_decode<Office>(bytes.encode(office)) else panic("it didn't load")
+    }
+  }
+}
+
+// ## Limits and odd requests
+
+test "a full office refuses more callees and calendars, but can replace a calendar" {
+  var office = new()
+  for i in 0..max_callees { _ = run(edit office, "ADD c{i} UTC") }
+  for i in 0..max_calendars { _ = run(edit office, "HOLIDAYS c{i} 12-25") }
+  expect run(edit office, "ADD extra UTC") fails :too_many
+  expect run(edit office, "HOLIDAYS extra 12-25") fails :too_many
+  expect run(edit office, "HOLIDAYS c0{" 12-25".repeat(1001)}") fails :too_many
+  expect run(edit office, "HOLIDAYS c0{" 12-25".repeat(1000)}") is :done
+}
+
+const valid_requests: [Str] = [
+  "ADD ann Pacific/Kiritimati",
+  "HOLIDAYS de 02-29 2027-03-29",
+  "OBSERVE ann de",
+  "FOLLOW ann work fri-mon 09:00-24:00 desk mobile",
+  "DND ann night daily 22:00-07:00",
+  "CAP ann 1 86400",
+  "CALL ann 100 bo",
+  "PREVIEW ann 2027-03-28T02:30",
+  "PREVIEW ann 2027-03-28T02:30:00+01:00",
+  "SHOW ann",
+]
+
+// A panic in a command would end the whole server.
+test "a request with any byte changed is answered or rejected, and never panics" (
+  byte: u8,
+  place: u8,
+) {
+  var office = new()
+  for request in valid_requests {
+    _ = run(edit office, request)
+    var damaged = copy request.bytes
+    damaged[Int(place) % damaged.size] = byte
+    var scratch = copy office
+    _ = protocol.answer_text(run(edit scratch, damaged.utf8_lossy())) catch _ { "rejected" }
+  }
+}
