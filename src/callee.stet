@@ -3,7 +3,7 @@ import bytes { Bytes }
 import tzdata
 import zone { Zone }
 import ./calendar { Holiday }
-import ./local_time { Instant, WallTime }
+import ./local_time { Instant, SupportedWallTime }
 import ./names { Address, Name, ZoneName }
 import ./rejection { Rejection }
 import ./ring_cap { Cap, RingLog }
@@ -44,7 +44,7 @@ pub type Outcome = ring(Devices) | busy(Obstacle) | divert(Address, Obstacle)
 pub data Decision { matched: Match, outcome: Outcome }
 
 // A time on the callee's own clocks, or one that came with its offset from UTC.
-pub type When = local(WallTime) | exact(Instant)
+pub type When = local(SupportedWallTime) | exact(Instant)
 
 pub data Preview { at: Instant, route: Route }
 
@@ -85,8 +85,8 @@ pub fn Callee.preview(self, when: When, holidays: [Holiday]) -> Preview {
 
 // Says what a call would get, without counting it.
 pub fn Callee.decide(self, call: Call, now: Now, holidays: [Holiday]) -> Decision {
-  // A call rings exactly when the schedule has devices for it, the cap has room and it
-  // hasn't been here before.
+  // A call rings exactly when the schedule has devices for it, the cap has room and it hasn't
+  // been here before.
   spec wall = local_time.reached(@zone(), now.actual)
   spec scheduled = @schedule.route(wall, holidays).devices
   claim (result.outcome is :ring(_))

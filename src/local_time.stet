@@ -13,13 +13,15 @@ fn is_supported(t: Moment) -> Bool { 0 <= t.micros() < 221_845_392_000_000_000 }
 // What a clock shows, held as the Moment at which a clock on UTC shows the same.
 pub data WallTime { on_utc: Moment }
 
+pub type SupportedWallTime = WallTime where is_supported(it.on_utc)
+
 pub fn WallTime.date(self) -> time.Date { time.date(@on_utc) }
 
 // Reads a local time such as 2027-03-28T02:30, which may have seconds.
-pub fn WallTime.parse(text: Str) -> WallTime? {
+pub fn WallTime.parse(text: Str) -> SupportedWallTime? {
   (date, time_of_day) = text.cut('T')
   on_utc = (try time.Date.parse(date)).at(try time.TimeOfDay.parse(try time_of_day))
-  if is_supported(on_utc) { WallTime { on_utc } } else { none }
+  SupportedWallTime.of(WallTime { on_utc })
 }
 
 // No zone's clocks are this far from UTC (see zone.OffsetSeconds).
@@ -31,9 +33,7 @@ spec fn shown(place: Zone, t: Moment) -> Int { t.micros() + 1_000_000 * place.of
 fn offset(place: Zone, t: Moment) -> Duration { 1s * place.offset_at(t).seconds }
 
 // Returns the instant that a local time stands for.
-pub fn resolve(place: Zone, wall: WallTime) -> Moment {
-  require is_supported(wall.on_utc)
-
+pub fn resolve(place: Zone, wall: SupportedWallTime) -> Moment {
   // The clocks had always shown less before the result. So in an overlap it isn't the later
   // instant, and in a gap it's no later than the jump.
   claim every t: Moment {
@@ -88,8 +88,6 @@ pub fn reached(place: Zone, now: Instant) -> WallTime {
 
 // A schedule passes each local time exactly at the instant that the time resolves to, and never
 // goes back before it.
-pub proof fn is_reached_when_resolved(place: Zone, wall: WallTime, now: Instant) {
-  require is_supported(wall.on_utc)
-
+pub proof fn is_reached_when_resolved(place: Zone, wall: SupportedWallTime, now: Instant) {
   claim (wall.on_utc <= reached(place, now).on_utc) == (resolve(place, wall) <= now)
 }

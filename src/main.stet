@@ -1,6 +1,8 @@
 // TOKENS=name:token,... followme --listen HOST:PORT [--data DIR]
 //
 // Tells phones and trunks which devices to ring for a call. README.md has the protocol.
+must only panic explicitly
+
 import cli
 import net
 import system

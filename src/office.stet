@@ -58,6 +58,26 @@ pub fn Office.execute(edit self, command: Command) -> Answer {
   // The engine rolls nothing back, so a rejected command mustn't have changed anything.
   claim if fails { self == old self }
 
+  // A call is decided by the settings of the callee that it's for, and by their own holidays.
+  claim if command is :take_call(call, now) and (old @callees).get(call.callee) is some(callee) {
+    holidays = if callee.calendar is some(name) { (old @calendars)[name][..] } else { [] }
+    succeeds and result == :decided(callee.decide(call, now, holidays))
+  }
+
+  // Every ring is counted against its callee, and nothing else changes their count.
+  claim every name, before in old @callees {
+    if succeeds and @callees.get(name) is some(after) {
+      if command is :take_call(call, now)
+          and call.callee == name
+          and result is :decided(decision)
+          and decision.outcome is :ring(_) {
+        after.rings.has_recorded(before.rings, now.steady)
+      } else {
+        after.rings == before.rings
+      }
+    }
+  }
+
   match command {
     :add_callee(name, zone) => @add_callee(name, zone)
     :remove_callee(name) => _ = @callees.swap_remove(name) else fail Rejection.no_callee

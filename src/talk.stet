@@ -88,6 +88,9 @@ fn look_up(query: Query) -> Answer {
 // A call that's turned away is answered by a query, so a redialer costs no writes. One that would
 // ring is decided again by a command, which checks the cap and counts the ring in one step.
 fn route_call(user: Str, call: Call, clock: SteadyClock) -> Decision {
+  // No reply rings anything unless the engine has run a command for it.
+  claim if succeeds and result.outcome is :ring(_) { state_machine.execute returned _ }
+
   var decision = decision_in(look_up(:decide(call, clock.now())))
   if decision.outcome is :ring(_) {
     decision = decision_in(state_machine.execute(Engine, :take_call(call, clock.now())))
