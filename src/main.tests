@@ -226,6 +226,14 @@ test "hours that end in an overlap end the first time, and don't come back" {
   })
 }
 
+test "a call's reply doesn't wait for the requests that were sent after it" {
+  with_ann(() => {
+    set_disk_fault(:slow(1s))
+    replies = write_bytes("trunk", "CALL ann 100\n".repeat(5), 10s)
+    expect replies.bytes() == "RING desk mobile\n"
+  })
+}
+
 // ## Holidays
 
 test "a holiday is do-not-disturb from midnight to midnight, in the callee's zone" {

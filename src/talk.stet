@@ -53,6 +53,7 @@ pub fn handle_connection(
     }
 
     connection.send(reply)
+    connection.flush()  // so that it isn't held back while later requests wait for the disk
   }
 }
 
