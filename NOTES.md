@@ -20,3 +20,20 @@ SPEC.md leaves these open. Each has the answer that the program gives today.
 5. If my schedule names devices and I'm under my cap, the call rings them, in my order.
 6. A change that the server confirmed is never lost.
 7. Only I and the administrator can see or change my schedule.
+
+## Other rules
+- While the clocks repeat an hour, a schedule stays as it was at the end of the first pass.
+- Hours that lie wholly inside a gap don't happen that day.
+- A rule that's replaced keeps its place in the order. Hours that start and end at the same time are refused.
+- A yearly holiday on 02-29 falls only in leap years, and no holiday moves off a weekend.
+- A ring counts from when the call is decided, and leaves the window exactly that many seconds later.
+- A new cap counts the rings from before it was set. Removing a callee forgets theirs.
+- Setting the machine's date doesn't move a cap's window while the server runs. A restart goes by the
+  date to tell how long it has been since the last ring, and takes a date before that as no time.
+- A connection is closed after a bad token, a line that isn't a command or is too long, 10 seconds
+  of silence before it signs in, or 30 seconds over one line. Once signed in, it may stay silent.
+- Tokens are read at the start, and removing a callee doesn't revoke theirs.
+- The limits are 1,000 callees, 64 rules each, 10 different devices in a list, 300 calendars of 1,000
+  dates, caps of 1 to 1,000 rings in 1 to 86,400 seconds, and 16 KB in a line.
+- A name is 1 to 32 of `a-z 0-9 - _ .`. A device, caller or divert is 1 to 96 visible ASCII
+  characters, and is compared exactly as it's written.

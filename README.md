@@ -1,2 +1,101 @@
 # followme
-A signaling server that tells phones and trunks which devices to ring for a call. SPEC.md describes it.
+A signaling server for a small office or guest house. A phone or trunk asks it about each call, and
+is told which devices to ring and in what order, or to answer busy or divert. It goes by the
+callee's follow-me rules, do-not-disturb hours and holidays, in their own time zone, and it caps how
+often anyone is rung. It speaks a line protocol over TCP, and logs each decision to standard error.
+
+## Running it
+    stet build
+    export ADMIN=$(openssl rand -hex 16) TRUNK=$(openssl rand -hex 16)
+    TOKENS=admin:$ADMIN,trunk:$TRUNK tmp/main --listen 127.0.0.1:5070 --data data &
+
+Once it says that it's listening, set up a callee and try a call:
+
+    exec 3<> /dev/tcp/127.0.0.1/5070    # in bash
+    cat >&3 << END
+    AUTH $ADMIN
+    HOLIDAYS de 01-01 05-01 10-03 12-25 12-26 2027-03-26 2027-03-29
+    ADD ann Europe/Berlin
+    FOLLOW ann evening daily 17:00-22:00 mobile
+    FOLLOW ann work mon-fri 09:00-17:00 desk mobile
+    DND ann night daily 22:00-07:00
+    OBSERVE ann de
+    BREAKTHROUGH ann pager
+    CAP ann 5 60
+    DIVERT ann voicemail
+    PREVIEW ann 2027-03-01T10:00
+    PREVIEW ann 2027-03-28T02:30
+    CALL ann +15550100
+    END
+    head -13 <&3
+
+The previews give these lines. Berlin's clocks skip 02:30 that night.
+
+    OK 2027-03-01T09:00:00.000Z follow:work desk mobile
+    OK 2027-03-28T01:00:00.000Z dnd:night pager
+
+- There's no TLS, so keep the server on a network that you trust.
+- Zone rules are built into the program. Build it again with a newer Stet when a country changes them.
+- Stop it with SIGTERM before an upgrade. After a crash, a different build refuses the saved log.
+
+## The protocol
+A request is one line of words, and replies come in order. The first line is `AUTH token`. The
+token named `admin` may do everything. Any other may call and read calendars, and may see and change
+the settings of the callee who has the token's name.
+
+`CALL callee caller [via…]` asks about a call. `via` lists those who have already diverted or
+forwarded it, so after a divert, add that callee's name when you ask about the next one.
+
+| Reply | Meaning |
+|-|-|
+| `RING device…` | Ring these, in this order. It counts as one attempt |
+| `DIVERT target reason` | Nothing rings, and the call goes to the callee's divert |
+| `BUSY reason` | Nothing rings, and there's no divert, or the call has already been there |
+
+The reason is `dnd`, `unavailable` if no rule covers this time, `cap SECONDS` with the wait until
+the next attempt is allowed, or `loop` if the callee is in `via`, which is always `BUSY`.
+
+| A callee's settings | |
+|-|-|
+| `FOLLOW callee rule days hours device…` | Adds or replaces a rule. Of those that cover a time, the last one added wins |
+| `DND callee rule days hours` | The same for do-not-disturb, which beats every follow-me rule |
+| `DROP callee rule` | Removes a rule |
+| `BREAKTHROUGH callee [device…]` | Sets what rings during do-not-disturb and holidays |
+| `OBSERVE callee [calendar]` | Makes a calendar's holidays do-not-disturb all day, or stops that |
+| `CAP callee rings seconds` | Allows that many attempts in any window. It starts at 10 in 60 |
+| `DIVERT callee [target]` | Sets or clears the divert |
+| `ZONE callee zone` | Moves the schedule to another IANA time zone |
+| `SHOW callee` | Lists the settings, as commands |
+| `PREVIEW callee time` | Gives the instant, the rule and the devices for a local or RFC 3339 time. It ignores the cap |
+
+| The office | |
+|-|-|
+| `ADD callee zone`, `REMOVE callee`, `CALLEES` | Adds, removes and lists callees |
+| `HOLIDAYS calendar date…` | Makes or replaces a calendar. A date is `2027-03-29`, or `12-25` for every year |
+| `FORGET calendar` | Removes a calendar that nobody observes |
+| `CALENDARS`, `CALENDAR calendar` | Lists the calendars, or one's dates |
+
+Days are `daily`, or like `mon-thu,sat`. Hours are like `09:00-17:00` or `00:00-24:00`, and stop just
+before their end. `22:00-07:00` runs into the morning after each of its days.
+
+These commands reply `OK`, and a listing is `OK n` followed by n lines. Any request may get
+`ERR word explanation` (src/rejection.stet has them all), and then changes nothing, except that
+after `ERR unsure` or no reply it may have been saved.
+
+## What's proved
+- **The cap.** A call never rings while the cap's worth of counted rings is inside the window. Every
+  ring is counted, and no change of settings forgets one. Over any run of calls, in order and under
+  one cap, no window holds more rings than it allows.
+- **Do-not-disturb.** When a do-not-disturb rule or one of the callee's holidays covers the local
+  time, only their breakthrough devices ring.
+- **Gaps and overlaps.** In any zone, a local time resolves to the first instant at which the clocks
+  show it or anything later, which is the end of a gap or the earlier instant of an overlap. A
+  schedule passes that time at exactly that instant.
+- **Following.** Otherwise a call that's under the cap and isn't in a loop rings the devices of the
+  last rule that covers the time, in their order.
+- **Diverts.** A call is never diverted to its callee or to anyone in its `via`.
+
+Those are about the decision, once a request has been parsed and the clocks read. The rest is only
+tested: parsing and wording replies, the clock that caps go by, that confirmed changes and counted
+rings survive a crash or a power failure, calls that arrive together, the log, and signing in. The
+rule for who may do what is proved, but that each request goes through it is only tested.
