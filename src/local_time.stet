@@ -45,7 +45,6 @@ pub fn resolve(place: Zone, wall: SupportedWallTime) -> Moment {
 
   var start = wall.on_utc - max_offset
   loop {
-    invariant wall.on_utc - max_offset <= start <= wall.on_utc + max_offset
     invariant every t: Moment {
       if t < start { shown(place, t) < wall.on_utc.micros() }
     }
@@ -68,13 +67,10 @@ pub fn reached(place: Zone, now: Instant) -> WallTime {
 
   var start = now - 2 * max_offset, latest = now + offset(place, now)
   loop {
-    invariant now - 2 * max_offset <= start <= now
     invariant shown(place, now) <= latest.micros()
     invariant every t: Moment {
       if t < start { shown(place, t) <= latest.micros() }
     }
-
-    invariant any t: Moment { t <= now and shown(place, t) == latest.micros() }
 
     change = place.next_change(start) else break
     if change > now { break }

@@ -55,7 +55,6 @@ pub fn RingLog.wait(self, cap: Cap, now: Instant) -> Duration? {
   frees_at = @times[@times.size - cap.rings] + 1s * cap.seconds
   proof nth_latest_decides(@times, cap.rings, now.micros() - cap.seconds * 1_000_000)
   proof nth_latest_decides(@times, cap.rings, @times[@times.size - cap.rings].micros() - 1)
-  proof nth_latest_decides(@times, cap.rings, @times[@times.size - cap.rings].micros())
   if now < frees_at { frees_at - now } else { none }
 }
 
@@ -89,12 +88,13 @@ pub fn calls_that_ring(cap: Cap, calls: [Instant]) -> List<Instant> {
   for at, call in calls {
     invariant log.times == rung.last_items(max_rings) and rung.is_sorted()
     invariant rung.is_empty() or (at > 0 and rung[rung.size - 1] <= calls[at - 1])
+
+    // A call only rings once the ring that's a whole cap before it has left the window.
     invariant every i in cap.rings..rung.size {
       rung[i].micros() - rung[i - cap.rings].micros() >= cap.seconds * 1_000_000
     }
 
     if log.wait(cap, call) is none {
-      proof nth_latest_decides(log.times, cap.rings, call.micros() - cap.seconds * 1_000_000)
       log.record(call)
       rung.push(call)
     }
