@@ -95,7 +95,8 @@ after `ERR unsure` or no reply it may have been saved.
   last rule that covers the time, in their order.
 - **Diverts.** A call is never diverted to its callee or to anyone in its `via`.
 
-Those are about the decision, once a request has been parsed and the clocks read. The rest is only
-tested: parsing and wording replies, the clock that caps go by, that confirmed changes and counted
-rings survive a crash or a power failure, calls that arrive together, the log, and signing in. The
-rule for who may do what is proved, but that each request goes through it is only tested.
+Those are about the decision, given the saved settings and the time. The rest is only tested:
+parsing requests and wording replies, applying a change of settings, finding a callee's zone and
+their local date, the clock that caps go by, that confirmed changes and counted rings survive a
+crash or a power failure, calls that arrive together, the log, and signing in. The rule for who may
+do what is proved, but that each request goes through it is only tested.
