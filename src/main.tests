@@ -259,6 +259,18 @@ test "a holiday is do-not-disturb from midnight to midnight, in the callee's zon
   })
 }
 
+test "on a holiday, breakthrough devices ring even at an hour that no rule covers" {
+  with_ann(() => {
+    set_up("admin", ["HOLIDAYS de 03-01", "BREAKTHROUGH ann pager"])
+    set_clock("2027-03-01T23:00:00+01:00")
+    expect call_ann() == "BUSY unavailable"
+    set_up("admin", ["OBSERVE ann de"])
+    expect call_ann() == "RING pager"
+    expect send("admin", "PREVIEW ann 2027-03-01T23:00")
+      == "OK 2027-03-01T22:00:00.000Z holiday pager"
+  })
+}
+
 test "a calendar is shared and can be replaced, but can't be removed while it's observed" {
   with_ann(() => {
     expect rejection("admin", "OBSERVE ann de") == "no_calendar"

@@ -54,14 +54,22 @@ pub type Finding = found(Answer) | rejected(Rejection)
 
 pub fn new() -> Office { Office {} }
 
+// The holidays in the calendar that this callee observes.
+spec fn Office.holidays_of(self, callee: Callee) -> [Holiday] {
+  if callee.calendar is some(name) and @calendars.has(name) { @calendars[name][..] } else { [] }
+}
+
 pub fn Office.execute(edit self, command: Command) -> Answer {
   // The engine rolls nothing back, so a rejected command mustn't have changed anything.
   claim if fails { self == old self }
 
   // A call is decided by the settings of the callee that it's for, and by their own holidays.
-  claim if command is :take_call(call, now) and (old @callees).get(call.callee) is some(callee) {
-    holidays = if callee.calendar is some(name) { (old @calendars)[name][..] } else { [] }
-    succeeds and result == :decided(callee.decide(call, now, holidays))
+  claim if command is :take_call(call, now) {
+    if (old @callees).get(call.callee) is some(callee) {
+      succeeds and result == :decided(callee.decide(call, now, (old self).holidays_of(callee)))
+    } else {
+      fails Rejection.no_callee
+    }
   }
 
   // Every ring is counted against its callee, and nothing else changes their count.
@@ -91,6 +99,15 @@ pub fn Office.execute(edit self, command: Command) -> Answer {
 }
 
 pub fn Office.look_up(self, query: Query) -> Finding {
+  // The query decides a call just as the command would, so it turns away none that should ring.
+  claim if query is :decide(call, now) {
+    if @callees.get(call.callee) is some(callee) {
+      result == :found(:decided(callee.decide(call, now, @holidays_of(callee))))
+    } else {
+      result == :rejected(:no_callee)
+    }
+  }
+
   answer = @answer(query) catch reason { return :rejected(reason) }
   :found(answer)
 }

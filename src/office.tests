@@ -18,9 +18,12 @@ fn now_at(t: Moment) -> Now {
   Now { actual: instant, steady: instant }
 }
 
-// Returns the devices that a call to ann rings.
+// Returns the devices that a call to ann rings. The server asks a query first, which has to agree.
 fn call_ann(edit office: Office, t: Moment) -> List<Text> {
-  answer = office.execute(:take_call(Call { callee: "ann", caller: "100" }, now_at(t)))
+  call = Call { callee: "ann", caller: "100" }
+  foreseen = office.look_up(:decide(call, now_at(t)))
+  answer = office.execute(:take_call(call, now_at(t)))
+  expect foreseen == :found(answer)
   :decided(decision) = answer else panic("not a decision")
   if decision.outcome is :ring(devices) { devices.map(device => "{device}") } else { [] }
 }
