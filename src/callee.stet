@@ -50,7 +50,33 @@ pub data Preview { at: Instant, route: Route }
 
 pub fn Callee.new(zone_name: ZoneName) -> Callee { Callee { zone_name, schedule: Schedule.new() } }
 
+pub spec fn Callee.accepts(self, change: Change) -> Bool {
+  match change {
+    :put_rule(rule) => @schedule.has_room_for(rule)
+    :drop_rule(name) => @schedule.has_rule(name)
+    else => true
+  }
+}
+
+// Whether this is `before` with the one setting changed, and every other as it was.
+pub spec fn Callee.has_applied(self, before: Callee, change: Change) -> Bool {
+  @zone_name == (if change is :set_zone(name) { name } else { before.zone_name })
+    and @calendar == (if change is :observe(name) { name } else { before.calendar })
+    and @cap == (if change is :set_cap(cap) { cap } else { before.cap })
+    and @divert == (if change is :set_divert(target) { target } else { before.divert })
+    and @schedule.breakthrough
+      == (if change is :set_breakthrough(devices) { devices } else { before.schedule.breakthrough })
+    and match change {
+      :put_rule(rule) => @schedule.has_put(before.schedule, rule)
+      :drop_rule(name) => @schedule.has_dropped(before.schedule, name)
+      else => @schedule.rules == before.schedule.rules
+    }
+}
+
 pub fn Callee.apply(edit self, change: Change) {
+  claim succeeds == (old self).accepts(change)
+  claim if succeeds { @has_applied(old self, change) } else { self == old self }
+
   // No setting makes the cap forget a ring.
   claim @rings == old @rings
 
@@ -125,11 +151,15 @@ fn Callee.turn_away(self, call: Call, obstacle: Obstacle) -> Outcome {
   :divert(target, obstacle)
 }
 
+pub spec fn Callee.has_settings_of(self, other: Callee) -> Bool {
+  self == Callee { ..other, rings: @rings }
+}
+
 // Decides a call, and counts it if it rings.
 pub fn Callee.take_call(edit self, call: Call, now: Now, holidays: [Holiday]) -> Decision {
   claim result == (old self).decide(call, now, holidays)
   claim if result.outcome is :ring(_) {
-    @rings.has_recorded(old @rings, now.steady)
+    @rings.has_recorded(old @rings, now.steady) and @has_settings_of(old self)
   } else {
     self == old self
   }

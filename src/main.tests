@@ -493,6 +493,36 @@ test "a callee's settings are shown as the commands that make them, and outlast 
   })
 }
 
+test "a change of one setting leaves the others alone" {
+  with_server(() => {
+    var settings: List<Text> = [
+      "ZONE ann Europe/Berlin",
+      "CAP ann 3 120",
+      "DIVERT ann voicemail",
+      "OBSERVE ann de",
+      "BREAKTHROUGH ann pager",
+      "FOLLOW ann work daily 09:00-17:00 desk",
+      "DND ann night daily 22:00-07:00",
+    ]
+    changes: List<Text> = [
+      "ZONE ann Asia/Tokyo",
+      "CAP ann 4 30",
+      "DIVERT ann reception",
+      "OBSERVE ann jp",
+      "BREAKTHROUGH ann bedside",
+      "DND ann work mon 10:00-11:00",
+      "FOLLOW ann night sun 23:00-06:00 mobile",
+    ]
+    set_up("admin", ["ADD ann UTC", "HOLIDAYS de 12-25", "HOLIDAYS jp 01-01"])
+    for request in settings { set_up("admin", [request]) }
+    for at, change in changes {
+      set_up("admin", [change])
+      settings[at] = change
+      expect send("admin", "SHOW ann") == "OK 7\n{settings.join("\n")}"
+    }
+  })
+}
+
 test "a preview resolves a local time, and rings nothing" {
   with_ann(() => {
     set_up("admin", ["CAP ann 1 60", "DND ann night daily 22:00-02:30"])

@@ -59,6 +59,19 @@ spec fn Office.holidays_of(self, callee: Callee) -> [Holiday] {
   if callee.calendar is some(name) and @calendars.has(name) { @calendars[name][..] } else { [] }
 }
 
+spec fn Office.accepts(self, command: Command) -> Bool {
+  match command {
+    :add_callee(name, _) => not @callees.has(name) and @callees.size < 1000
+    :remove_callee(name) => @callees.has(name)
+    :change(name, :observe(some(wanted))) => @callees.has(name) and @calendars.has(wanted)
+    :change(name, change) => @callees.get(name) is some(callee) and callee.accepts(change)
+    :put_calendar(name, _) => @calendars.has(name) or @calendars.size < 300
+    :remove_calendar(name) => @calendars.has(name)
+      and every _, callee in @callees { callee.calendar != name }
+    :take_call(call, _) => @callees.has(call.callee)
+  }
+}
+
 pub fn Office.execute(edit self, command: Command) -> Answer {
   // The engine rolls nothing back, so a rejected command mustn't have changed anything.
   claim if fails { self == old self }
@@ -84,6 +97,42 @@ pub fn Office.execute(edit self, command: Command) -> Answer {
         after.rings == before.rings
       }
     }
+  }
+
+  // A command is only refused for one of the reasons that README.md and NOTES.md give.
+  claim succeeds == (old self).accepts(command)
+
+  // It does what it says to the callee that it names, and nothing to any other.
+  claim every name: Name {
+    before = (old @callees).get(name)
+    after = @callees.get(name)
+    if succeeds {
+      match command {
+        :add_callee(added, zone) if added == name => after == Callee.new(zone)
+        :remove_callee(removed) if removed == name => after is none
+        :change(changed, change) if changed == name =>
+          before is some(was) and after is some(callee) and callee.has_applied(was, change)
+        :take_call(call, _) if call.callee == name =>
+          before is some(was) and after is some(callee) and callee.has_settings_of(was)
+        else => after == before
+      }
+    }
+  }
+
+  // The same goes for calendars.
+  claim every name: Name {
+    if succeeds {
+      match command {
+        :put_calendar(put, holidays) if put == name => @calendars.get(name) == holidays
+        :remove_calendar(removed) if removed == name => not @calendars.has(name)
+        else => @calendars.get(name) == (old @calendars).get(name)
+      }
+    }
+  }
+
+  // The time that a restart carries on from is that of the last call.
+  claim if succeeds {
+    @last_call == if command is :take_call(_, now) { now } else { old @last_call }
   }
 
   match command {

@@ -23,13 +23,43 @@ pub type Match = follow(rule: Name) | do_not_disturb(rule: Name) | holiday | no_
 pub data Route { matched: Match, devices: Devices }
 
 pub type Schedule { pub readonly rules: List<Rule> = [], pub breakthrough: Devices = [] }
+  // No two rules share a name, so one that's replaced or dropped leaves no twin behind.
+  // allow(slow-guard): only our own saved data is read, and it has 64 rules at most.
+  claim every at, rule in @rules { not @rules[..at].any(earlier => earlier.name == rule.name) }
 
 pub Schedule is Bytes
 
 pub fn Schedule.new() -> Schedule { Schedule {} }
 
+pub spec fn Schedule.has_rule(self, name: Str) -> Bool { @rules.any(rule => rule.name == name) }
+
+pub spec fn Schedule.has_room_for(self, rule: Rule) -> Bool {
+  @has_rule(rule.name) or @rules.size < 64
+}
+
+// Whether these are the rules of `before`, with `rule` in the place of its namesake or else last.
+pub spec fn Schedule.has_put(self, before: Schedule, rule: Rule) -> Bool {
+  if before.has_rule(rule.name) {
+    @rules.size == before.rules.size and every at, was in before.rules {
+      @rules[at] == if was.name == rule.name { rule } else { was }
+    }
+  } else {
+    @rules == before.rules + [rule]
+  }
+}
+
+// Whether these are the rules of `before`, in their order, without the one that has this name.
+pub spec fn Schedule.has_dropped(self, before: Schedule, name: Str) -> Bool {
+  not @has_rule(name) and any at, was in before.rules {
+    was.name == name and @rules == before.rules[..at] + before.rules[at + 1..]
+  }
+}
+
 // A rule that replaces one of the same name keeps its place.
 pub fn Schedule.put_rule(edit self, take rule: Rule) {
+  claim succeeds == (old self).has_room_for(old rule)
+  claim if succeeds { @has_put(old self, old rule) }
+
   if @rules.find_where(other => other.name == rule.name) is some(at) {
     @rules[at] = rule
   } else {
@@ -39,6 +69,9 @@ pub fn Schedule.put_rule(edit self, take rule: Rule) {
 }
 
 pub fn Schedule.drop_rule(edit self, name: Str) {
+  claim succeeds == (old self).has_rule(name)
+  claim if succeeds { @has_dropped(old self, name) }
+
   at = @rules.find_where(rule => rule.name == name) else fail Rejection.no_rule
   _ = @rules.remove(at)
 }
