@@ -188,6 +188,37 @@ test "each decision is logged with its callee, rule and devices" {
   })
 }
 
+// Calls ann, and expects this reply and one line in the log.
+fn expect_logged(via: Str, rule: Str, devices: Str, reply: Str) {
+  since = checkpoint()
+  expect send("trunk", "CALL ann 100 {via}") == reply
+  [line] = since.log_lines()[..] else panic("there should be one line")
+  expect line.contains(
+    "callee=\"ann\" caller=\"100\" user=\"trunk\" rule=\"{rule}\" devices=\"{devices}\" reply=\"{reply}\""
+  )
+}
+
+test "a ring, a busy and a divert are each logged once, whatever the reason" {
+  with_ann(() => {
+    has_divert = each(false, true)
+    turned_away = if has_divert { "DIVERT voicemail" } else { "BUSY" }
+    if has_divert { set_up("admin", ["DIVERT ann voicemail"]) }
+    set_up("admin", ["CAP ann 2 60"])
+    expect_logged("", "follow:work", "desk mobile", "RING desk mobile")
+    expect_logged("ann", "follow:work", "", "BUSY loop")
+    set_up("admin", ["DROP ann work"])
+    expect_logged("", "none", "", "{turned_away} unavailable")
+    set_up("admin", ["DND ann nap daily 10:00-11:00"])
+    expect_logged("", "dnd:nap", "", "{turned_away} dnd")
+    set_up("admin", ["HOLIDAYS de 03-01", "OBSERVE ann de"])
+    expect_logged("", "holiday", "", "{turned_away} dnd")
+    set_up("admin", ["BREAKTHROUGH ann pager", "CAP ann 2 3600"])
+    expect_logged("", "holiday", "pager", "RING pager")
+    set_up("admin", ["CAP ann 1 3600"])
+    expect_logged("", "holiday", "", "{turned_away} cap 3600")
+  })
+}
+
 test "during do-not-disturb, only breakthrough devices ring" {
   with_ann(() => {
     set_up("admin", ["DND ann night daily 21:00-07:00"])
@@ -347,9 +378,14 @@ test "when trunks call at once, only as many ring as the cap allows" {
     set_up("admin", ["CAP ann 2 60"])
     trunks = ["a", "b", "c", "d"]
     for name in trunks { sign_in_as(name, "trunk") }
+    since = checkpoint()
     replies = simulate(only: [], () => tasks.map(trunks, name => send(name, "CALL ann 100")))
     expect replies.count(reply => reply == rings_ann) == 2
     expect replies.count(reply => is_capped(reply)) == 2
+
+    // The log has what each trunk was told, and not what the query first found.
+    expect since.log_lines().count(line => line.contains(`reply="RING `)) == 2
+    expect since.log_lines().count(line => line.contains(`reply="BUSY cap `)) == 2
   })
 }
 

@@ -89,8 +89,17 @@ fn look_up(query: Query) -> Answer {
 // A call that's turned away is answered by a query, so a redialer costs no writes. One that would
 // ring is decided again by a command, which checks the cap and counts the ring in one step.
 fn route_call(user: Str, call: Call, clock: SteadyClock) -> Decision {
-  // No reply rings anything unless the engine has run a command for it.
-  claim if succeeds and result.outcome is :ring(_) { state_machine.execute returned _ }
+  // No reply rings anything unless the engine has run a command for it, and gave that answer.
+  claim if succeeds and result.outcome is :ring(_) {
+    any state_machine.execute<Office, Command, Query, Answer>(_, command) returned answer {
+      command is :take_call(taken, _) and taken == call and answer == :decided(result)
+    }
+  }
+
+  // Each decision is logged once, whatever its outcome, and it's the one that the caller gets.
+  claim if succeeds {
+    log_decision(user, call, result) returned _ and logging.info.calls.size == 1
+  }
 
   var decision = decision_in(look_up(:decide(call, clock.now())))
   if decision.outcome is :ring(_) {
