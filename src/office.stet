@@ -1,5 +1,7 @@
 // All that the server saves, and the commands and queries on it. Nothing here waits or reads a
 // clock, since a restart runs the logged commands again.
+part cap_history
+
 import bytes { Bytes }
 import ./calendar { Calendar, Holiday }
 import ./callee { Call, Callee, Change, Decision, Preview, When }

@@ -4,6 +4,7 @@ import tzdata
 import zone
 import ./local_time { Instant }
 import ./protocol
+import ./ring_cap
 
 fn run(edit office: Office, line: Str) -> Answer {
   match protocol.parse(line) {
@@ -155,6 +156,36 @@ test "a call rings exactly when its window has room, through changes of cap and 
         office = bytes.try_decode<Office>(bytes.encode(office)) else panic("it didn't load")
     }
   }
+}
+
+fn call_at(second: Int) -> Command {
+  :take_call(Call { callee: "ann", caller: "100" }, now_at(Moment.from_seconds(second)))
+}
+
+fn cap_ann(rings: ring_cap.Rings, seconds: ring_cap.WindowSeconds) -> Command {
+  :change("ann", :set_cap(Cap { rings, seconds }))
+}
+
+// Returns the seconds at which the commands ring ann, who takes calls all day.
+fn seconds_rung(commands: [Command]) -> List<Int> {
+  var office = new()
+  for line in ["ADD ann UTC", "FOLLOW ann always daily 00:00-24:00 desk"] {
+    _ = run(edit office, line)
+  }
+
+  office.rings_during(commands, "ann").map(ring => ring.at.seconds())
+}
+
+test "the largest cap holds after the log has begun to drop rings" {
+  seconds = List.filled_by(4000, i => Int(i))
+  expect seconds_rung([cap_ann(1000, 1500)] + seconds.map(second => call_at(second)))
+    == seconds[..1000] + seconds[1500..2500] + seconds[3000..]
+}
+
+test "a call that reaches the office late is held to the cap, and counts toward it" {
+  expect seconds_rung([cap_ann(1, 60), call_at(100), call_at(99), call_at(160)]) == [100, 160]
+  expect seconds_rung([cap_ann(2, 60), call_at(100), call_at(99), call_at(158), call_at(160)])
+    == [100, 99, 160]
 }
 
 // ## Limits and odd requests

@@ -73,32 +73,27 @@ pub fn RingLog.record(edit self, now: Instant) {
   @times.push(at)
 }
 
-// The rule over a whole history, however much of it the log has dropped. It returns the calls that
-// ring, out of any that arrive in order.
-pub fn calls_that_ring(cap: Cap, calls: [Instant]) -> List<Instant> {
-  require calls.is_sorted()
-
-  // No window, wherever it begins, holds one ring more than the cap.
-  claim result.is_sorted()
-  claim every i in cap.rings..result.size {
-    result[i].micros() - result[i - cap.rings].micros() >= cap.seconds * 1_000_000
+// Whether the log counts all of these rings after any cutoff, as far as a cap could tell. They may
+// be in any order, and more than it keeps.
+pub spec fn RingLog.accounts_for(self, rung: [Instant]) -> Bool {
+  every cutoff: Int {
+    count_after(@times, cutoff) >= min(count_after(rung, cutoff), max_rings)
   }
+}
 
-  var log = RingLog.new(), rung = List<Instant>()
-  for at, call in calls {
-    invariant log.times == rung.last_items(max_rings) and rung.is_sorted()
-    invariant rung.is_empty() or (at > 0 and rung[rung.size - 1] <= calls[at - 1])
+pub proof fn recording_accounts_for(
+  before: RingLog,
+  after: RingLog,
+  rung: [Instant],
+  now: Instant,
+) {
+  require before.accounts_for(rung) and after.has_recorded(before, now)
 
-    // A call only rings once the ring that's a whole cap before it has left the window.
-    invariant every i in cap.rings..rung.size {
-      rung[i].micros() - rung[i - cap.rings].micros() >= cap.seconds * 1_000_000
-    }
+  claim after.accounts_for(rung + [now])
 
-    if log.wait(cap, call) is none {
-      log.record(call)
-      rung.push(call)
-    }
+  prove every cutoff: Int {
+    count_after(after.times, cutoff) >= min(count_after(before.times + [now], cutoff), max_rings)
+  } by {
+    nth_latest_decides(after.times, max_rings, cutoff)
   }
-
-  rung
 }

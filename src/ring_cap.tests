@@ -30,12 +30,6 @@ test "a ring that's recorded out of order frees nothing" {
   expect log_of([10s, 9s]).wait(Cap { rings: 1, seconds: 60 }, at(69s)) == 1s
 }
 
-test "the largest cap holds after the log has begun to drop rings" {
-  calls = List.filled_by(4000, i => at(1s * i))
-  rung = calls_that_ring(Cap { rings: max_rings, seconds: 1500 }, calls)
-  expect rung == calls[..1000] + calls[1500..2500] + calls[3000..]
-}
-
 type Few = Int where 1 <= it <= 5
 
 test "it decides as rate_limit's window does" (rings: Few, seconds: Few, gaps: [u8]) {
