@@ -43,8 +43,13 @@ pub fn resolve(place: Zone, wall: SupportedWallTime) -> Moment {
   // They've got there at the result, so it's never before a gap's end.
   claim shown(place, result) >= wall.on_utc.micros()
 
+  // The claims above are about calls that return, and every call does.
+  claim terminates
+  claim never panics
+
   var start = wall.on_utc - max_offset
   loop {
+    decreases (wall.on_utc + max_offset).micros() - start.micros()
     invariant every t: Moment {
       if t < start { shown(place, t) < wall.on_utc.micros() }
     }
@@ -65,8 +70,13 @@ pub fn reached(place: Zone, now: Instant) -> WallTime {
 
   claim any t: Moment { t <= now and shown(place, t) == result.on_utc.micros() }
 
+  // The claims above are about calls that return, and every call does.
+  claim terminates
+  claim never panics
+
   var start = now - 2 * max_offset, latest = now + offset(place, now)
   loop {
+    decreases now.micros() - start.micros()
     invariant shown(place, now) <= latest.micros()
     invariant every t: Moment {
       if t < start { shown(place, t) <= latest.micros() }
