@@ -92,6 +92,8 @@ pub fn Callee.apply(edit self, change: Change) {
 }
 
 fn Callee.zone(self) -> Zone {
+  claim tzdata.load(@zone_name) is some(named) and identical(result, named)
+
   tzdata.load(@zone_name) else panic("a ZoneName names a zone")
 }
 
@@ -101,6 +103,15 @@ fn Callee.route(self, now: Instant, holidays: [Holiday]) -> Route {
 
 // Says what the schedule gives at any time. The cap plays no part.
 pub fn Callee.preview(self, when: When, holidays: [Holiday]) -> Preview {
+  // It resolves a time by the rule for gaps and overlaps, and routes it as a call would be routed.
+  claim if succeeds {
+    result.route == @schedule.route(local_time.reached(@zone(), result.at), holidays)
+      and match when {
+        :exact(instant) => result.at == instant
+        :local(wall) => result.at == local_time.resolve(@zone(), wall)
+      }
+  }
+
   at = match when {
     :exact(instant) => instant
     :local(wall) => Instant.of(local_time.resolve(@zone(), wall)) else fail Rejection.bad_time
@@ -129,6 +140,23 @@ pub fn Callee.decide(self, call: Call, now: Now, holidays: [Holiday]) -> Decisio
   // A call is never sent to where it has already been, so a loop of diverts ends.
   claim if result.outcome is :divert(target, _) {
     @divert == target and target != call.callee and not call.via.has(target)
+  }
+
+  // Any other call that rings nothing is diverted, if there's somewhere new to send it.
+  claim if result.outcome is :busy(_) and @divert is some(target) {
+    target == call.callee or call.via.has(target) or call.via.has(call.callee)
+  }
+
+  // The rule that's logged, the reason that's given and the wait are the true ones.
+  claim result.matched == @schedule.route(wall, holidays).matched
+  claim call.via.has(call.callee) == (result.outcome == :busy(:looped))
+  claim if result.outcome is :busy(obstacle) | :divert(_, obstacle) {
+    match obstacle {
+      :looped => result.outcome is :busy(_)
+      :do_not_disturb => scheduled.is_empty() and @schedule.is_quiet(wall, holidays)
+      :unavailable => scheduled.is_empty() and not @schedule.is_quiet(wall, holidays)
+      :capped(wait) => not scheduled.is_empty() and @rings.wait(@cap, now.steady) == wait
+    }
   }
 
   Route { matched, devices } = @route(now.actual, holidays)

@@ -15,7 +15,16 @@ pub data WallTime { on_utc: Moment }
 
 pub type SupportedWallTime = WallTime where is_supported(it.on_utc)
 
-pub fn WallTime.date(self) -> time.Date { time.date(@on_utc) }
+pub fn WallTime.date(self) -> time.Date {
+  // A date lasts from one midnight until the next, for all that any zone shows at any Instant.
+  claim every t: Instant {
+    if t - max_offset <= @on_utc <= t + max_offset {
+      result.day_number() == @on_utc.micros().floor_div(86_400_000_000)
+    }
+  }
+
+  time.date(@on_utc)
+}
 
 // Reads a local time such as 2027-03-28T02:30, which may have seconds.
 pub fn WallTime.parse(text: Str) -> SupportedWallTime? {

@@ -159,6 +159,19 @@ pub fn Office.look_up(self, query: Query) -> Finding {
     }
   }
 
+  // What's shown and previewed are that callee's own settings and holidays.
+  claim if query is :settings(name) and @callees.get(name) is some(callee) {
+    result == :found(:settings(name, callee))
+  }
+
+  claim if query is :preview(name, when) and @callees.get(name) is some(callee) {
+    if callee.preview(when, @holidays_of(callee)) returns preview {
+      result == :found(:previewed(preview))
+    }
+  }
+
+  claim if query is :last_call { result == :found(:last_call(@last_call)) }
+
   answer = @answer(query) catch reason { return :rejected(reason) }
   :found(answer)
 }

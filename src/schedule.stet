@@ -99,6 +99,19 @@ pub fn Schedule.route(self, wall: WallTime, holidays: [Holiday]) -> Route {
     result.devices.is_empty()
   }
 
+  // The log and a preview name what really gave these devices.
+  claim @is_quiet(wall, holidays) == (result.matched is :holiday | :do_not_disturb(_))
+  claim match result.matched {
+    :holiday => has_holiday_on(holidays, wall.date())
+    :do_not_disturb(name) => any rule in @rules {
+      rule.name == name and rule.period.covers(wall) and rule.action is :do_not_disturb
+    }
+    :follow(name) => any rule in @rules {
+      rule.name == name and rule.period.covers(wall) and rule.action == :follow(result.devices)
+    }
+    :no_rule => not @rules.any(rule => rule.period.covers(wall))
+  }
+
   if has_holiday_on(holidays, wall.date()) {
     return Route { matched: :holiday, devices: @breakthrough }
   }
