@@ -12,6 +12,11 @@ import server/state_machine
 import ./office
 import ./talk { Engine }
 
+// No request reaches the engine except through the function that checks who may make it.
+claim never uses state_machine.execute except [talk.respond]
+claim never uses state_machine.look_up except [talk.respond, talk.resume_clock]
+claim never uses talk.respond except [talk.handle_connection]
+
 data Options is cli.Cli {
   listen: net.Address,  // where phones and trunks connect
   data: cli.File?,      // the folder that holds the schedules (data by default)

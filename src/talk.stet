@@ -36,6 +36,11 @@ pub fn handle_connection(
   tokens: config.Tokens,
   clock: SteadyClock,
 ) {
+  // Each request is made in the name that this connection signed in with.
+  claim before respond(asker, _, _) {
+    any sign_in returned name { name == asker }
+  }
+
   user = sign_in(edit connection, tokens)
     else return connection.send(protocol.rejection_text(:bad_token))
 
@@ -59,6 +64,12 @@ pub fn handle_connection(
 
 // Reads the first line, and returns the name of its token.
 fn sign_in(edit connection: listener.Connection, tokens: config.Tokens) -> Text? {
+  claim if succeeds and result is some(name) {
+    any auth_throttle.verify_token_text returned verdict {
+      verdict is :valid(valid) and valid == name
+    }
+  }
+
   connection.idle_timeout = sign_in_timeout
   connection.mark_idle()
   token = try protocol.parse_sign_in(connection.read_line(max_sign_in_size))
@@ -70,6 +81,23 @@ fn sign_in(edit connection: listener.Connection, tokens: config.Tokens) -> Text?
 }
 
 fn respond(user: Str, line: [u8], clock: SteadyClock) -> Answer {
+  // The engine only gets what this user may ask for.
+  claim before state_machine.execute<Office, Command, Query, Answer>(_, command) {
+    if command is :take_call(call, _) {
+      access.is_allowed(user, :call(call))
+    } else {
+      access.is_allowed(user, :command(command))
+    }
+  }
+
+  claim before state_machine.look_up<Office, Command, Query, Answer, Rejection, Finding>(_, query) {
+    if query is :decide(call, _) {
+      access.is_allowed(user, :call(call))
+    } else {
+      access.is_allowed(user, :query(query))
+    }
+  }
+
   request = protocol.parse(line)
   if not access.is_allowed(user, request) { fail Rejection.forbidden }
   match request {
