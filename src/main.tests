@@ -589,3 +589,30 @@ test "nobody but the administrator sees another's schedule" {
     }
   })
 }
+
+test "a refusal is the same whether or not the other callee exists" {
+  with_ann(() => {
+    sign_in("bo")
+    for request in [
+      "SHOW _",
+      "PREVIEW _ 2027-03-01T10:00",
+      "ADD _ UTC",
+      "REMOVE _",
+      "ZONE _ UTC",
+      "DROP _ work",
+      "FOLLOW _ work daily 09:00-17:00 desk",
+      "DND _ work daily 09:00-17:00",
+      "BREAKTHROUGH _ desk",
+      "OBSERVE _",
+      "OBSERVE _ de",
+      "CAP _ 1 60",
+      "DIVERT _",
+      "DIVERT _ bo",
+    ] {
+      for name in ["ann", "nobody"] {
+        expect send("bo", request.replace("_", name))
+          == "ERR forbidden this token doesn't allow that"
+      }
+    }
+  })
+}

@@ -1,6 +1,6 @@
 // All that the server saves, and the commands and queries on it. Nothing here waits or reads a
 // clock, since a restart runs the logged commands again.
-part cap_history
+part cap_history, privacy
 
 import bytes { Bytes }
 import ./calendar { Calendar, Holiday }
