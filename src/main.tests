@@ -3,7 +3,7 @@
 import tasks
 import time
 import server/scenarios {
-  checkpoint, day, kill, move_clock, power_loss, send_sigterm, set_disk_fault, start, wait,
+  checkpoint, close, day, kill, move_clock, power_loss, send_sigterm, set_disk_fault, start, wait,
   write_bytes,
 }
 
@@ -613,6 +613,193 @@ test "a refusal is the same whether or not the other callee exists" {
         expect send("bo", request.replace("_", name))
           == "ERR forbidden this token doesn't allow that"
       }
+    }
+  })
+}
+
+// ## The whole server against a model
+// The model is written from README.md, and calls none of our code. A run ends before 10:00 UTC, so
+// each place stays in one hour of one day.
+
+type Person = ann | bo
+type RuleName = first | second
+type Country = de | jp
+type Device = desk | mobile | pager
+type FewRings = Int where 1 <= it <= 3
+
+table Place | zone: Str          | hour: Int | date: Str {
+  london    | "Europe/London"    | 9         | "03-01"
+  tokyo     | "Asia/Tokyo"       | 18        | "03-01"
+  honolulu  | "Pacific/Honolulu" | 23        | "02-28"
+}
+
+table Shift | hours: Str    | start: Int | end: Int {
+  morning   | "08:00-12:00" | 8          | 12
+  daytime   | "09:00-19:00" | 9          | 19
+  evening   | "18:00-24:00" | 18         | 24
+}
+
+// A rule with no device is do-not-disturb.
+data ModelRule { name: RuleName, shift: Shift, device: Device? }
+
+type Setting =
+  | zone(Place)
+  | rule(ModelRule)
+  | drop(RuleName)
+  | breakthrough(Device?)
+  | observe(Country?)
+  | cap(FewRings)
+  | divert(Person?)
+
+type Action =
+  | set(Person, Setting)
+  | add_or_remove(Person)
+  | holiday(Country, on_date_in: Place)
+  | pause
+  | restart(is_clean: Bool)
+
+// A call follows each action.
+data Turn { action: Action, callee: Person, via: Person? }
+
+// A pause is 100 seconds and a window is 150, so a ring counts until the second pause after it.
+data ModelCallee {
+  place: Place = :london,
+  rules: List<ModelRule> = [],
+  breakthrough: Device? = none,
+  country: Country? = none,
+  cap: FewRings = 2,
+  divert: Person? = none,
+  rung_after_pauses: List<Int> = [],
+}
+
+data Model {
+  callees: Map<Person, ModelCallee> = Map(),
+  holidays: Map<Country, Text> = Map(),
+  pauses: Int = 0,
+}
+
+fn setting_line(who: Person, setting: Setting) -> Text {
+  line = match setting {
+    :zone(place) => "ZONE {who.name} {place.zone}"
+    :rule(rule) => {
+      words = "{who.name} {rule.name.name} daily {rule.shift.hours}"
+      if rule.device is some(device) { "FOLLOW {words} {device.name}" } else { "DND {words}" }
+    }
+    :drop(rule) => "DROP {who.name} {rule.name}"
+    :breakthrough(device) => "BREAKTHROUGH {who.name} {device?.name else ""}"
+    :observe(country) => "OBSERVE {who.name} {country?.name else ""}"
+    :cap(rings) => "CAP {who.name} {rings} 150"
+    :divert(target) => "DIVERT {who.name} {target?.name else ""}"
+  }
+
+  line.trim_end()
+}
+
+// Returns how the reply begins.
+fn Model.set(edit self, who: Person, setting: Setting) -> Text {
+  edit callee = @callees.get(who) else return "ERR no_callee"
+  match setting {
+    :zone(place) => callee.place = place
+    :rule(rule) => match callee.rules.find_where(other => other.name == rule.name) {
+      some(at) => callee.rules[at] = rule
+      none => callee.rules.push(rule)
+    }
+    :drop(name) => {
+      if not callee.rules.any(rule => rule.name == name) { return "ERR no_rule" }
+      callee.rules.retain(rule => rule.name != name)
+    }
+    :breakthrough(device) => callee.breakthrough = device
+    :observe(country) => callee.country = country
+    :cap(rings) => callee.cap = rings
+    :divert(target) => callee.divert = target
+  }
+
+  "OK"
+}
+
+// Returns the reply, without a cap's wait.
+fn Model.call(edit self, who: Person, via: Person?) -> Text {
+  edit callee = @callees.get(who) else return "ERR no_callee there's no such callee"
+  if via == who { return "BUSY loop" }
+
+  covering = callee.rules.filter(rule => rule.shift.start <= callee.place.hour < rule.shift.end)
+  is_holiday = callee.country is some(country) and @holidays[country] == callee.place.date
+  is_quiet = is_holiday or covering.any(rule => rule.device is none)
+  scheduled = if is_quiet { callee.breakthrough } else { covering.last()?.device }
+  has_room = callee.rung_after_pauses.count(then => @pauses - then < 2) < callee.cap
+  if scheduled is some(device) and has_room {
+    callee.rung_after_pauses.push(@pauses)
+    return "RING {device.name}"
+  }
+
+  reason = if scheduled is not none { "cap" } else if is_quiet { "dnd" } else { "unavailable" }
+  if callee.divert is some(target) and target != who and via != target {
+    "DIVERT {target.name} {reason}"
+  } else {
+    "BUSY {reason}"
+  }
+}
+
+fn Model.show(self, who: Person) -> Text {
+  callee = @callees.get(who) else return "ERR no_callee there's no such callee"
+  var settings: List<Setting> = [:zone(callee.place), :cap(callee.cap)]
+  if callee.divert is not none { settings.push(:divert(callee.divert)) }
+  if callee.country is not none { settings.push(:observe(callee.country)) }
+  if callee.breakthrough is not none { settings.push(:breakthrough(callee.breakthrough)) }
+  for rule in callee.rules { settings.push(:rule(rule)) }
+  "OK {settings.size}\n" + settings.map(setting => setting_line(who, setting)).join("\n")
+}
+
+// Does the same to the server and to the model.
+fn act(edit model: Model, action: Action) {
+  match action {
+    :set(who, setting) => {
+      expected = model.set(who, setting)
+      expect send("admin", setting_line(who, setting)).starts_with(expected)
+    }
+    :add_or_remove(who) => if model.callees.swap_remove(who) is none {
+      set_up("admin", ["ADD {who.name} Europe/London", "CAP {who.name} 2 150"])
+      model.callees[who] = ModelCallee {}
+      act(edit model, :set(who, :rule(ModelRule { name: :first, shift: :daytime, device: :desk })))
+    } else {
+      set_up("admin", ["REMOVE {who.name}"])
+    }
+    :holiday(country, place) => {
+      set_up("admin", ["HOLIDAYS {country.name} {place.date}"])
+      model.holidays[country] = place.date
+    }
+    :pause => {
+      wait(100s, jumps: 2)
+      model.pauses += 1
+    }
+    :restart(is_clean) => {
+      if is_clean { send_sigterm() } else { power_loss() }
+      close("admin")
+      start([])
+      sign_in("admin")
+    }
+  }
+}
+
+test "every reply agrees with the model, through changes and restarts" (
+  ann_settings: [Setting; 5],
+  bo_settings: [Setting; 5],
+  turns: [Turn; 16],
+) {
+  set_time_limit(120s)
+  with_server(() => {
+    var model = Model {}
+    act(edit model, :holiday(:de, :london))
+    act(edit model, :holiday(:jp, :honolulu))
+    for who in Person.all { act(edit model, :add_or_remove(who)) }
+    for setting in ann_settings { act(edit model, :set(:ann, setting)) }
+    for setting in bo_settings { act(edit model, :set(:bo, setting)) }
+
+    for turn in turns {
+      act(edit model, turn.action)
+      reply = send("admin", "CALL {turn.callee.name} 100 {turn.via?.name else ""}")
+      expect reply.trim_chars(ascii_set(" 0123456789")) == model.call(turn.callee, turn.via)
+      for who in Person.all { expect send("admin", "SHOW {who.name}") == model.show(who) }
     }
   })
 }
