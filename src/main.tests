@@ -83,6 +83,29 @@ test "a silent stranger is disconnected, and a silent user isn't" {
   })
 }
 
+test "a stranger has 10 seconds to sign in, and a user has 30 to finish a line" {
+  with_server(() => {
+    expect not write_bytes("stranger", "", 9s).is_closed()
+    expect write_bytes("stranger", "", 2s).is_closed()
+    expect not write_bytes("admin", "CALLEES", 29s).is_closed()
+    expect write_bytes("admin", "", 2s).is_closed()
+  })
+}
+
+test "a line that's too long or isn't text closes the connection, and none of it is run" {
+  with_server(() => {
+    (line, word) = each(
+      (concat(["ADD ann UTC".pad_end(16_385)]), "too_long"),
+      (concat(["ADD ann UTC ", [u8(0xff)]]), "unknown"),
+    )
+    reply = write_bytes("admin", concat([line, "\nADD bo UTC\n"]), 1s)
+    expect reply.bytes().starts_with("ERR {word} ")
+    expect reply.is_closed()
+    sign_in_as("later", "admin")
+    expect send("later", "CALLEES") == "OK 0"
+  })
+}
+
 test "a callee may change only their own settings" {
   with_server(() => {
     set_up("admin", ["ADD ann UTC", "ADD bo UTC", "ZONE bo Europe/Lisbon"])
@@ -109,6 +132,13 @@ test "a change that can't be saved is refused, and isn't seen afterward" {
     set_disk_fault(:full)
     expect rejection("admin", "ADD ann UTC") == "down"
     expect send("admin", "CALLEES") == "OK 0"
+  })
+}
+
+test "a change whose sync fails is answered as unsure" {
+  with_server(() => {
+    set_disk_fault(:error)
+    expect rejection("admin", "ADD ann UTC") == "unsure"
   })
 }
 
@@ -257,6 +287,20 @@ test "hours that end in an overlap end the first time, and don't come back" {
   })
 }
 
+test "do-not-disturb that's set between a call's query and its command still holds" {
+  with_ann(() => {
+    set_up("admin", ["BREAKTHROUGH ann pager"])
+    sign_in("ann")
+
+    // The query finds the desk, and then waits for the first change to be saved.
+    set_disk_fault(:slow(2s))
+    expect write_bytes("admin", "ADD bo UTC\n", 100ms).bytes().is_empty()
+    expect write_bytes("trunk", "CALL ann 100\n", 100ms).bytes().is_empty()
+    expect send("ann", "DND ann nap daily 10:00-11:00") == "OK"
+    expect write_bytes("trunk", "", 10s).bytes() == "RING pager\n"
+  })
+}
+
 test "a call's reply doesn't wait for the requests that were sent after it" {
   with_ann(() => {
     set_disk_fault(:slow(1s))
@@ -322,6 +366,7 @@ test "a calendar is shared and can be replaced, but can't be removed while it's 
     set_up("admin", ["OBSERVE ann", "FORGET de"])
     expect call_ann() == "RING desk mobile"
     expect rejection("trunk", "CALENDAR de") == "no_calendar"
+    expect rejection("admin", "FORGET de") == "no_calendar"
   })
 }
 
@@ -416,6 +461,21 @@ test "whatever fails, a call that rang still counts" {
     sign_in_as("later", "trunk")
     second = send("later", "CALL ann 100")
     expect is_capped(second) or (second == rings_ann and first != rings_ann)
+  })
+}
+
+test "whatever fails while trunks call at once, no more ring than the cap allows" {
+  with_ann(() => {
+    set_up("admin", ["CAP ann 2 3600"])
+    trunks = ["a", "b", "c"]
+    for name in trunks { sign_in_as(name, "trunk") }
+    var replies = simulate(() => tasks.map(trunks, name => send(name, "CALL ann 100")))
+    power_loss()
+    start([])
+    sign_in_as("later", "trunk")
+    for _ in 0..3 { replies.push(send("later", "CALL ann 100")) }
+    expect replies.count(reply => reply == rings_ann) <= 2
+    expect is_capped(replies[5])
   })
 }
 

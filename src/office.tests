@@ -200,6 +200,22 @@ test "a full office refuses more callees and calendars, but can replace a calend
   expect run(edit office, "HOLIDAYS c0{" 12-25".repeat(1000)}") is :done
 }
 
+test "names, addresses, lists and caps are accepted up to their limits, and no further" {
+  var office = new()
+  _ = run(edit office, "ADD ann UTC")
+  ten = " a b c d e f g h i j"
+  for (largest, too_large, reason) in [
+    ("ADD {"x".repeat(32)} UTC", "ADD {"x".repeat(33)} UTC", Rejection.bad_name),
+    ("DIVERT ann {"x".repeat(96)}", "DIVERT ann {"x".repeat(97)}", Rejection.bad_address),
+    ("DIVERT ann !~", "DIVERT ann é", Rejection.bad_address),
+    ("BREAKTHROUGH ann{ten}", "BREAKTHROUGH ann{ten} k", Rejection.bad_devices),
+    ("CAP ann 1000 86400", "CAP ann 1001 86400", Rejection.bad_cap),
+  ] {
+    expect run(edit office, largest) is :done
+    expect run(edit office, too_large) fails reason
+  }
+}
+
 const valid_requests: [Str] = [
   "ADD ann Pacific/Kiritimati",
   "HOLIDAYS de 02-29 2027-03-29",
