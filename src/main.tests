@@ -517,6 +517,21 @@ test "a ring under a date far in the future counts for one window after a restar
   })
 }
 
+test "a date that was set before a ring doesn't move its window after a restart" {
+  with_ann(() => {
+    set_up("admin", ["CAP ann 1 60"])
+    move_clock(day * 7 * each(1, -1))
+    expect call_ann() == rings_ann
+    if each(true, false) { send_sigterm() } else { kill() }
+    start([])
+    sign_in_as("later", "trunk")
+    wait(50s)
+    expect is_capped(send("later", "CALL ann 100"))
+    wait(10s)
+    expect send("later", "CALL ann 100") == rings_ann
+  })
+}
+
 test "the time that the server is down counts toward a wait" {
   with_ann(() => {
     set_up("admin", ["CAP ann 1 60"])

@@ -10,6 +10,13 @@ pub type SteadyClock { at_start: Moment, started: MonotonicTime }
 // Carries on from the last reading that was saved. The monotonic clock doesn't outlast a restart,
 // so only the date can say how long ago that was.
 pub fn SteadyClock.resume(last: Now?) -> SteadyClock {
+  // A restart never takes the clock back, and moves it on only as far as the date has moved.
+  claim if last is some(saved) {
+    any Clock.now returned date {
+      result.at_start == saved.steady + max(date - saved.actual, 0s)
+    }
+  }
+
   actual = Clock.now()
   at_start = if last is some(saved) {
     saved.steady + max(actual - saved.actual, 0s)
