@@ -578,6 +578,21 @@ test "a call that comes back to a callee neither rings nor counts" {
   })
 }
 
+test "a loop is seen wherever it is in a long via" {
+  with_ann(() => {
+    set_up("admin", ["DROP ann work", "DIVERT ann voicemail"])
+    others = each(0..=20)
+    for (seen, reply) in [
+      ("ann", "BUSY loop"),
+      ("voicemail", "BUSY unavailable"),
+      ("bo", "DIVERT voicemail unavailable"),
+    ] {
+      via = "{"cy ".repeat(others)}{seen}{" di".repeat(20 - others)}"
+      expect send("trunk", "CALL ann 100 {via}") == reply
+    }
+  })
+}
+
 // ## Looking at a schedule
 
 test "a callee's settings are shown as the commands that make them, and outlast a restart" {

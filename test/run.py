@@ -9,6 +9,7 @@ import socket
 import subprocess
 import time
 from concurrent.futures import ThreadPoolExecutor
+from pathlib import Path
 
 PORT = int(os.environ["PORT"])
 TOKEN = os.urandom(16).hex()
@@ -22,6 +23,7 @@ def start_server():
         env={**os.environ, "TOKENS": f"admin:{TOKEN}"},
         stdout=subprocess.PIPE,
         stderr=open("log", "a"),
+        umask=0o022,  # so that it's the server that keeps its files private
     )
     assert server.stdout.readline().startswith(b"listening on "), open("log").read()[-2000:]
     return server
@@ -99,6 +101,12 @@ def check_that_nothing_was_lost():
     assert client.ask("CALL c0 100").startswith("BUSY cap ")
 
 
+def check_that_nothing_is_exposed():
+    for path in [Path("data"), *Path("data").rglob("*")]:
+        assert path.stat().st_mode & 0o077 == 0, f"other users can get at {path}"
+    assert TOKEN not in Path("log").read_text()
+
+
 def timed(step):
     began = time.monotonic()
     result = step()
@@ -119,5 +127,6 @@ try:
 
     server.terminate()
     assert server.wait(60) == 0, "the server didn't stop cleanly"
+    check_that_nothing_is_exposed()
 finally:
     server.kill()
