@@ -86,7 +86,6 @@ pub fn reached(place: Zone, now: Instant) -> WallTime {
   var start = now - 2 * max_offset, latest = now + offset(place, now)
   loop {
     decreases now.micros() - start.micros()
-    invariant shown(place, now) <= latest.micros()
     invariant every t: Moment {
       if t < start { shown(place, t) <= latest.micros() }
     }

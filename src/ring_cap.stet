@@ -93,7 +93,5 @@ pub proof fn recording_accounts_for(
 
   prove every cutoff: Int {
     count_after(after.times, cutoff) >= min(count_after(before.times + [now], cutoff), max_rings)
-  } by {
-    nth_latest_decides(after.times, max_rings, cutoff)
   }
 }
