@@ -98,6 +98,23 @@ fn respond(user: Str, line: [u8], clock: SteadyClock) -> Answer {
     }
   }
 
+  // The answer is the one that the engine gave for this request, and a call's comes by route_call.
+  claim if succeeds {
+    any protocol.parse returned parsed {
+      match parsed {
+        :call(call) => any route_call(_, routed, _) returned decision {
+          routed == call and result == :decided(decision)
+        }
+        :command(command) => any state_machine.execute<Office, Command, Query, Answer>(
+          _, run,
+        ) returned answer {
+          run == command and result == answer
+        }
+        :query(query) => any look_up(asked) returned answer { asked == query and result == answer }
+      }
+    }
+  }
+
   request = protocol.parse(line)
   if not access.is_allowed(user, request) { fail Rejection.forbidden }
   match request {
@@ -108,6 +125,14 @@ fn respond(user: Str, line: [u8], clock: SteadyClock) -> Answer {
 }
 
 fn look_up(query: Query) -> Answer {
+  claim if succeeds {
+    any state_machine.look_up<Office, Command, Query, Answer, Rejection, Finding>(
+      _, asked,
+    ) returned finding {
+      asked == query and finding == :found(result)
+    }
+  }
+
   match state_machine.look_up(Engine, query) {
     :found(answer) => answer
     :rejected(reason) => fail reason
@@ -118,9 +143,16 @@ fn look_up(query: Query) -> Answer {
 // ring is decided again by a command, which checks the cap and counts the ring in one step.
 fn route_call(user: Str, call: Call, clock: SteadyClock) -> Decision {
   // No reply rings anything unless the engine has run a command for it, and gave that answer.
-  claim if succeeds and result.outcome is :ring(_) {
+  claim if succeeds and (result.outcome is :ring(_) or state_machine.execute called) {
     any state_machine.execute<Office, Command, Query, Answer>(_, command) returned answer {
       command is :take_call(taken, _) and taken == call and answer == :decided(result)
+    }
+  }
+
+  // Any other reply is the query's.
+  claim if succeeds and not state_machine.execute called {
+    any look_up(query) returned answer {
+      query is :decide(asked, _) and asked == call and answer == :decided(result)
     }
   }
 
