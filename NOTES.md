@@ -11,6 +11,10 @@ SPEC.md leaves these open. Each has the answer that the program gives today.
 - **What rings during do-not-disturb?** The whole breakthrough list, in its own order, for any caller.
 - **What if a ring can't be saved, as on a full disk?** The call gets an error and nothing rings,
   because a restart would forget that ring and could go over the cap.
+- **Who may ask about a call?** Any token. So a colleague who sends `CALL` learns which of my devices
+  ring now, or my divert and the reason, and uses up one of my attempts if it rings.
+- **What if the date jumps ahead between a ring and a restart?** The restart takes that as time that
+  has passed, so rings can leave the window early. It can't tell that from a long stop.
 
 ## Rules that must always hold
 1. I'm never rung more often in any window than my cap allows, even if the server restarts.
@@ -20,6 +24,8 @@ SPEC.md leaves these open. Each has the answer that the program gives today.
 5. If my schedule names devices and I'm under my cap, the call rings them, in my order.
 6. A change that the server confirmed is never lost.
 7. Only I and the administrator can see or change my schedule.
+8. Changing one of my settings leaves my others, and everyone else's, alone.
+9. Each decision about a call to me is logged once.
 
 ## Other rules
 - While the clocks repeat an hour, a schedule stays as it was at the end of the first pass.

@@ -83,20 +83,44 @@ These commands reply `OK`, and a listing is `OK n` followed by n lines. Any requ
 after `ERR unsure` or no reply it may have been saved.
 
 ## What's proved
-- **The cap.** A call never rings while the cap's worth of counted rings is inside the window. Every
-  ring is counted, and no change of settings forgets one. Over any run of calls, in order and under
-  one cap, no window holds more rings than it allows.
+- **The cap.** Over any run of commands, with changing caps and calls in any order, a call only rings
+  if fewer than the cap then in force rang in the window before it. So no window holds more rings
+  than its cap. A cap that's lowered can't undo earlier rings, and `REMOVE` starts the count again.
 - **Do-not-disturb.** When a do-not-disturb rule or one of the callee's holidays covers the local
-  time, only their breakthrough devices ring.
+  time, only their breakthrough devices ring, and they do if the cap has room and there's no loop.
 - **Gaps and overlaps.** In any zone, a local time resolves to the first instant at which the clocks
   show it or anything later, which is the end of a gap or the earlier instant of an overlap. A
-  schedule passes that time at exactly that instant.
+  schedule passes that time at exactly that instant. Working either out always ends, with no panic.
 - **Following.** Otherwise a call that's under the cap and isn't in a loop rings the devices of the
   last rule that covers the time, in their order.
-- **Diverts.** A call is never diverted to its callee or to anyone in its `via`.
+- **Diverts.** A call is never diverted to its callee or to anyone in its `via`. Apart from that and
+  loops, one that rings nothing goes to the callee's divert. Its reason and wait are the true ones.
+- **One decision.** The query that first decides a call, the command that counts it and `PREVIEW` all
+  go by the callee's own zone, rules and holidays. A call only rings on that command's answer.
+- **Changes.** A command changes the setting, callee or calendar that it names, and no other. The
+  saved state accepts any valid one within its limits, and one that it refuses changes nothing.
+- **The log.** Each call that's decided logs one line, whether it rings, is busy or is diverted.
+- **Access.** Every request is checked against the name that its connection signed in with. Nobody
+  but the administrator can change another's settings or a calendar, and apart from `CALL`, no
+  answer or refusal that they get depends on another callee.
 
-Those are about the decision, given the saved settings and the time. The rest is only tested:
-parsing requests and wording replies, applying a change of settings, finding a callee's zone and
-their local date, the clock that caps go by, that confirmed changes and counted rings survive a
-crash or a power failure, calls that arrive together, the log, and signing in. The rule for who may
-do what is proved, but that each request goes through it is only tested.
+### Where the proofs stop
+They begin with a request that has been parsed, and end with an answer that hasn't been worded. They
+take the libraries' word for each zone's offsets, for whose a token is, and that the engine runs one
+command at a time and brings the same state back after a restart. The cap is proved by the readings
+of the clock that caps go by, so a restart under a date that has jumped ahead frees rings early.
+
+### What's only tested
+- Parsing requests, and the words of replies and log lines.
+- That confirmed changes and counted rings survive a crash or a power failure.
+- Calls and changes that arrive together, and that an allowed request gets to the engine at all.
+- That the clock that caps go by keeps real time when the date is set. Where it resumes is proved.
+- That the engine is given these rules, and each call the present time.
+- Checking tokens, a connection's limits, and that the saved files are private.
+
+Generated tests also compare the whole server with a plain model through changes and restarts, and
+calls around clock changes with the zone library.
+
+### What's checked as it runs
+Names, addresses, zones, periods, caps and lists are checked as they're read from a request or from
+the disk. A call under a date before 1970 or after 8999 panics, which ends its connection.
