@@ -532,6 +532,31 @@ test "a date that was set before a ring doesn't move its window after a restart"
   })
 }
 
+test "a date that's set ahead after a ring doesn't free it at the next restart" {
+  with_ann(() => {
+    set_up("admin", ["CAP ann 1 3600"])
+    expect call_ann() == rings_ann
+    move_clock(2h)
+    send_sigterm()
+    start([])
+    sign_in_as("later", "trunk")
+    expect is_capped(send("later", "CALL ann 100"))
+  })
+}
+
+test "a date that's set back after a ring doesn't bring it back at the next restart" {
+  with_ann(() => {
+    set_up("admin", ["CAP ann 1 600"])
+    expect call_ann() == rings_ann
+    move_clock(-30m)
+    wait(20m)
+    kill()
+    start([])
+    sign_in_as("later", "trunk")
+    expect send("later", "CALL ann 100") == rings_ann
+  })
+}
+
 test "the time that the server is down counts toward a wait" {
   with_ann(() => {
     set_up("admin", ["CAP ann 1 60"])
