@@ -569,6 +569,64 @@ test "the time that the server is down counts toward a wait" {
   })
 }
 
+type Stop = shutdown | crash | power_failure
+type Hours = Int where -50_000 <= it <= 50_000
+
+type ClockStep = call | pause | set_date(Hours, extra_seconds: i8) | restart(Stop, is_long: Bool)
+
+// The time that has really passed, whatever the date says.
+fn real_time() -> Duration { Duration.from_ms(checkpoint().since) }
+
+fn stop_server(how: Stop) {
+  if how is :shutdown { return send_sigterm() }
+
+  // NOTES.md gives the server a second to notice a new date, and it then has to save it.
+  wait(2s)
+  if how is :crash { kill() } else { power_loss() }
+}
+
+// A window is 1,000 seconds and a pause is 400, so no call comes near a window's edge.
+test "a cap goes by real time, however the running server's date is set between restarts" (
+  steps: [ClockStep; 8],
+) {
+  set_time_limit(120s)
+  with_server(() => {
+    set_up("admin", ["ADD ann UTC", "FOLLOW ann always daily 00:00-24:00 desk", "CAP ann 1 1000"])
+
+    // The last ring was at some time between these two.
+    var rung_after = real_time()
+    expect send("admin", "CALL ann 100") == "RING desk"
+    var rung_before = real_time()
+
+    for step in steps[..] + [:restart(:shutdown, false), :call] {
+      match step {
+        :call => {
+          asked = real_time()
+          reply = send("admin", "CALL ann 100")
+          (shortest, longest) = (rung_after + 1000s - real_time(), rung_before + 1000s - asked)
+          if longest < 0s {
+            expect reply == "RING desk"
+            rung_after = asked
+            rung_before = real_time()
+          } else {
+            expect reply.strip_prefix("BUSY cap ")?.to_int() is some(seconds)
+              and shortest <= 1s * seconds <= longest.round_up(1s)
+          }
+        }
+        :pause => wait(400s)
+        :set_date(hours, extra_seconds) => move_clock(1h * hours + 1s * extra_seconds)
+        :restart(how, is_long) => {
+          stop_server(how)
+          if is_long { wait(400s) }
+          close("admin")
+          start([])
+          sign_in("admin")
+        }
+      }
+    }
+  })
+}
+
 // ## Diverts and loops
 
 test "with a divert, a call that rings nothing is sent on, with the reason" {
