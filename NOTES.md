@@ -13,8 +13,10 @@ SPEC.md leaves these open. Each has the answer that the program gives today.
   because a restart would forget that ring and could go over the cap.
 - **Who may ask about a call?** Any token. So a colleague who sends `CALL` learns which of my devices
   ring now, or my divert and the reason, and uses up one of my attempts if it rings.
-- **What if the date jumps ahead between a ring and a restart?** The restart takes that as time that
-  has passed, so rings can leave the window early. It can't tell that from a long stop.
+- **What if the date is put ahead while the server is down?** The restart can't tell that from a long
+  stop, so rings leave the window early, and a callee can be rung over their cap. The same goes for a
+  new date that a crash left no time to save. The alternative is to count no time while the server is
+  down, which always keeps the cap, but can leave a callee busy for up to a window after a stop.
 
 ## Rules that must always hold
 1. I'm never rung more often in any window than my cap allows, even if the server restarts.
@@ -34,8 +36,10 @@ SPEC.md leaves these open. Each has the answer that the program gives today.
 - A yearly holiday on 02-29 falls only in leap years, and no holiday moves off a weekend.
 - A ring counts from when the call is decided, and leaves the window exactly that many seconds later.
 - A new cap counts the rings from before it was set. Removing a callee forgets theirs.
-- Setting the machine's date doesn't move a cap's window while the server runs. A restart goes by the
-  date to tell how long it has been since the last ring, and takes a date before that as no time.
+- Setting the machine's date while the server runs doesn't move a cap's window, even at the next
+  restart. The server looks for a new date every second and as it stops, and saves it.
+- A restart goes by the date to tell how long it has been since the last ring or new date, and takes
+  a date before that as no time.
 - A connection is closed after a bad token, a line that isn't a command or is too long, 10 seconds
   of silence before it signs in, or 30 seconds over one line. Once signed in, it may stay silent.
 - Tokens are read at the start, and removing a callee doesn't revoke theirs.

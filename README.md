@@ -108,13 +108,14 @@ after `ERR unsure` or no reply it may have been saved.
 They begin with a request that has been parsed, and end with an answer that hasn't been worded. They
 take the libraries' word for each zone's offsets, for whose a token is, and that the engine runs one
 command at a time and brings the same state back after a restart. The cap is proved by the readings
-of the clock that caps go by, so a restart under a date that has jumped ahead frees rings early.
+of the clock that caps go by, so putting the date ahead while the server is down frees rings early.
 
 ### What's only tested
 - Parsing requests, and the words of replies and log lines.
 - That confirmed changes and counted rings survive a crash or a power failure.
 - Calls and changes that arrive together, and that an allowed request gets to the engine at all.
-- That the clock that caps go by keeps real time when the date is set. Where it resumes is proved.
+- That the clock that caps go by keeps real time when a running server's date is set, and through
+  the restarts after that.
 - That the engine is given these rules, and each call the present time.
 - Checking tokens, a connection's limits, and that the saved files are private.
 

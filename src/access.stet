@@ -21,6 +21,6 @@ pub fn is_allowed(user: Str, request: Request) -> Bool {
     :command(:add_callee(..) | :remove_callee(_) | :put_calendar(..) | :remove_calendar(_)) => false
     :query(:callees) => false
     // Only the server makes these.
-    :command(:take_call(..)) | :query(:decide(..) | :last_call) => false
+    :command(:take_call(..) | :save_reading(_)) | :query(:decide(..) | :last_reading) => false
   }
 }

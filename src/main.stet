@@ -10,11 +10,13 @@ import server/config
 import server/listener
 import server/state_machine
 import ./office
+import ./saved_clock
 import ./talk { Engine }
 
-// No request reaches the engine except through the function that checks who may make it.
-claim never uses state_machine.execute except [talk.respond]
-claim never uses state_machine.look_up except [talk.respond, talk.resume_clock]
+// No request reaches the engine except through the function that checks who may make it. The
+// only other use of it is to keep the clock.
+claim never uses state_machine.execute except [talk.respond, saved_clock.save_if_date_was_set]
+claim never uses state_machine.look_up except [talk.respond, saved_clock.last_reading]
 claim never uses talk.respond except [talk.handle_connection]
 
 data Options is cli.Cli {
@@ -23,7 +25,7 @@ data Options is cli.Cli {
 }
 
 fn serve(address: net.Address, tokens: config.Tokens) {
-  clock = talk.resume_clock()
+  clock = saved_clock.resume()
   has_listened = listener.serve(
     address.host,
     address.port,
@@ -31,7 +33,9 @@ fn serve(address: net.Address, tokens: config.Tokens) {
     port => Console.line("listening on {address.line_with_port(port)}"),
     connection => talk.handle_connection(edit connection, tokens, clock),
     talk.send_goodbye,
+    background: () => saved_clock.watch_date(clock),
   )
+  saved_clock.check_date(clock)  // in case it was set just before the shutdown
   if not has_listened { fail config.exit_error(1, "can't listen for connections") }
 }
 

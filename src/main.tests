@@ -557,6 +557,60 @@ test "a date that's set back after a ring doesn't bring it back at the next rest
   })
 }
 
+test "a start under a date that's behind doesn't free a ring once the date is put right" {
+  with_ann(() => {
+    set_up("admin", ["CAP ann 1 3600"])
+    expect call_ann() == rings_ann
+    send_sigterm()
+    move_clock(day * -7)
+    start([])
+    wait(5s)
+    if each(true, false) { send_sigterm() }
+    move_clock(day * 7)
+    start([])
+    sign_in_as("later", "trunk")
+    expect is_capped(send("later", "CALL ann 100"))
+  })
+}
+
+test "a new date that can't be saved at once is saved when the disk has room" {
+  with_ann(() => {
+    set_up("admin", ["CAP ann 1 3600"])
+    expect call_ann() == rings_ann
+    since = checkpoint()
+    set_disk_fault(:full)
+    move_clock(2h)
+    wait(10s)
+    expect since.was_logged("the clock wasn't saved")
+    set_disk_fault(:ok)
+    wait(30s)
+    kill()
+    start([])
+    sign_in_as("later", "trunk")
+    expect is_capped(send("later", "CALL ann 100"))
+  })
+}
+
+test "a server whose date keeps time writes nothing while it's idle" {
+  with_ann(() => {
+    move_clock(each(0s, 2h))
+    wait(2s)
+    since = checkpoint()
+    set_disk_fault(:full, optional: true)
+    wait(30s)
+    expect not since.was_logged("the clock wasn't saved")
+  })
+}
+
+test "a date that's out of range doesn't end the server" {
+  with_ann(() => {
+    move_clock(day * 7 * -4000)  // to 1950
+    wait(5s)
+    move_clock(day * 7 * 4000)
+    expect call_ann() == rings_ann
+  })
+}
+
 test "the time that the server is down counts toward a wait" {
   with_ann(() => {
     set_up("admin", ["CAP ann 1 60"])

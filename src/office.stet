@@ -15,14 +15,14 @@ const max_calendars = 300
 pub type Office {
   callees: Map<Name, Callee> = Map(),
   calendars: Map<Name, Calendar> = Map(),
-  last_call: Now? = none,
+  last_reading: Now? = none,  // of the clocks, for a restart to carry on from
 }
   // Nobody's holidays vanish from under them.
   claim every _, callee in @callees {
     if callee.calendar is some(name) { @calendars.has(name) }
   }
 
-pub Office is Bytes
+pub Office is Bytes { last_reading as "last_call" }
 
 pub type Command =
   | add_callee(name: Name, zone: ZoneName)
@@ -31,6 +31,7 @@ pub type Command =
   | put_calendar(name: Name, holidays: Calendar)
   | remove_calendar(name: Name)
   | take_call(call: Call, now: Now)
+  | save_reading(now: Now)
 
 pub Command is Bytes
 
@@ -41,7 +42,7 @@ pub type Query =
   | settings(callee: Name)
   | preview(callee: Name, when: When)
   | decide(call: Call, now: Now)
-  | last_call
+  | last_reading
 
 pub type Answer =
   | done
@@ -49,7 +50,7 @@ pub type Answer =
   | settings(name: Name, callee: Callee)
   | previewed(Preview)
   | decided(Decision)
-  | last_call(Now?)
+  | last_reading(Now?)
 
 // The engine doesn't let a query fail, so its rejection is a result.
 pub type Finding = found(Answer) | rejected(Rejection)
@@ -71,6 +72,7 @@ spec fn Office.accepts(self, command: Command) -> Bool {
     :remove_calendar(name) => @calendars.has(name)
       and every _, callee in @callees { callee.calendar != name }
     :take_call(call, _) => @callees.has(call.callee)
+    :save_reading(_) => true
   }
 }
 
@@ -132,9 +134,10 @@ pub fn Office.execute(edit self, command: Command) -> Answer {
     }
   }
 
-  // The time that a restart carries on from is that of the last call.
+  // The time that a restart carries on from is the last one that a command brought.
   claim if succeeds {
-    @last_call == if command is :take_call(_, now) { now } else { old @last_call }
+    @last_reading
+      == if command is :take_call(_, now) | :save_reading(now) { now } else { old @last_reading }
   }
 
   match command {
@@ -144,6 +147,7 @@ pub fn Office.execute(edit self, command: Command) -> Answer {
     :put_calendar(name, holidays) => @put_calendar(name, holidays)
     :remove_calendar(name) => @remove_calendar(name)
     :take_call(call, now) => return :decided(@take_call(call, now))
+    :save_reading(now) => @last_reading = now
   }
 
   :done
@@ -170,7 +174,7 @@ pub fn Office.look_up(self, query: Query) -> Finding {
     }
   }
 
-  claim if query is :last_call { result == :found(:last_call(@last_call)) }
+  claim if query is :last_reading { result == :found(:last_reading(@last_reading)) }
 
   answer = @answer(query) catch reason { return :rejected(reason) }
   :found(answer)
@@ -190,7 +194,7 @@ fn Office.answer(self, query: Query) -> Answer {
       :previewed(callee.preview(when, observed_holidays(@calendars, callee.calendar)))
     }
     :decide(call, now) => :decided(@decide(call, now))
-    :last_call => :last_call(@last_call)
+    :last_reading => :last_reading(@last_reading)
   }
 }
 
@@ -201,7 +205,7 @@ fn Office.decide(self, call: Call, now: Now) -> Decision {
 
 fn Office.take_call(edit self, call: Call, now: Now) -> Decision {
   edit callee = @callees.get(call.callee) else fail Rejection.no_callee
-  @last_call = now
+  @last_reading = now
   callee.take_call(call, now, observed_holidays(@calendars, callee.calendar))
 }
 

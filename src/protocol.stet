@@ -104,7 +104,7 @@ pub fn answer_text(answer: Answer) -> Text {
     :settings(name, callee) => listing_text(settings_lines(name, callee))
     :previewed(preview) => preview_text(preview)
     :decided(decision) => "{outcome_text(decision.outcome)}\n"
-    :last_call(_) => panic("no request asks for the last call")
+    :last_reading(_) => panic("no request asks for the last reading")
   }
 }
 

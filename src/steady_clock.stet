@@ -5,7 +5,10 @@ import ./local_time { Instant }
 // Schedules go by `actual`, which is the machine's date, and caps go by `steady`.
 pub data Now { actual: Instant, steady: Instant }
 
-pub type SteadyClock { at_start: Moment, started: MonotonicTime }
+// The two clocks aren't read at quite the same instant, so they never keep exactly in step.
+const max_jitter = 100ms
+
+pub type SteadyClock { at_start: Moment, date_at_start: Moment, started: MonotonicTime }
 
 // Carries on from the last reading that was saved. The monotonic clock doesn't outlast a restart,
 // so only the date can say how long ago that was.
@@ -24,13 +27,29 @@ pub fn SteadyClock.resume(last: Now?) -> SteadyClock {
     actual
   }
 
-  SteadyClock { at_start, started: Clock.monotonic() }
+  SteadyClock { at_start, date_at_start: actual, started: Clock.monotonic() }
 }
 
 pub fn SteadyClock.now(self) -> Now {
-  Now { actual: instant(Clock.now()), steady: instant(@at_start + (Clock.monotonic() - @started)) }
+  @try_now() else panic("the date is before 1970 or after 8999")
 }
 
-fn instant(t: Moment) -> Instant {
-  Instant.of(t) else panic("the date is before 1970 or after 8999")
+pub fn SteadyClock.try_now(self) -> Now? {
+  Now {
+    actual: try Instant.of(Clock.now()),
+    steady: try Instant.of(@at_start + (Clock.monotonic() - @started)),
+  }
+}
+
+// Whether the date has been set since the last saved reading, or since this clock started if that's
+// later. A date that was already wrong at the start mustn't replace a reading from when it was
+// right.
+pub fn SteadyClock.has_date_been_set(self, last: Now?, now: Now) -> Bool {
+  expected = if last is some(saved) and saved.steady > @at_start {
+    saved.actual + (now.steady - saved.steady)
+  } else {
+    @date_at_start + (now.steady - @at_start)
+  }
+
+  (now.actual - expected).abs() > max_jitter
 }

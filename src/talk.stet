@@ -25,12 +25,6 @@ pub const options: listener.Options = listener.Options {
   memory_per_connection: 64 << 10,
 }
 
-pub fn resume_clock() -> SteadyClock {
-  :found(:last_call(last)) =
-    state_machine.look_up(Engine, :last_call) else panic("that query is never rejected")
-  SteadyClock.resume(last)
-}
-
 pub fn handle_connection(
   edit connection: listener.Connection,
   tokens: config.Tokens,
