@@ -208,6 +208,16 @@ test "a malformed rule is rejected, and the old one stays" {
   })
 }
 
+test "a caller who isn't in UTF-8 is refused, and the trunk's next call still rings" {
+  with_ann(() => {
+    in_latin_1 = concat(["CALL ann M", [u8(0xfc)], "ller\n"])
+    reply = write_bytes("trunk", concat([in_latin_1, "CALL ann 100\n"]), 1s)
+    expect reply.bytes()
+      == "ERR bad_address an address is 1 to 96 visible ASCII characters\nRING desk mobile\n"
+    expect not reply.is_closed()
+  })
+}
+
 test "each decision is logged with its callee, rule and devices" {
   with_ann(() => {
     since = checkpoint()
