@@ -92,17 +92,25 @@ test "a stranger has 10 seconds to sign in, and a user has 30 to finish a line" 
   })
 }
 
-test "a line that's too long or isn't text closes the connection, and none of it is run" {
+test "a line that's too long or begins with binary closes the connection, and none of it is run" {
   with_server(() => {
     (line, word) = each(
       (concat(["ADD ann UTC".pad_end(16_385)]), "too_long"),
-      (concat(["ADD ann UTC ", [u8(0xff)]]), "unknown"),
+      (concat([[u8(0xff)], "ADD ann UTC"]), "unknown"),
     )
     reply = write_bytes("admin", concat([line, "\nADD bo UTC\n"]), 1s)
     expect reply.bytes().starts_with("ERR {word} ")
     expect reply.is_closed()
     sign_in_as("later", "admin")
     expect send("later", "CALLEES") == "OK 0"
+  })
+}
+
+test "a command with a stray byte isn't run, and its connection stays open" {
+  with_server(() => {
+    reply = write_bytes("admin", concat(["ADD ann UTC ", [u8(0xff)], "\n"]), 1s)
+    expect reply.bytes().starts_with("ERR arguments ")
+    expect send("admin", "CALLEES") == "OK 0"
   })
 }
 

@@ -243,3 +243,21 @@ test "a request with any byte changed is answered or rejected, and never panics"
     _ = protocol.answer_text(run(edit scratch, damaged.utf8_lossy())) catch _ { "rejected" }
   }
 }
+
+type HighByte = u8 where it >= 128
+
+test "a byte that isn't ASCII spoils any argument, but the line is still a command" (
+  byte: HighByte,
+) {
+  for request in valid_requests {
+    for at in request.cut(' ').0.size + 1..=request.size {
+      damaged = concat([request.bytes[..at], [byte], request.bytes[at..]])
+      _ = protocol.parse(damaged) catch reason {
+        expect reason != :unknown
+        continue
+      }
+
+      panic("it was accepted")
+    }
+  }
+}

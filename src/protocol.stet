@@ -19,7 +19,7 @@ pub fn parse_sign_in(line: [u8]) -> Text? {
 }
 
 pub fn parse(line: [u8]) -> Request {
-  text = line.utf8() else fail Rejection.unknown
+  text = line.utf8_lossy()  // Every valid word is ASCII, so a bad byte just spoils its own word.
   words = text.words().list()
   match words[..] {
     ["CALL", callee, caller, ..] => :call(Call {
