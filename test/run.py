@@ -5,6 +5,7 @@ The test runner starts this in an empty folder, and sets PROGRAM and PORT.
 """
 import datetime
 import os
+import resource
 import socket
 import subprocess
 import time
@@ -17,23 +18,29 @@ CALLEES, RULES, CALENDARS, HOLIDAYS, RINGS = 1000, 64, 300, 1000, 1000
 DEVICES = " ".join(f"{i}".ljust(96, "x") for i in range(10))
 
 
-def start_server():
-    server = subprocess.Popen(
-        [os.environ["PROGRAM"], "--listen", f"127.0.0.1:{PORT}", "--data", "data"],
+def launch(data="data", **options):
+    return subprocess.Popen(
+        [os.environ["PROGRAM"], "--listen", f"127.0.0.1:{PORT}", "--data", data],
         env={**os.environ, "TOKENS": f"admin:{TOKEN}"},
         stdout=subprocess.PIPE,
         stderr=open("log", "a"),
         umask=0o022,  # so that it's the server that keeps its files private
+        **options,
     )
+
+
+def start_server(**options):
+    server = launch(**options)
     assert server.stdout.readline().startswith(b"listening on "), open("log").read()[-2000:]
     return server
 
 
 class Client:
-    def __init__(self):
+    def __init__(self, signs_in=True):
         self.socket = socket.create_connection(("127.0.0.1", PORT), timeout=60)
         self.replies = self.socket.makefile("r")
-        self.set(f"AUTH {TOKEN}")
+        if signs_in:
+            self.set(f"AUTH {TOKEN}")
 
     def ask(self, request):
         self.socket.sendall(f"{request}\n".encode())
@@ -107,6 +114,29 @@ def check_that_nothing_is_exposed():
     assert TOKEN not in Path("log").read_text()
 
 
+def check_that_the_port_cannot_be_shared():
+    second = launch(data="other-data")
+    try:
+        assert second.wait(60) == 1
+    finally:
+        second.kill()
+
+
+def allow_few_files():
+    resource.setrlimit(resource.RLIMIT_NOFILE, (256, 256))
+
+
+def take_every_connection():
+    clients = []
+    for _ in range(256):
+        clients.append(Client(signs_in=False))
+        reply = clients[-1].ask(f"AUTH {TOKEN}")
+        if reply != "OK":
+            break
+    assert reply.startswith("ERR full "), reply
+    assert clients[0].ask("CALL c1 100") == f"RING {DEVICES}"
+
+
 def timed(step):
     began = time.monotonic()
     result = step()
@@ -128,5 +158,9 @@ try:
     server.terminate()
     assert server.wait(60) == 0, "the server didn't stop cleanly"
     check_that_nothing_is_exposed()
+
+    server = start_server(preexec_fn=allow_few_files)
+    check_that_the_port_cannot_be_shared()
+    take_every_connection()
 finally:
     server.kill()
