@@ -17,6 +17,25 @@ SPEC.md leaves these open. Each has the answer that the program gives today.
   stop, so rings leave the window early, and a callee can be rung over their cap. The same goes for a
   new date that a crash left no time to save. The alternative is to count no time while the server is
   down, which always keeps the cap, but can leave a callee busy for up to a window after a stop.
+- **May a divert name one of my own devices?** Yes. After `DIVERT ann mobile`, calls are sent to that
+  mobile during do-not-disturb and over the cap, and aren't counted. Refusing it would also refuse a
+  voicemail that's both my last device and my divert. A call can also be diverted back to its caller.
+- **Does a device belong to anyone?** No. A colleague may put my desk phone in their own rules or
+  divert, and it then rings by their hours and cap. Stopping that needs a list of who owns what.
+- **When does a ring count from?** From when the call is decided, which is before it's saved. If the
+  disk stalls for 5 seconds, that `RING` comes 5 seconds late. It can then arrive after
+  do-not-disturb has begun, or closer to the next one than the cap allows. The alternative is to
+  answer a late call with an error, though a slow network would still delay some.
+- **May one token take every connection?** Yes. A phone that opens connections and never closes them
+  can fill the server, and a trunk that reconnects then gets `ERR full`. A quota for each token would
+  stop that, but would limit the trunks too.
+- **Should removing a callee revoke their token?** It doesn't. Until `TOKENS` is changed and the server
+  restarted, it can still call, and can see and change a new callee who's given the same name.
+- **What if the caller isn't a valid address,** as with `Müller` or a long SIP URI? The call gets
+  `ERR bad_address` and nothing rings, so the trunk has to tidy it first. The caller is only used in
+  the log, so the call could go through instead.
+- **May calls go on when the log can't be written?** They do. If standard error is a pipe that isn't
+  read, lines past 1 MB are dropped, and a later line says how many. Lines carry no time of their own.
 
 ## Rules that must always hold
 1. I'm never rung more often in any window than my cap allows, even if the server restarts.
@@ -27,22 +46,23 @@ SPEC.md leaves these open. Each has the answer that the program gives today.
 6. A change that the server confirmed is never lost.
 7. Only I and the administrator can see or change my schedule.
 8. Changing one of my settings leaves my others, and everyone else's, alone.
-9. Each decision about a call to me is logged once.
+9. Each decision about a call to me is logged once, as long as the log is being read.
 
 ## Other rules
 - While the clocks repeat an hour, a schedule stays as it was at the end of the first pass.
 - Hours that lie wholly inside a gap don't happen that day.
 - A rule that's replaced keeps its place in the order. Hours that start and end at the same time are refused.
+- `FOLLOW` and `DND` rules share their names, so either replaces the other's rule of the same name.
 - A yearly holiday on 02-29 falls only in leap years, and no holiday moves off a weekend.
-- A ring counts from when the call is decided, and leaves the window exactly that many seconds later.
+- A ring leaves the window exactly that many seconds after its call was decided.
 - A new cap counts the rings from before it was set. Removing a callee forgets theirs.
 - Setting the machine's date while the server runs doesn't move a cap's window, even at the next
   restart. The server looks for a new date every second and as it stops, and saves it.
 - A restart goes by the date to tell how long it has been since the last ring or new date, and takes
   a date before that as no time.
-- A connection is closed after a bad token, a line that isn't a command or is too long, 10 seconds
-  of silence before it signs in, or 30 seconds over one line. Once signed in, it may stay silent.
-- Tokens are read at the start, and removing a callee doesn't revoke theirs.
+- A connection is closed after a bad token, a line that's too long or doesn't begin with a command
+  (even an empty one), 10 seconds of silence before it signs in, or 30 seconds over one line. Once
+  signed in, it may stay silent.
 - The limits are 1,000 callees, 64 rules each, 10 different devices in a list, 300 calendars of 1,000
   dates, caps of 1 to 1,000 rings in 1 to 86,400 seconds, and 16 KB in a line.
 - A name is 1 to 32 of `a-z 0-9 - _ .`. A device, caller or divert is 1 to 96 visible ASCII

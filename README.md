@@ -107,8 +107,15 @@ after `ERR unsure` or no reply it may have been saved.
 ### Where the proofs stop
 They begin with a request that has been parsed, and end with an answer that hasn't been worded. They
 take the libraries' word for each zone's offsets, for whose a token is, and that the engine runs one
-command at a time and brings the same state back after a restart. The cap is proved by the readings
-of the clock that caps go by, so putting the date ahead while the server is down frees rings early.
+command at a time and brings the same state back after a restart.
+
+- The cap and do-not-disturb are proved of a callee's `RING` replies. A divert, or a colleague's
+  rule, can still send a call to one of their phones.
+- They go by the time at which a call is decided. A slow disk delays the reply, so two rings can
+  come closer together than the cap allows.
+- The cap is proved by the readings of the clock that caps go by. Putting the date ahead while the
+  server is down moves that clock, and frees rings early.
+- A log line is proved to be handed to the logger, which drops it if standard error isn't read in time.
 
 ### What's only tested
 - Parsing requests, and the words of replies and log lines.
@@ -117,7 +124,7 @@ of the clock that caps go by, so putting the date ahead while the server is down
 - That the clock that caps go by keeps real time when a running server's date is set, and through
   the restarts after that.
 - That the engine is given these rules, and each call the present time.
-- Checking tokens, a connection's limits, and that the saved files are private.
+- Checking tokens, the limits on connections, and that the saved files are private.
 
 Generated tests also compare the whole server with a plain model through changes and restarts, and
 calls around clock changes with the zone library.
