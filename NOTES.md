@@ -3,34 +3,12 @@
 ## Open questions
 SPEC.md leaves these open. Each has the answer that the program gives today.
 
-- **Which protocol?** A line protocol of its own over TCP, and not SIP. As with a redirect server,
-  the phone or trunk asks where a call goes, and then rings the devices that it's given.
-- **What is one ring attempt?** One call that rings anything, however many devices it tries. A call
-  that's turned away isn't one, so a redialer can't keep a callee busy without ever ringing them.
-- **Does the cap apply to breakthrough devices?** Yes, since the spec makes no exception.
-- **What rings during do-not-disturb?** The whole breakthrough list, in its own order, for any caller.
-- **What if a ring can't be saved, as on a full disk?** The call gets an error and nothing rings,
-  because a restart would forget that ring and could go over the cap.
-- **Who may ask about a call?** Any token. So a colleague who sends `CALL` learns which of my devices
-  ring now, or my divert and the reason, and uses up one of my attempts if it rings.
-- **What if the date is put ahead while the server is down?** The restart can't tell that from a long
-  stop, so rings leave the window early, and a callee can be rung over their cap. The same goes for a
-  new date that a crash left no time to save. The alternative is to count no time while the server is
-  down, which always keeps the cap, but can leave a callee busy for up to a window after a stop.
 - **May a divert name one of my own devices?** Yes. After `DIVERT ann mobile`, calls are sent to that
   mobile during do-not-disturb and over the cap, and aren't counted. Refusing it would also refuse a
   voicemail that's both my last device and my divert. A call can also be diverted back to its caller.
-- **Does a device belong to anyone?** No. A colleague may put my desk phone in their own rules or
-  divert, and it then rings by their hours and cap. Stopping that needs a list of who owns what.
-- **When does a ring count from?** From when the call is decided, which is before it's saved. If the
-  disk stalls for 5 seconds, that `RING` comes 5 seconds late. It can then arrive after
-  do-not-disturb has begun, or closer to the next one than the cap allows. The alternative is to
-  answer a late call with an error, though a slow network would still delay some.
 - **May one token take every connection?** Yes. A phone that opens connections and never closes them
   can fill the server, and a trunk that reconnects then gets `ERR full`. A quota for each token would
   stop that, but would limit the trunks too.
-- **Should removing a callee revoke their token?** It doesn't. Until `TOKENS` is changed and the server
-  restarted, it can still call, and can see and change a new callee who's given the same name.
 - **What if the caller isn't a valid address,** as with `Müller` or a long SIP URI? The call gets
   `ERR bad_address` and nothing rings, so the trunk has to tidy it first. The caller is only used in
   the log, so the call could go through instead.
@@ -49,17 +27,34 @@ SPEC.md leaves these open. Each has the answer that the program gives today.
 9. Each decision about a call to me is logged once, as long as the log is being read.
 
 ## Other rules
+- The protocol is a line protocol of its own over TCP, and not SIP. As with a redirect server, the
+  phone or trunk asks where a call goes, and then rings the devices that it's given.
+- One ring attempt is one call that rings anything, however many devices it tries. A call that's
+  turned away isn't one, so a redialer can't keep a callee busy without ever ringing them.
+- The cap applies to breakthrough devices too.
+- During do-not-disturb the whole breakthrough list rings, in its own order, for any caller.
+- If a ring can't be saved, as on a full disk, the call gets an error and nothing rings, because a
+  restart would forget that ring and could go over the cap.
+- Any token may ask about a call. So a colleague who sends `CALL` learns which of my devices ring
+  now, or my divert and the reason, and uses up one of my attempts if it rings.
+- A colleague may put my desk phone in their own rules or divert, and it then rings by their hours
+  and cap.
+- Removing a callee doesn't revoke their token. Until `TOKENS` is changed and the server restarted,
+  it can still call, and can see and change a new callee who's given the same name.
 - While the clocks repeat an hour, a schedule stays as it was at the end of the first pass.
 - Hours that lie wholly inside a gap don't happen that day.
 - A rule that's replaced keeps its place in the order. Hours that start and end at the same time are refused.
 - `FOLLOW` and `DND` rules share their names, so either replaces the other's rule of the same name.
 - A yearly holiday on 02-29 falls only in leap years, and no holiday moves off a weekend.
-- A ring leaves the window exactly that many seconds after its call was decided.
+- A ring counts from when its call is decided, which is before it's saved, and leaves the window
+  exactly that many seconds later. If the disk stalls for 5 seconds, that `RING` comes 5 seconds
+  late. It can then arrive after do-not-disturb has begun, or closer to the next than the cap allows.
 - A new cap counts the rings from before it was set. Removing a callee forgets theirs.
 - Setting the machine's date while the server runs doesn't move a cap's window, even at the next
   restart. The server looks for a new date every second and as it stops, and saves it.
 - A restart goes by the date to tell how long it has been since the last ring or new date, and takes
-  a date before that as no time.
+  a date before that as no time. So a date that's put ahead while the server is down, or that a crash
+  left no time to save, frees rings early, and a callee can then be rung over their cap.
 - A connection is closed after a bad token, a line that's too long or doesn't begin with a command
   (even an empty one), 10 seconds of silence before it signs in, or 30 seconds over one line. Once
   signed in, it may stay silent.
