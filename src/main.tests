@@ -4,7 +4,7 @@ import tasks
 import time
 import server/scenarios {
   checkpoint, close, day, kill, move_clock, power_loss, send_sigterm, set_disk_fault, start, wait,
-  write_bytes,
+  write_bytes, write_file,
 }
 
 with scenarios
@@ -745,6 +745,93 @@ test "a loop is seen wherever it is in a long via" {
       via = "{"cy ".repeat(others)}{seen}{" di".repeat(20 - others)}"
       expect send("trunk", "CALL ann 100 {via}") == reply
     }
+  })
+}
+
+test "a callee's divert can't be one of their devices, whichever is set first" {
+  with_server(() => {
+    set_up("admin", [
+      "ADD ann UTC",
+      "FOLLOW ann all daily 00:00-24:00 desk mobile",
+      "BREAKTHROUGH ann pager",
+    ])
+    for request in ["DIVERT ann mobile", "DIVERT ann pager"] {
+      expect rejection("admin", request) == "own_device"
+    }
+
+    set_up("admin", ["DIVERT ann voicemail"])
+    shown = send("admin", "SHOW ann")
+    for request in [
+      "FOLLOW ann late sun 20:00-21:00 home voicemail",
+      "BREAKTHROUGH ann voicemail",
+    ] {
+      expect rejection("admin", request) == "own_device"
+    }
+
+    expect send("admin", "SHOW ann") == shown
+
+    // A device that's no longer named is free, and ann's divert isn't bo's.
+    set_up("admin", [
+      "FOLLOW ann all daily 00:00-24:00 desk",
+      "DIVERT ann mobile",
+      "ADD bo UTC",
+      "FOLLOW bo all daily 00:00-24:00 mobile",
+    ])
+  })
+}
+
+test "a call isn't diverted to its own caller" {
+  with_server(() => {
+    set_up("admin", ["ADD cy UTC", "DIVERT cy bo"])
+    expect send("admin", "CALL cy bo") == "BUSY unavailable"
+    expect send("admin", "CALL cy 100") == "DIVERT bo unavailable"
+  })
+}
+
+// The data folder of a build that let a divert be a device. It was given ADD ann UTC, these
+// settings and no calls, and was stopped cleanly.
+const overlapping_data: [(Str, [u8])] = embed "../test/overlapping-data/"
+const overlapping_settings = "OK 4\nZONE ann UTC\nCAP ann 1 3600\nDIVERT ann mobile\nFOLLOW ann all daily 00:00-24:00 desk mobile"
+
+fn with_overlapping_ann(scenario: fn()) {
+  with_server(() => {
+    send_sigterm()
+    close("admin")
+    for (name, contents) in overlapping_data { write_file("data/{name}", contents) }
+    start([])
+    sign_in("admin")
+    scenario()
+  })
+}
+
+test "a saved divert that's also a device is kept, but gets no calls until that ends" {
+  with_overlapping_ann(() => {
+    expect send("admin", "SHOW ann") == overlapping_settings
+    expect send("admin", "CALL ann 100") == "RING desk mobile"
+    expect send("admin", "CALL ann 100") == "BUSY cap 3600"
+    set_up("admin", ["DND ann quiet daily 00:00-24:00"])
+    expect send("admin", "CALL ann 100") == "BUSY dnd"
+    set_up("admin", ["DROP ann all"])
+    expect send("admin", "CALL ann 100") == "DIVERT mobile dnd"
+  })
+}
+
+test "while a divert is also a device, only the changes that name it are refused" {
+  with_overlapping_ann(() => {
+    for request in [
+      "DIVERT ann mobile",
+      "FOLLOW ann all daily 00:00-24:00 mobile",
+      "BREAKTHROUGH ann mobile",
+    ] {
+      expect rejection("admin", request) == "own_device"
+    }
+
+    expect send("admin", "SHOW ann") == overlapping_settings
+    set_up("admin", [
+      "FOLLOW ann late sun 20:00-21:00 home",
+      "BREAKTHROUGH ann pager",
+      each("DIVERT ann", "DIVERT ann voicemail", "FOLLOW ann all daily 00:00-24:00 desk"),
+    ])
   })
 }
 
