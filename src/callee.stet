@@ -3,7 +3,7 @@ import bytes { Bytes }
 import tzdata
 import zone { Zone }
 import ./calendar { Holiday }
-import ./local_time { Instant, SupportedWallTime }
+import ./local_time { Instant, SupportedWallTime, WallTime }
 import ./names { Address, Name, ZoneName }
 import ./rejection { Rejection }
 import ./ring_cap { Cap, RingLog }
@@ -53,9 +53,17 @@ pub fn Callee.new(zone_name: ZoneName) -> Callee { Callee { zone_name, schedule:
 pub spec fn Callee.accepts(self, change: Change) -> Bool {
   match change {
     :put_rule(rule) => @schedule.has_room_for(rule)
+      and if rule.action is :follow(devices) { devices.all(device => @divert != device) }
     :drop_rule(name) => @schedule.has_rule(name)
+    :set_breakthrough(devices) => devices.all(device => @divert != device)
+    :set_divert(some(target)) => not @schedule.has_device(target)
     else => true
   }
+}
+
+// This isn't ruled out for every Callee, because settings that an earlier build saved may overlap.
+spec fn Callee.has_overlap(self) -> Bool {
+  @divert is some(target) and @schedule.has_device(target)
 }
 
 // Whether this is `before` with the one setting changed, and every other as it was.
@@ -76,6 +84,9 @@ pub spec fn Callee.has_applied(self, before: Callee, change: Change) -> Bool {
 pub fn Callee.apply(edit self, change: Change) {
   claim succeeds == (old self).accepts(change)
   claim if succeeds { @has_applied(old self, change) } else { self == old self }
+
+  // No change, in any order, makes the divert one of the callee's devices.
+  claim if not (old self).has_overlap() { not @has_overlap() }
 
   // No setting makes the cap forget a ring.
   claim @rings == old @rings
@@ -139,12 +150,26 @@ pub fn Callee.decide(self, call: Call, now: Now, holidays: [Holiday]) -> Decisio
 
   // A call is never sent to where it has already been, so a loop of diverts ends.
   claim if result.outcome is :divert(target, _) {
-    @divert == target and target != call.callee and not call.via.has(target)
+    @divert == target
+      and target != call.callee
+      and target != call.caller
+      and not call.via.has(target)
+  }
+
+  // A divert is no way round do-not-disturb or the cap. It reaches none of the callee's devices,
+  // and so nothing that their schedule rings at any time.
+  claim if result.outcome is :divert(target, _) {
+    not @schedule.has_device(target)
+      and every time: WallTime { not @schedule.route(time, holidays).devices.has(target) }
   }
 
   // Any other call that rings nothing is diverted, if there's somewhere new to send it.
   claim if result.outcome is :busy(_) and @divert is some(target) {
-    target == call.callee or call.via.has(target) or call.via.has(call.callee)
+    target == call.callee
+      or target == call.caller
+      or @schedule.has_device(target)
+      or call.via.has(target)
+      or call.via.has(call.callee)
   }
 
   // The rule that's logged, the reason that's given and the wait are the true ones.

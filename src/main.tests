@@ -957,6 +957,7 @@ type Person = ann | bo
 type RuleName = first | second
 type Country = de | jp
 type Device = desk | mobile | pager
+type Party = ann | bo | desk | mobile | voicemail  // who may call, or be a divert
 type FewRings = Int where 1 <= it <= 3
 
 table Place | zone: Str          | hour: Int | date: Str {
@@ -981,7 +982,7 @@ type Setting =
   | breakthrough(Device?)
   | observe(Country?)
   | cap(FewRings)
-  | divert(Person?)
+  | divert(Party?)
 
 type Action =
   | set(Person, Setting)
@@ -991,7 +992,7 @@ type Action =
   | restart(is_clean: Bool)
 
 // A call follows each action.
-data Turn { action: Action, callee: Person, via: Person? }
+data Turn { action: Action, callee: Person, caller: Party, via: Person? }
 
 // A pause is 100 seconds and a window is 150, so a ring counts until the second pause after it.
 data ModelCallee {
@@ -1000,7 +1001,7 @@ data ModelCallee {
   breakthrough: Device? = none,
   country: Country? = none,
   cap: FewRings = 2,
-  divert: Person? = none,
+  divert: Party? = none,
   rung_after_pauses: List<Int> = [],
 }
 
@@ -1027,9 +1028,24 @@ fn setting_line(who: Person, setting: Setting) -> Text {
   line.trim_end()
 }
 
+fn is_same(party: Party?, device: Device?) -> Bool {
+  party is some(a) and device is some(b) and a.name == b.name
+}
+
+fn ModelCallee.would_overlap(self, setting: Setting) -> Bool {
+  match setting {
+    :rule(rule) => is_same(@divert, rule.device)
+    :breakthrough(device) => is_same(@divert, device)
+    :divert(target) =>
+      is_same(target, @breakthrough) or @rules.any(rule => is_same(target, rule.device))
+    else => false
+  }
+}
+
 // Returns how the reply begins.
 fn Model.set(edit self, who: Person, setting: Setting) -> Text {
   edit callee = @callees.get(who) else return "ERR no_callee"
+  if callee.would_overlap(setting) { return "ERR own_device" }
   match setting {
     :zone(place) => callee.place = place
     :rule(rule) => match callee.rules.find_where(other => other.name == rule.name) {
@@ -1050,7 +1066,7 @@ fn Model.set(edit self, who: Person, setting: Setting) -> Text {
 }
 
 // Returns the reply, without a cap's wait.
-fn Model.call(edit self, who: Person, via: Person?) -> Text {
+fn Model.call(edit self, who: Person, caller: Party, via: Person?) -> Text {
   edit callee = @callees.get(who) else return "ERR no_callee there's no such callee"
   if via == who { return "BUSY loop" }
 
@@ -1065,7 +1081,10 @@ fn Model.call(edit self, who: Person, via: Person?) -> Text {
   }
 
   reason = if scheduled is not none { "cap" } else if is_quiet { "dnd" } else { "unavailable" }
-  if callee.divert is some(target) and target != who and via != target {
+  if callee.divert is some(target)
+      and target != caller
+      and target.name != who.name
+      and via?.name != target.name {
     "DIVERT {target.name} {reason}"
   } else {
     "BUSY {reason}"
@@ -1129,8 +1148,9 @@ test "every reply agrees with the model, through changes and restarts" (
 
     for turn in turns {
       act(edit model, turn.action)
-      reply = send("admin", "CALL {turn.callee.name} 100 {turn.via?.name else ""}")
-      expect reply.trim_chars(ascii_set(" 0123456789")) == model.call(turn.callee, turn.via)
+      reply = send("admin", "CALL {turn.callee.name} {turn.caller.name} {turn.via?.name else ""}")
+      expect reply.trim_chars(ascii_set(" 0123456789"))
+        == model.call(turn.callee, turn.caller, turn.via)
       for who in Person.all { expect send("admin", "SHOW {who.name}") == model.show(who) }
     }
   })

@@ -33,6 +33,12 @@ pub fn Schedule.new() -> Schedule { Schedule {} }
 
 pub spec fn Schedule.has_rule(self, name: Str) -> Bool { @rules.any(rule => rule.name == name) }
 
+// Whether this is a breakthrough device or one in any follow-me rule, whatever its hours.
+pub spec fn Schedule.has_device(self, address: Address) -> Bool {
+  @breakthrough.has(address)
+    or @rules.any(rule => rule.action is :follow(devices) and devices.has(address))
+}
+
 pub spec fn Schedule.has_room_for(self, rule: Rule) -> Bool {
   @has_rule(rule.name) or @rules.size < 64
 }
