@@ -3,9 +3,6 @@
 ## Open questions
 SPEC.md leaves these open. Each has the answer that the program gives today.
 
-- **May a divert name one of my own devices?** Yes. After `DIVERT ann mobile`, calls are sent to that
-  mobile during do-not-disturb and over the cap, and aren't counted. Refusing it would also refuse a
-  voicemail that's both my last device and my divert. A call can also be diverted back to its caller.
 - **May one token take every connection?** Yes. A phone that opens connections and never closes them
   can fill the server, and a trunk that reconnects then gets `ERR full`. A quota for each token would
   stop that, but would limit the trunks too.
@@ -25,6 +22,7 @@ SPEC.md leaves these open. Each has the answer that the program gives today.
 7. Only I and the administrator can see or change my schedule.
 8. Changing one of my settings leaves my others, and everyone else's, alone.
 9. Each decision about a call to me is logged once, as long as the log is being read.
+10. A call to me is never diverted to one of my own devices, or back to its caller.
 
 ## Other rules
 - The protocol is a line protocol of its own over TCP, and not SIP. As with a redirect server, the
@@ -37,6 +35,8 @@ SPEC.md leaves these open. Each has the answer that the program gives today.
   restart would forget that ring and could go over the cap.
 - Any token may ask about a call. So a colleague who sends `CALL` learns which of my devices ring
   now, or my divert and the reason, and uses up one of my attempts if it rings.
+- `ERR own_device` is only given when a request has no other error. While saved settings overlap,
+  any change that doesn't itself name the divert as a device, or a device as the divert, is accepted.
 - A colleague may put my desk phone in their own rules or divert, and it then rings by their hours
   and cap.
 - Removing a callee doesn't revoke their token. Until `TOKENS` is changed and the server restarted,

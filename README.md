@@ -50,7 +50,7 @@ forwarded it, so after a divert, add that callee's name when you ask about the n
 |-|-|
 | `RING device…` | Ring these, in this order. It counts as one attempt |
 | `DIVERT target reason` | Nothing rings, and the call goes to the callee's divert |
-| `BUSY reason` | Nothing rings, and there's no divert, or the call has already been there |
+| `BUSY reason` | Nothing rings, and there's no divert, or it's the caller, in `via`, the callee or one of their devices |
 
 The reason is `dnd`, `unavailable` if no rule covers this time, `cap SECONDS` with the wait until
 the next attempt is allowed, or `loop` if the callee is in `via`, which is always `BUSY`.
@@ -78,6 +78,15 @@ the next attempt is allowed, or `loop` if the callee is in `via`, which is alway
 Days are `daily`, or like `mon-thu,sat`. Hours are like `09:00-17:00` or `00:00-24:00`, and stop just
 before their end. `22:00-07:00` runs into the morning after each of its days.
 
+A callee's devices are those in their breakthrough list or in any of their `FOLLOW` rules, whatever
+its hours, and their divert may not be one of them. A `DIVERT`, `FOLLOW` or `BREAKTHROUGH` that would
+make it one gets `ERR own_device`. Settings that an earlier build saved may overlap. They're kept,
+and calls get `BUSY` in place of `DIVERT` until they no longer do. The rule has limits:
+
+- The server can't tell a voicemail from a phone, so a voicemail needs two addresses to be both a
+  device and the divert.
+- A phone's other addresses aren't checked, and nor are colleagues' settings.
+
 These commands reply `OK`, and a listing is `OK n` followed by n lines. Any request may get
 `ERR word explanation` (src/rejection.stet has them all), and then changes nothing, except that
 after `ERR unsure` or no reply it may have been saved.
@@ -93,12 +102,14 @@ after `ERR unsure` or no reply it may have been saved.
   schedule passes that time at exactly that instant. Working either out always ends, with no panic.
 - **Following.** Otherwise a call that's under the cap and isn't in a loop rings the devices of the
   last rule that covers the time, in their order.
-- **Diverts.** A call is never diverted to its callee or to anyone in its `via`. Apart from that and
-  loops, one that rings nothing goes to the callee's divert. Its reason and wait are the true ones.
+- **Diverts.** A call is never diverted to its callee, one of their devices, its caller or anyone in
+  its `via`. Apart from that and loops, one that rings nothing goes to the callee's divert. Its reason
+  and wait are the true ones. No change makes a callee's divert one of their devices.
 - **One decision.** The query that first decides a call, the command that counts it and `PREVIEW` all
   go by the callee's own zone, rules and holidays. A call only rings on that command's answer.
 - **Changes.** A command changes the setting, callee or calendar that it names, and no other. The
-  saved state accepts any valid one within its limits, and one that it refuses changes nothing.
+  saved state accepts any valid one within its limits, unless it names a device as the divert or the
+  divert as a device. One that it refuses changes nothing.
 - **The log.** Each call that's decided logs one line, whether it rings, is busy or is diverted.
 - **Access.** Every request is checked against the name that its connection signed in with. Nobody
   but the administrator can change another's settings or a calendar, and apart from `CALL`, no
@@ -109,8 +120,8 @@ They begin with a request that has been parsed, and end with an answer that hasn
 take the libraries' word for each zone's offsets, for whose a token is, and that the engine runs one
 command at a time and brings the same state back after a restart.
 
-- The cap and do-not-disturb are proved of a callee's `RING` replies. A divert, or a colleague's
-  rule, can still send a call to one of their phones.
+- The cap and do-not-disturb are proved of a callee's `RING` replies. A divert to another address
+  of their phone, or a colleague's rule or divert, can still send a call to it.
 - They go by the time at which a call is decided. A slow disk delays the reply, so two rings can
   come closer together than the cap allows.
 - The cap is proved by the readings of the clock that caps go by. Putting the date ahead while the
@@ -118,7 +129,8 @@ command at a time and brings the same state back after a restart.
 - A log line is proved to be handed to the logger, which drops it if standard error isn't read in time.
 
 ### What's only tested
-- Parsing requests, and the words of replies and log lines.
+- Parsing requests, which error a refusal gives, and the words of replies and log lines.
+- That an earlier build's settings load unchanged.
 - That confirmed changes and counted rings survive a crash or a power failure.
 - Calls and changes that arrive together, and that an allowed request gets to the engine at all.
 - That the clock that caps go by keeps real time when a running server's date is set, and through

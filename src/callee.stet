@@ -91,6 +91,8 @@ pub fn Callee.apply(edit self, change: Change) {
   // No setting makes the cap forget a ring.
   claim @rings == old @rings
 
+  if change is :put_rule(rule) { @schedule.check_room_for(rule) }  // That error comes first.
+  if @would_overlap(change) { fail Rejection.own_device }
   match change {
     :set_zone(name) => @zone_name = name
     :put_rule(rule) => @schedule.put_rule(rule)
@@ -99,6 +101,16 @@ pub fn Callee.apply(edit self, change: Change) {
     :observe(name) => @calendar = name
     :set_cap(cap) => @cap = cap
     :set_divert(target) => @divert = target
+  }
+}
+
+// Whether the change names a device as the divert, or the divert as a device.
+fn Callee.would_overlap(self, change: Change) -> Bool {
+  match change {
+    :set_divert(some(target)) => @schedule.has_device(target)
+    :put_rule(Rule { action: :follow(devices), .. }) | :set_breakthrough(devices) =>
+      @divert is some(target) and devices.has(target)
+    else => false
   }
 }
 
@@ -200,7 +212,8 @@ pub fn Callee.decide(self, call: Call, now: Now, holidays: [Holiday]) -> Decisio
 
 fn Callee.turn_away(self, call: Call, obstacle: Obstacle) -> Outcome {
   target = @divert else return :busy(obstacle)
-  if target == call.callee or call.via.has(target) { return :busy(obstacle) }
+  has_been_there = target == call.callee or target == call.caller or call.via.has(target)
+  if has_been_there or @schedule.has_device(target) { return :busy(obstacle) }
   :divert(target, obstacle)
 }
 

@@ -216,6 +216,25 @@ test "names, addresses, lists and caps are accepted up to their limits, and no f
   }
 }
 
+test "any other error comes before own_device" {
+  var office = new()
+  for line in ["ADD ann UTC", "DIVERT ann voicemail"] { _ = run(edit office, line) }
+  for i in 0..64 {
+    _ = run(edit office, "FOLLOW ann r{i} daily 09:00-17:00 desk")
+  }
+
+  for (request, reason) in [
+    ("FOLLOW ann extra daily 09:00-17:00 voicemail", Rejection.too_many),
+    ("FOLLOW ann r0 daily 9-17 voicemail", Rejection.bad_period),
+    ("BREAKTHROUGH ann voicemail voicemail", Rejection.bad_devices),
+    ("BREAKTHROUGH ann voicemail é", Rejection.bad_address),
+    ("FOLLOW ann r0 daily 09:00-17:00 voicemail", Rejection.own_device),
+    ("DIVERT ann desk", Rejection.own_device),
+  ] {
+    expect run(edit office, request) fails reason
+  }
+}
+
 const valid_requests: [Str] = [
   "ADD ann Pacific/Kiritimati",
   "HOLIDAYS de 02-29 2027-03-29",

@@ -10,6 +10,7 @@ pub table Rejection | message: Str {
   forbidden         | "this token doesn't allow that"
   bad_address       | "an address is 1 to 96 visible ASCII characters"
   bad_devices       | "a list has up to 10 devices, all different"
+  own_device        | "a callee's divert can't be one of their own devices"
   bad_period        | "a period is days and hours, such as mon-fri,sun 09:00-17:00"
   no_rule           | "there's no such rule"
   bad_date          | "a holiday is a date such as 2027-03-29, or 12-25 for every year"

@@ -34,7 +34,7 @@ pub fn Schedule.new() -> Schedule { Schedule {} }
 pub spec fn Schedule.has_rule(self, name: Str) -> Bool { @rules.any(rule => rule.name == name) }
 
 // Whether this is a breakthrough device or one in any follow-me rule, whatever its hours.
-pub spec fn Schedule.has_device(self, address: Address) -> Bool {
+pub fn Schedule.has_device(self, address: Address) -> Bool {
   @breakthrough.has(address)
     or @rules.any(rule => rule.action is :follow(devices) and devices.has(address))
 }
@@ -61,15 +61,21 @@ pub spec fn Schedule.has_dropped(self, before: Schedule, name: Str) -> Bool {
   }
 }
 
+pub fn Schedule.check_room_for(self, rule: Rule) {
+  if @rules.size >= max_rules and not @rules.any(other => other.name == rule.name) {
+    fail Rejection.too_many
+  }
+}
+
 // A rule that replaces one of the same name keeps its place.
 pub fn Schedule.put_rule(edit self, take rule: Rule) {
   claim succeeds == (old self).has_room_for(old rule)
   claim if succeeds { @has_put(old self, old rule) }
 
+  @check_room_for(rule)
   if @rules.find_where(other => other.name == rule.name) is some(at) {
     @rules[at] = rule
   } else {
-    if @rules.size >= max_rules { fail Rejection.too_many }
     @rules.push(rule)
   }
 }
