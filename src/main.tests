@@ -216,13 +216,45 @@ test "a malformed rule is rejected, and the old one stays" {
   })
 }
 
-test "a caller who isn't in UTF-8 is refused, and the trunk's next call still rings" {
+test "a caller who isn't in UTF-8 rings, and so does the trunk's next call" {
   with_ann(() => {
     in_latin_1 = concat(["CALL ann M", [u8(0xfc)], "ller\n"])
+    since = checkpoint()
     reply = write_bytes("trunk", concat([in_latin_1, "CALL ann 100\n"]), 1s)
-    expect reply.bytes()
-      == "ERR bad_address an address is 1 to 96 visible ASCII characters\nRING desk mobile\n"
+    expect reply.bytes() == "RING desk mobile\nRING desk mobile\n"
     expect not reply.is_closed()
+    expect since.was_logged(`caller="M%FCller"`)
+  })
+}
+
+test "an odd or long caller rings, and is logged as it was tidied" {
+  with_ann(() => {
+    for (caller, tidied) in [
+      ("Müller", "M%C3%BCller"),
+      ("M%C3%BCller", "M%C3%BCller"),
+      ("{"a".repeat(95)}ü", "{"a".repeat(95)}%"),
+      ("sip:{"1".repeat(92)}@example.com", "sip:{"1".repeat(92)}"),
+    ] {
+      since = checkpoint()
+      expect send("trunk", "CALL ann {caller}") == "RING desk mobile"
+      expect since.was_logged("caller=\"{tidied}\" ")
+    }
+  })
+}
+
+test "an odd word in a via is ignored, but is refused in a setting" {
+  with_ann(() => {
+    expect send("trunk", "CALL ann 100 Müller") == "RING desk mobile"
+    expect send("trunk", "CALL ann 100 Müller ann") == "BUSY loop"
+    expect rejection("admin", "DIVERT ann Müller") == "bad_address"
+  })
+}
+
+test "a divert is compared with the tidied caller, and with no tidied via" {
+  with_ann(() => {
+    set_up("admin", ["DROP ann work", "DIVERT ann M%C3%BCller"])
+    expect send("trunk", "CALL ann Müller") == "BUSY unavailable"
+    expect send("trunk", "CALL ann 100 Müller") == "DIVERT M%C3%BCller unavailable"
   })
 }
 
