@@ -265,11 +265,12 @@ test "a request with any byte changed is answered or rejected, and never panics"
 
 type HighByte = u8 where it >= 128
 
-test "a byte that isn't ASCII spoils any argument, but the line is still a command" (
+test "a byte that isn't ASCII spoils a callee or a setting, but the line is still a command" (
   byte: HighByte,
 ) {
   for request in valid_requests {
-    for at in request.cut(' ').0.size + 1..=request.size {
+    last = if request.starts_with("CALL ") { "CALL ann".size } else { request.size }
+    for at in request.cut(' ').0.size + 1..=last {
       damaged = concat([request.bytes[..at], [byte], request.bytes[at..]])
       _ = protocol.parse(damaged) catch reason {
         expect reason != :unknown
@@ -277,6 +278,60 @@ test "a byte that isn't ASCII spoils any argument, but the line is still a comma
       }
 
       panic("it was accepted")
+    }
+  }
+}
+
+// ## Callers
+
+// Any byte but those that end a word.
+type WordByte = u8 where it is not ' ' | '\t' | '\n' | '\r' | 0x0c
+type Padding = Int where 0 <= it <= 100
+
+// The padding brings the other bytes up to the longest address, and past it.
+data Word { padding: Padding, first: WordByte, rest: List<WordByte> }
+
+fn Word.bytes(self) -> List<u8> {
+  concat(["a".repeat(@padding), [u8(@first)], @rest.map(byte => u8(byte))])
+}
+
+fn model_caller(word: [u8]) -> List<u8> {
+  digits = "0123456789ABCDEF"
+  var tidied = List<u8>()
+  for byte in word {
+    if 33 <= byte <= 126 {
+      tidied.push(byte)
+    } else {
+      tidied.extend(['%', digits[Int(byte) / 16], digits[Int(byte) % 16]])
+    }
+  }
+
+  tidied.truncate(96)
+  tidied
+}
+
+fn expect_call_from(caller: [u8], via: [List<u8>]) {
+  line = concat(["CALL ann ", caller, " ", via.join(" ")])
+  :call(call) = protocol.parse(line) else panic("not a call")
+  expect call.callee == "ann"
+  expect call.caller.bytes == model_caller(caller)
+  expect call.via.map(address => copy address.bytes)
+    == via.filter(word => word.size <= 96 and word.all(byte => 33 <= byte <= 126))
+}
+
+test "any words make a call, with the caller tidied and the valid ones as its via" (
+  caller: Word,
+  via: [Word],
+) {
+  expect_call_from(caller.bytes(), via.map(word => word.bytes()))
+}
+
+test "every byte is tidied or kept, wherever the cut falls" {
+  for byte in 0..256 {
+    first = WordByte.of(u8(byte)) else continue
+    for padding in [0, 93, 94, 95, 96] {
+      word = Word { padding, first, rest: [] }.bytes()
+      expect_call_from(word, [word, copy "bo".bytes])
     }
   }
 }

@@ -19,6 +19,12 @@ pub fn parse_sign_in(line: [u8]) -> Text? {
 }
 
 pub fn parse(line: [u8]) -> Request {
+  // No call is refused for how its caller, or anyone in its via, is spelled.
+  claim if line.utf8_lossy().words().list()[..] is ["CALL", callee, _, ..]
+      and Name.of(callee) is some(name) {
+    succeeds and result is :call(call) and call.callee == name
+  }
+
   text = line.utf8_lossy()  // Every valid word is ASCII, so a bad byte just spoils its own word.
   words = text.words().list()
   match words[..] {
