@@ -6,9 +6,6 @@ SPEC.md leaves these open. Each has the answer that the program gives today.
 - **May one token take every connection?** Yes. A phone that opens connections and never closes them
   can fill the server, and a trunk that reconnects then gets `ERR full`. A quota for each token would
   stop that, but would limit the trunks too.
-- **What if the caller isn't a valid address,** as with `Müller` or a long SIP URI? The call gets
-  `ERR bad_address` and nothing rings, so the trunk has to tidy it first. The caller is only used in
-  the log, so the call could go through instead.
 - **May calls go on when the log can't be written?** They do. If standard error is a pipe that isn't
   read, lines past 1 MB are dropped, and a later line says how many. Lines carry no time of their own.
 
@@ -23,6 +20,7 @@ SPEC.md leaves these open. Each has the answer that the program gives today.
 8. Changing one of my settings leaves my others, and everyone else's, alone.
 9. Each decision about a call to me is logged once, as long as the log is being read.
 10. A call to me is never diverted to one of my own devices, or back to its caller.
+11. No call that fits in a line gets an error because of how its caller is spelled.
 
 ## Other rules
 - The protocol is a line protocol of its own over TCP, and not SIP. As with a redirect server, the
@@ -60,5 +58,7 @@ SPEC.md leaves these open. Each has the answer that the program gives today.
   signed in, it may stay silent.
 - The limits are 1,000 callees, 64 rules each, 10 different devices in a list, 300 calendars of 1,000
   dates, caps of 1 to 1,000 rings in 1 to 86,400 seconds, and 16 KB in a line.
-- A name is 1 to 32 of `a-z 0-9 - _ .`. A device, caller or divert is 1 to 96 visible ASCII
-  characters, and is compared exactly as it's written.
+- A name is 1 to 32 of `a-z 0-9 - _ .`. An address is 1 to 96 visible ASCII characters, and is
+  compared exactly as it's written. A device or a divert has to be one.
+- A space, tab, carriage return or form feed ends a caller, as it does any word, and what follows is
+  the `via`. A `CALL` with no caller at all gets `ERR arguments`.

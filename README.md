@@ -46,6 +46,11 @@ the settings of the callee who has the token's name.
 `CALL callee caller [via…]` asks about a call. `via` lists those who have already diverted or
 forwarded it, so after a divert, add that callee's name when you ask about the next one.
 
+Any word will do for a caller. Each byte that isn't visible ASCII becomes `%` and two upper-case hex
+digits, and the first 96 characters are kept, even if that cuts an escape. So `Müller` is
+`M%C3%BCller`, in the log and when it's compared with a divert. A word in `via` that isn't a valid
+address is ignored.
+
 | Reply | Meaning |
 |-|-|
 | `RING device…` | Ring these, in this order. It counts as one attempt |
@@ -105,6 +110,8 @@ after `ERR unsure` or no reply it may have been saved.
 - **Diverts.** A call is never diverted to its callee, one of their devices, its caller or anyone in
   its `via`. Apart from that and loops, one that rings nothing goes to the callee's divert. Its reason
   and wait are the true ones. No change makes a callee's divert one of their devices.
+- **Callers.** A `CALL` with a valid callee's name and any caller and `via` is never refused as
+  malformed. Tidying leaves a valid address as it is.
 - **One decision.** The query that first decides a call, the command that counts it and `PREVIEW` all
   go by the callee's own zone, rules and holidays. A call only rings on that command's answer.
 - **Changes.** A command changes the setting, callee or calendar that it names, and no other. The
@@ -116,9 +123,9 @@ after `ERR unsure` or no reply it may have been saved.
   answer or refusal that they get depends on another callee.
 
 ### Where the proofs stop
-They begin with a request that has been parsed, and end with an answer that hasn't been worded. They
-take the libraries' word for each zone's offsets, for whose a token is, and that the engine runs one
-command at a time and brings the same state back after a restart.
+Apart from the one about callers, they begin with a request that has been parsed. They end with an
+answer that hasn't been worded. They take the libraries' word for each zone's offsets, for whose a
+token is, and that the engine runs one command at a time and brings the same state back after a restart.
 
 - The cap and do-not-disturb are proved of a callee's `RING` replies. A divert to another address
   of their phone, or a colleague's rule or divert, can still send a call to it.
@@ -130,6 +137,7 @@ command at a time and brings the same state back after a restart.
 
 ### What's only tested
 - Parsing requests, which error a refusal gives, and the words of replies and log lines.
+- What an odd caller is tidied to, and which words of a `via` are kept.
 - That an earlier build's settings load unchanged.
 - That confirmed changes and counted rings survive a crash or a power failure.
 - Calls and changes that arrive together, and that an allowed request gets to the engine at all.

@@ -11,6 +11,21 @@ pub type Address = Text where 1 <= it.size <= 96 and it.bytes.all(c => c is '!'.
 // An IANA name, such as Europe/Berlin.
 pub type ZoneName = Text where tzdata.load(it) is not none
 
+const visible = ascii_set_where(c => c is '!'..='~')
+
+// Makes an address of any word, by escaping its other bytes and then cutting it short.
+pub fn tidy_address(word: [u8]) -> Address {
+  require not word.is_empty()
+
+  // A valid address stays as it is.
+  claim every address: Address {
+    if word == address.bytes { result == address }
+  }
+
+  // allow(slow-guard): it looks at 96 bytes at most.
+  word.percent_encode(keep: visible).first_bytes(96)
+}
+
 fn is_name(text: Str) -> Bool {
   1 <= text.size <= 32 and text.bytes.all(c => c is 'a'..='z' | '0'..='9' | '-' | '_' | '.')
 }

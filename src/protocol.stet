@@ -25,13 +25,13 @@ pub fn parse(line: [u8]) -> Request {
     succeeds and result is :call(call) and call.callee == name
   }
 
-  text = line.utf8_lossy()  // Every valid word is ASCII, so a bad byte just spoils its own word.
+  text = line.utf8_lossy()  // A bad byte just spoils its own word. Only a caller's bytes are kept.
   words = text.words().list()
   match words[..] {
-    ["CALL", callee, caller, ..] => :call(Call {
+    ["CALL", callee, _, ..] => :call(Call {
       callee: parse_name(callee),
-      caller: parse_address(caller),
-      via: parse_addresses(words[3..]),
+      caller: names.tidy_address(line.words().get(2) else panic("a call has a third word")),
+      via: words[3..].filter_map(word => Address.of(word)),
     })
     ["ADD", name, zone] => :command(:add_callee(parse_name(name), parse_zone(zone)))
     ["REMOVE", name] => :command(:remove_callee(parse_name(name)))
@@ -77,7 +77,7 @@ fn put_rule(name: Str, days: Str, hours: Str, take action: Action) -> Change {
 }
 
 fn parse_devices(words: [Str]) -> Devices {
-  Devices.of(parse_addresses(words)) else fail Rejection.bad_devices
+  Devices.of(words.map(word => parse_address(word))) else fail Rejection.bad_devices
 }
 
 fn parse_calendar(words: [Str]) -> Calendar {
@@ -96,8 +96,6 @@ fn parse_when(word: Str) -> When? {
   if WallTime.parse(word) is some(wall) { return :local(wall) }
   :exact(try Instant.of(try time.parse(word)))
 }
-
-fn parse_addresses(words: [Str]) -> List<Address> { words.map(word => parse_address(word)) }
 
 fn parse_address(word: Str) -> Address { Address.of(word) else fail Rejection.bad_address }
 fn parse_name(word: Str) -> Name { Name.of(word) else fail Rejection.bad_name }
