@@ -13,7 +13,7 @@ from concurrent.futures import ThreadPoolExecutor
 from pathlib import Path
 
 PORT = int(os.environ["PORT"])
-TOKEN = os.urandom(16).hex()
+TOKENS = {user: os.urandom(16).hex() for user in ["admin", "trunk", "ann"]}
 CALLEES, RULES, CALENDARS, HOLIDAYS, RINGS = 1000, 64, 300, 1000, 1000
 DEVICES = " ".join(f"{i}".ljust(96, "x") for i in range(10))
 
@@ -21,7 +21,7 @@ DEVICES = " ".join(f"{i}".ljust(96, "x") for i in range(10))
 def launch(data="data", **options):
     return subprocess.Popen(
         [os.environ["PROGRAM"], "--listen", f"127.0.0.1:{PORT}", "--data", data],
-        env={**os.environ, "TOKENS": f"admin:{TOKEN}"},
+        env={**os.environ, "TOKENS": ",".join(f"{user}:{token}" for user, token in TOKENS.items())},
         stdout=subprocess.PIPE,
         stderr=open("log", "a"),
         umask=0o022,  # so that it's the server that keeps its files private
@@ -36,11 +36,11 @@ def start_server(**options):
 
 
 class Client:
-    def __init__(self, signs_in=True):
+    def __init__(self, user="admin"):
         self.socket = socket.create_connection(("127.0.0.1", PORT), timeout=60)
         self.replies = self.socket.makefile("r")
-        if signs_in:
-            self.set(f"AUTH {TOKEN}")
+        if user:
+            self.set(f"AUTH {TOKENS[user]}")
 
     def ask(self, request):
         self.socket.sendall(f"{request}\n".encode())
@@ -111,7 +111,7 @@ def check_that_nothing_was_lost():
 def check_that_nothing_is_exposed():
     for path in [Path("data"), *Path("data").rglob("*")]:
         assert path.stat().st_mode & 0o077 == 0, f"other users can get at {path}"
-    assert TOKEN not in Path("log").read_text()
+    assert not any(token in Path("log").read_text() for token in TOKENS.values())
 
 
 def check_that_the_port_cannot_be_shared():
@@ -123,18 +123,32 @@ def check_that_the_port_cannot_be_shared():
 
 
 def allow_few_files():
-    resource.setrlimit(resource.RLIMIT_NOFILE, (256, 256))
+    """Leaves the server room for 448 connections."""
+    resource.setrlimit(resource.RLIMIT_NOFILE, (1024, 1024))
+
+
+def expect_full(user):
+    client = Client(user=None)
+    reply = client.ask(f"AUTH {TOKENS[user]}")
+    assert reply.startswith("ERR full "), reply
+    assert client.replies.read() == "", "the connection wasn't closed"
 
 
 def take_every_connection():
-    clients = []
-    for _ in range(256):
-        clients.append(Client(signs_in=False))
-        reply = clients[-1].ask(f"AUTH {TOKEN}")
-        if reply != "OK":
-            break
-    assert reply.startswith("ERR full "), reply
-    assert clients[0].ask("CALL c1 100") == f"RING {DEVICES}"
+    phones = [Client("ann") for _ in range(224)]
+    expect_full("ann")
+    trunks = [Client("trunk")]
+    assert trunks[0].ask("CALL c1 100") == f"RING {DEVICES}"
+
+    assert phones[0].ask("HELLO").startswith("ERR unknown ")
+    assert phones[0].replies.read() == ""
+    phones[0] = Client("ann")
+    expect_full("ann")
+
+    # Two tokens can fill the server between them, and it still answers those who are in.
+    trunks += [Client("trunk") for _ in range(223)]
+    expect_full("admin")
+    assert trunks[0].ask("CALL c1 100") == f"RING {DEVICES}"
 
 
 def timed(step):
