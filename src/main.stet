@@ -24,12 +24,12 @@ data Options is cli.Cli {
   data: cli.File?,      // the folder that holds the schedules (data by default)
 }
 
-fn serve(address: net.Address, tokens: config.Tokens) {
+fn serve(address: net.Address, tokens: config.Tokens, limits: listener.Options) {
   clock = saved_clock.resume()
   has_listened = listener.serve(
     address.host,
     address.port,
-    talk.options,
+    limits,
     port => Console.line("listening on {address.line_with_port(port)}"),
     connection => talk.handle_connection(edit connection, tokens, clock),
     talk.send_goodbye,
@@ -39,7 +39,7 @@ fn serve(address: net.Address, tokens: config.Tokens) {
   if not has_listened { fail config.exit_error(1, "can't listen for connections") }
 }
 
-fn main() {
+fn run(limits: listener.Options) {
   system.private_file_modes()  // so that this machine's other users can't read the schedules
   options = cli.read<Options>("followme")
   tokens = config.tokens_from_env("TOKENS")
@@ -51,7 +51,9 @@ fn main() {
       office.new,
       execute: (state, command) => state.execute(command),
       look_up: (state, query) => state.look_up(query),
-      serve: () => serve(options.listen, tokens),
+      serve: () => serve(options.listen, tokens, limits),
     )
   }
 }
+
+fn main() { run(talk.options) }
