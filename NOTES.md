@@ -3,9 +3,6 @@
 ## Open questions
 SPEC.md leaves these open. Each has the answer that the program gives today.
 
-- **May one token take every connection?** Yes. A phone that opens connections and never closes them
-  can fill the server, and a trunk that reconnects then gets `ERR full`. A quota for each token would
-  stop that, but would limit the trunks too.
 - **May calls go on when the log can't be written?** They do. If standard error is a pipe that isn't
   read, lines past 1 MB are dropped, and a later line says how many. Lines carry no time of their own.
 
@@ -21,6 +18,7 @@ SPEC.md leaves these open. Each has the answer that the program gives today.
 9. Each decision about a call to me is logged once, as long as the log is being read.
 10. A call to me is never diverted to one of my own devices, or back to its caller.
 11. No call that fits in a line gets an error because of how its caller is spelled.
+12. No one token can keep the others from signing in by holding signed-in connections.
 
 ## Other rules
 - The protocol is a line protocol of its own over TCP, and not SIP. As with a redirect server, the
@@ -56,6 +54,10 @@ SPEC.md leaves these open. Each has the answer that the program gives today.
 - A connection is closed after a bad token, a line that's too long or doesn't begin with a command
   (even an empty one), 10 seconds of silence before it signs in, or 30 seconds over one line. Once
   signed in, it may stay silent.
+- Tokens that have the same name each get their own half of the connections.
+- A connection counts against its token from `AUTH` until the server ends it or sees it end. One that
+  hasn't signed in, or that the server is closing, counts against none. Two tokens can fill the
+  server between them, and so can one if there's only room for one connection.
 - The limits are 1,000 callees, 64 rules each, 10 different devices in a list, 300 calendars of 1,000
   dates, caps of 1 to 1,000 rings in 1 to 86,400 seconds, and 16 KB in a line.
 - A name is 1 to 32 of `a-z 0-9 - _ .`. An address is 1 to 96 visible ASCII characters, and is

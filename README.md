@@ -43,6 +43,10 @@ A request is one line of words, and replies come in order. The first line is `AU
 token named `admin` may do everything. Any other may call and read calendars, and may see and change
 the settings of the callee who has the token's name.
 
+One token, even the administrator's, may hold at most half of the connections that the server has
+room for, rounded up. Its next `AUTH` gets `ERR full`, and that connection is closed. A place comes
+back when a connection ends. With a limit of 1,024 open files there's room for 448, so a token gets 224.
+
 `CALL callee caller [via…]` asks about a call. `via` lists those who have already diverted or
 forwarded it, so after a divert, add that callee's name when you ask about the next one.
 
@@ -121,6 +125,8 @@ after `ERR unsure` or no reply it may have been saved.
 - **Access.** Every request is checked against the name that its connection signed in with. Nobody
   but the administrator can change another's settings or a calendar, and apart from `CALL`, no
   answer or refusal that they get depends on another callee.
+- **Connections.** No request is run unless its connection's token was given a place for it. A token
+  gets one exactly when it holds less than half of the room, whatever the others hold.
 
 ### Where the proofs stop
 Apart from the one about callers, they begin with a request that has been parsed. They end with an
@@ -144,7 +150,9 @@ token is, and that the engine runs one command at a time and brings the same sta
 - That the clock that caps go by keeps real time when a running server's date is set, and through
   the restarts after that.
 - That the engine is given these rules, and each call the present time.
-- Checking tokens, the limits on connections, and that the saved files are private.
+- That the room is the server's real one, and that a connection keeps its place until it ends and
+  then gives it back.
+- Checking tokens, the other limits on connections, and that the saved files are private.
 
 Generated tests also compare the whole server with a plain model through changes and restarts, and
 calls around clock changes with the zone library.

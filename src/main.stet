@@ -10,6 +10,7 @@ import server/config
 import server/listener
 import server/state_machine
 import ./office
+import ./quota { Places, Quota }
 import ./saved_clock
 import ./talk { Engine }
 
@@ -44,7 +45,8 @@ fn run(limits: listener.Options) {
   options = cli.read<Options>("followme")
   tokens = config.tokens_from_env("TOKENS")
   folder: Path = options.data?.path() else "data"
-  with Engine = state_machine.new() {
+  room = Size.of(limits.effective_max_connections()) else panic("a count of connections is a Size")
+  with Engine = state_machine.new(), Places = Quota.new(room) {
     state_machine.run(
       Engine,
       folder,

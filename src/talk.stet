@@ -10,6 +10,7 @@ import ./access
 import ./callee { Call, Decision }
 import ./office { Answer, Command, Finding, Office, Query }
 import ./protocol
+import ./quota { Places }
 import ./rejection { Rejection }
 import ./steady_clock { SteadyClock }
 
@@ -32,11 +33,20 @@ pub fn handle_connection(
 ) {
   // Each request is made in the name that this connection signed in with.
   claim before respond(asker, _, _) {
-    any sign_in returned name { name == asker }
+    any sign_in returned signed_in { signed_in is some(identity) and identity.user == asker }
   }
 
-  user = sign_in(edit connection, tokens)
+  // None is made unless its token was given a place for it.
+  claim before respond(_, _, _) {
+    any sign_in returned signed_in {
+      signed_in is some(identity) and Places.reserve(identity.token) returned some(_)
+    }
+  }
+
+  Identity { user, token } = sign_in(edit connection, tokens)
     else return connection.send(protocol.rejection_text(:bad_token))
+
+  _place = Places.reserve(token) else return connection.send(protocol.rejection_text(:full))
 
   connection.send("OK\n")
   loop {
@@ -56,11 +66,13 @@ pub fn handle_connection(
   }
 }
 
-// Reads the first line, and returns the name of its token.
-fn sign_in(edit connection: listener.Connection, tokens: config.Tokens) -> Text? {
-  claim if succeeds and result is some(name) {
+data Identity { user: Text, token: Text }
+
+// Reads the first line, and returns its token with the name that goes with it.
+fn sign_in(edit connection: listener.Connection, tokens: config.Tokens) -> Identity? {
+  claim if succeeds and result is some(identity) {
     any auth_throttle.verify_token_text returned verdict {
-      verdict is :valid(valid) and valid == name
+      verdict is :valid(valid) and valid == identity.user
     }
   }
 
@@ -71,7 +83,7 @@ fn sign_in(edit connection: listener.Connection, tokens: config.Tokens) -> Text?
 
   // A trunk stays connected however rarely it has a call. TCP keepalive drops a dead one.
   connection.idle_timeout = forever
-  user
+  Identity { user, token }
 }
 
 fn respond(user: Str, line: [u8], clock: SteadyClock) -> Answer {
