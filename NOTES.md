@@ -4,7 +4,7 @@
 SPEC.md leaves these open. Each has the answer that the program gives today.
 
 - **May calls go on when the log can't be written?** They do. If standard error is a pipe that isn't
-  read, lines past 1 MB are dropped, and a later line says how many. Lines carry no time of their own.
+  read, lines past 1 MB are dropped, and a later line says how many.
 
 ## Rules that must always hold
 1. I'm never rung more often in any window than my cap allows, even if the server restarts.

@@ -38,6 +38,12 @@ The previews give these lines. Berlin's clocks skip 02:30 that night.
 - Zone rules are built into the program. Build it again with a newer Stet when a country changes them.
 - Stop it with SIGTERM before an upgrade. After a crash, a different build refuses the saved log.
 
+## The log
+Each decision is one line. `at` is the instant at which the schedule was read for that reply, written
+as `PREVIEW` writes it: in UTC, with three decimals, or six if it has microseconds.
+
+    info: routed callee="ann" caller="100" user="trunk" rule="follow:work" devices="desk" reply="RING desk" at="2027-03-01T09:00:00.000Z"
+
 ## The protocol
 A request is one line of words, and replies come in order. The first line is `AUTH token`. The
 token named `admin` may do everything. Any other may call and read calendars, and may see and change
@@ -121,7 +127,8 @@ after `ERR unsure` or no reply it may have been saved.
 - **Changes.** A command changes the setting, callee or calendar that it names, and no other. The
   saved state accepts any valid one within its limits, unless it names a device as the divert or the
   divert as a device. One that it refuses changes nothing.
-- **The log.** Each call that's decided logs one line, whether it rings, is busy or is diverted.
+- **The log.** Each call that's decided logs one line, whether it rings, is busy or is diverted. The
+  decision that it's given holds the instant at which the schedule was read.
 - **Access.** Every request is checked against the name that its connection signed in with. Nobody
   but the administrator can change another's settings or a calendar, and apart from `CALL`, no
   answer or refusal that they get depends on another callee.

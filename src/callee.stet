@@ -41,7 +41,8 @@ pub type Obstacle = unavailable | do_not_disturb | capped(wait: Duration) | loop
 
 pub type Outcome = ring(Devices) | busy(Obstacle) | divert(Address, Obstacle)
 
-pub data Decision { matched: Match, outcome: Outcome }
+// `at` is the instant at which the schedule was read.
+pub data Decision { at: Instant, matched: Match, outcome: Outcome }
 
 // A time on the callee's own clocks, or one that came with its offset from UTC.
 pub type When = local(SupportedWallTime) | exact(Instant)
@@ -184,7 +185,8 @@ pub fn Callee.decide(self, call: Call, now: Now, holidays: [Holiday]) -> Decisio
       or call.via.has(call.callee)
   }
 
-  // The rule that's logged, the reason that's given and the wait are the true ones.
+  // The time and the rule that are logged, the reason that's given and the wait are the true ones.
+  claim result.at == now.actual
   claim result.matched == @schedule.route(wall, holidays).matched
   claim call.via.has(call.callee) == (result.outcome == :busy(:looped))
   claim if result.outcome is :busy(obstacle) | :divert(_, obstacle) {
@@ -207,7 +209,7 @@ pub fn Callee.decide(self, call: Call, now: Now, holidays: [Holiday]) -> Decisio
     :ring(devices)
   }
 
-  Decision { matched, outcome }
+  Decision { at: now.actual, matched, outcome }
 }
 
 fn Callee.turn_away(self, call: Call, obstacle: Obstacle) -> Outcome {

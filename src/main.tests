@@ -400,6 +400,58 @@ test "a ring, a busy and a divert are each logged once, whatever the reason" {
   })
 }
 
+// Returns the `at` field of the one line that has been logged.
+fn logged_time(since: scenarios.Checkpoint) -> Text {
+  [line] = since.log_lines()[..] else panic("there should be one line")
+  (line.cut_text(` at="`).1 else panic("it has no time")).cut('"').0
+}
+
+// A request takes a millisecond or two to arrive.
+fn is_just_after(logged: Str, expected: Str) -> Bool {
+  time.parse(logged) is some(a) and time.parse(expected) is some(b) and b <= a < b + 10ms
+}
+
+test "a ring, a busy and a divert are each logged with the machine's date" {
+  with_ann(() => {
+    set_up("admin", ["ADD bo UTC", "ADD cy UTC", "DIVERT cy voicemail"])
+    for (callee, reply) in [
+      ("ann", "RING desk mobile"),
+      ("bo", "BUSY unavailable"),
+      ("cy", "DIVERT voicemail unavailable"),
+    ] {
+      set_clock("2027-03-01T09:00:00Z")
+      since = checkpoint()
+      expect send("trunk", "CALL {callee} 100") == reply
+      expect is_just_after(logged_time(since), "2027-03-01T09:00:00Z")
+    }
+  })
+}
+
+test "a slow disk doesn't move the time in the log, which a preview writes the same way" {
+  with_ann(() => {
+    set_clock("2027-03-01T16:59:59+01:00")
+    set_disk_fault(:slow(2s))
+    since = checkpoint()
+    expect call_ann() == "RING desk mobile"
+    at = logged_time(since)
+    expect is_just_after(at, "2027-03-01T16:59:59+01:00")
+    expect send("admin", "PREVIEW ann {at}") == "OK {at} follow:work desk mobile"
+  })
+}
+
+test "a call that's decided a second time is logged with the second time" {
+  with_ann(() => {
+    set_clock("2027-03-01T16:59:59+01:00")
+
+    // The query finds the desk, and then waits for a change to be saved until after 17:00.
+    set_disk_fault(:slow(2s))
+    expect write_bytes("admin", "ADD bo UTC\n", 100ms).bytes().is_empty()
+    since = checkpoint()
+    expect call_ann() == "RING mobile"
+    expect since.was_logged(`reply="RING mobile" at="2027-03-01T16:00:01.`)
+  })
+}
+
 test "during do-not-disturb, only breakthrough devices ring" {
   with_ann(() => {
     set_up("admin", ["DND ann night daily 21:00-07:00"])

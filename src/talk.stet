@@ -2,6 +2,7 @@
 import error
 import logging
 import net
+import time
 import server/auth_throttle
 import server/config
 import server/listener
@@ -190,6 +191,7 @@ fn log_decision(user: Str, call: Call, decision: Decision) {
     ("rule", "{protocol.match_text(decision.matched)}"),
     ("devices", "{devices}"),
     ("reply", "{protocol.outcome_text(decision.outcome)}"),
+    ("at", "{time.format(decision.at)}"),
   ])
 }
 
