@@ -1,10 +1,10 @@
 # Notes
 
 ## Open questions
-SPEC.md leaves these open. Each has the answer that the program gives today.
-
-- **May calls go on when the log can't be written?** They do. If standard error is a pipe that isn't
-  read, lines past 1 MB are dropped, and a later line says how many.
+- **What if the server ends while its log is still stalled?** The lines that it was holding, and the
+  count of those that it dropped, are lost, as there's nowhere to write them. A shutdown waits about
+  5 seconds for the log to be read, and a kill doesn't wait. That's the one gap in the ninth rule.
+  Closing it would take a log of decisions on the disk, and so a write for every call.
 
 ## Rules that must always hold
 1. I'm never rung more often in any window than my cap allows, even if the server restarts.
@@ -15,7 +15,8 @@ SPEC.md leaves these open. Each has the answer that the program gives today.
 6. A change that the server confirmed is never lost.
 7. Only I and the administrator can see or change my schedule.
 8. Changing one of my settings leaves my others, and everyone else's, alone.
-9. Each decision about a call to me is logged once, as long as the log is being read.
+9. Each decision about a call to me is logged once, or is counted in the line that says how many
+   weren't written. Calls go on meanwhile.
 10. A call to me is never diverted to one of my own devices, or back to its caller.
 11. No call that fits in a line gets an error because of how its caller is spelled.
 12. No one token can keep the others from signing in by holding signed-in connections.
@@ -54,6 +55,7 @@ SPEC.md leaves these open. Each has the answer that the program gives today.
 - A connection is closed after a bad token, a line that's too long or doesn't begin with a command
   (even an empty one), 10 seconds of silence before it signs in, or 30 seconds over one line. Once
   signed in, it may stay silent.
+- The count of lines that weren't written covers the server's other lines too, such as its errors.
 - Tokens that have the same name each get their own half of the connections.
 - A connection counts against its token from `AUTH` until the server ends it or sees it end. One that
   hasn't signed in, or that the server is closing, counts against none. Two tokens can fill the

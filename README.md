@@ -44,6 +44,10 @@ as `PREVIEW` writes it: in UTC, with three decimals, or six if it has microsecon
 
     info: routed callee="ann" caller="100" user="trunk" rule="follow:work" devices="desk" reply="RING desk" at="2027-03-01T09:00:00.000Z"
 
+Calls go on if standard error is a pipe that isn't read. The server holds 1 MB of lines, and drops
+the rest. Once the pipe is read, the next line or the shutdown brings one that says how many weren't
+written. If the server ends before the pipe is read, those lines and their count are lost.
+
 ## The protocol
 A request is one line of words, and replies come in order. The first line is `AUTH token`. The
 token named `admin` may do everything. Any other may call and read calendars, and may see and change
@@ -146,12 +150,13 @@ token is, and that the engine runs one command at a time and brings the same sta
   come closer together than the cap allows.
 - The cap is proved by the readings of the clock that caps go by. Putting the date ahead while the
   server is down moves that clock, and frees rings early.
-- A log line is proved to be handed to the logger, which drops it if standard error isn't read in time.
+- A log line is proved to be handed to the logger, and no further.
 
 ### What's only tested
 - Parsing requests, which error a refusal gives, and the words of replies and log lines.
 - What an odd caller is tidied to, and which words of a `via` are kept.
 - That an earlier build's settings load unchanged.
+- That while the log is stalled calls go on, and each line is either written later or counted.
 - That confirmed changes and counted rings survive a crash or a power failure.
 - Calls and changes that arrive together, and that an allowed request gets to the engine at all.
 - That the clock that caps go by keeps real time when a running server's date is set, and through
