@@ -95,7 +95,21 @@ def send_the_longest_lines():
     longest = "CALL c1 100".ljust(16384, " ")
     assert Client().ask(longest) == f"RING {DEVICES}"
     assert Client().ask("CALL c1 100" + " x" * 8186) == f"RING {DEVICES}"
+    assert Client().ask("CALL c1 " + "ü" * 8188) == f"RING {DEVICES}"
+    assert Client().ask("CALL c1 100" + " ü" * 5456 + " c1") == "BUSY loop"
     assert Client().ask(longest + " ").startswith("ERR too_long ")
+
+
+def divert_the_largest_callee():
+    client = Client()
+    last_device, voicemail = "x" * 95 + "d", "x" * 95 + "v"
+    client.set(f"FOLLOW c2 r63 daily 00:00-24:00 {DEVICES[:-96]}{last_device}")
+    assert client.ask(f"DIVERT c2 {last_device}").startswith("ERR own_device ")
+    client.set(f"DIVERT c2 {voicemail}")
+    client.set("CAP c2 1 86400")
+    assert client.ask("CALL c2 100").startswith("RING ")
+    for _ in range(5000):
+        assert client.ask("CALL c2 100").startswith(f"DIVERT {voicemail} cap ")
 
 
 def check_that_nothing_was_lost():
@@ -163,6 +177,7 @@ try:
     timed(fill_the_office)
     timed(redial_from_many_trunks)
     timed(send_the_longest_lines)
+    timed(divert_the_largest_callee)
 
     server.kill()
     server.wait()
