@@ -97,6 +97,10 @@ the next attempt is allowed, or `loop` if the callee is in `via`, which is alway
 Days are `daily`, or like `mon-thu,sat`. Hours are like `09:00-17:00` or `00:00-24:00`, and stop just
 before their end. `22:00-07:00` runs into the morning after each of its days.
 
+These commands reply `OK`, and a listing is `OK n` followed by n lines. Any request may get
+`ERR word explanation` (src/rejection.stet has them all), and then changes nothing, except that
+after `ERR unsure` or no reply it may have been saved.
+
 A callee's devices are those in their breakthrough list or in any of their `FOLLOW` rules, whatever
 its hours, and their divert may not be one of them. A `DIVERT`, `FOLLOW` or `BREAKTHROUGH` that would
 make it one gets `ERR own_device`. Settings that an earlier build saved may overlap. They're kept,
@@ -105,10 +109,6 @@ and calls get `BUSY` in place of `DIVERT` until they no longer do. The rule has 
 - The server can't tell a voicemail from a phone, so a voicemail needs two addresses to be both a
   device and the divert.
 - A phone's other addresses aren't checked, and nor are colleagues' settings.
-
-These commands reply `OK`, and a listing is `OK n` followed by n lines. Any request may get
-`ERR word explanation` (src/rejection.stet has them all), and then changes nothing, except that
-after `ERR unsure` or no reply it may have been saved.
 
 ## What's proved
 - **The cap.** Over any run of commands, with changing caps and calls in any order, a call only rings
@@ -140,9 +140,10 @@ after `ERR unsure` or no reply it may have been saved.
   gets one exactly when it holds less than half of the room, whatever the others hold.
 
 ### Where the proofs stop
-Apart from the one about callers, they begin with a request that has been parsed. They end with an
-answer that hasn't been worded. They take the libraries' word for each zone's offsets, for whose a
-token is, and that the engine runs one command at a time and brings the same state back after a restart.
+Apart from those about callers and connections, they begin with a request that has been parsed. They
+end with an answer that hasn't been worded. They take the libraries' word for each zone's offsets, for
+whose a token is, and that the engine runs one command at a time and brings the same state back after
+a restart.
 
 - The cap and do-not-disturb are proved of a callee's `RING` replies. A divert to another address
   of their phone, or a colleague's rule or divert, can still send a call to it.
@@ -154,7 +155,8 @@ token is, and that the engine runs one command at a time and brings the same sta
 
 ### What's only tested
 - Parsing requests, which error a refusal gives, and the words of replies and log lines.
-- What an odd caller is tidied to, and which words of a `via` are kept.
+- That a callee's devices are just those named above. It's proved that they include all that can ring.
+- That reading an odd caller never panics, what it's tidied to, and which words of a `via` are kept.
 - That an earlier build's settings load unchanged.
 - That while the log is stalled calls go on, and each line is either written later or counted.
 - That confirmed changes and counted rings survive a crash or a power failure.

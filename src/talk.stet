@@ -72,8 +72,8 @@ data Identity { user: Text, token: Text }
 // Reads the first line, and returns its token with the name that goes with it.
 fn sign_in(edit connection: listener.Connection, tokens: config.Tokens) -> Identity? {
   claim if succeeds and result is some(identity) {
-    any auth_throttle.verify_token_text returned verdict {
-      verdict is :valid(valid) and valid == identity.user
+    any auth_throttle.verify_token_text(_, checked, _) returned verdict {
+      checked == identity.token and verdict is :valid(valid) and valid == identity.user
     }
   }
 
