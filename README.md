@@ -155,7 +155,8 @@ a restart.
 
 ### What's only tested
 - Parsing requests, which error a refusal gives, and the words of replies and log lines.
-- That a callee's devices are just those named above. It's proved that they include all that can ring.
+- That a callee's devices are just those named above. It's proved that no call is diverted to
+  anything that their schedule rings at any time.
 - That reading an odd caller never panics, what it's tidied to, and which words of a `via` are kept.
 - That an earlier build's settings load unchanged.
 - That while the log is stalled calls go on, and each line is either written later or counted.
