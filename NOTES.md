@@ -1,37 +1,46 @@
 # Notes
 
 ## Open questions
-- **What if the server ends while its log is still stalled?** The lines that it was holding, and the
-  count of those that it dropped, are lost, as there's nowhere to write them. A shutdown waits about
-  5 seconds for the log to be read, and a kill doesn't wait. That's the one gap in the ninth rule.
-  Closing it would take a log of decisions on the disk, and so a write for every call.
+None.
 
 ## Rules that must always hold
 1. I'm never rung more often in any window than my cap allows, even if the server restarts.
 2. During my do-not-disturb hours and holidays, only my breakthrough devices ring.
 3. A time in my schedule that the clocks skip means the first instant after the gap.
 4. A time in my schedule that the clocks show twice means the earlier instant.
-5. If my schedule names devices and I'm under my cap, the call rings them, in my order.
+5. If my schedule names devices, and neither a caller entry nor a cap turns the call away, it rings
+   them, in my order.
 6. A change that the server confirmed is never lost.
-7. Only I and the administrator can see or change my schedule.
+7. Only I and the administrator can see or change my schedule, caller entries and redial cap.
 8. Changing one of my settings leaves my others, and everyone else's, alone.
 9. Each decision about a call to me is logged once, or is counted in the line that says how many
-   weren't written. Calls go on meanwhile.
+   weren't written. Calls go on meanwhile. The one limit is that a stalled log loses its lines, and
+   their count, if the server ends first.
 10. A call to me is never diverted to one of my own devices, or back to its caller.
 11. No call that fits in a line gets an error because of how its caller is spelled.
 12. No one token can keep the others from signing in by holding signed-in connections.
+13. A caller I've blocked never rings me or reaches my divert, and one I've hushed never rings me
+    during do-not-disturb or a holiday.
+14. Among my latest 1,000 rings, no caller rings me more often in any window than my redial cap
+    allows, even if the server restarts.
+15. A call that's turned away never uses up anyone's chance to ring me.
 
 ## Other rules
 - The protocol is a line protocol of its own over TCP, and not SIP. As with a redirect server, the
   phone or trunk asks where a call goes, and then rings the devices that it's given.
 - One ring attempt is one call that rings anything, however many devices it tries. A call that's
   turned away isn't one, so a redialer can't keep a callee busy without ever ringing them.
-- The cap applies to breakthrough devices too.
-- During do-not-disturb the whole breakthrough list rings, in its own order, for any caller.
+- Both caps apply to breakthrough devices too, and to a caller whose entry is `allow`.
+- During do-not-disturb the whole breakthrough list rings, in its own order, for any caller who isn't
+  hushed or blocked.
+- A blocked caller's call that's also a loop gets `BUSY loop`, and its rule in the log is still
+  `block:PATTERN`. A hushed caller's rule is the schedule's.
+- A final `*` is always a wildcard, so a caller ID that ends in `*` can't have an entry to itself.
 - If a ring can't be saved, as on a full disk, the call gets an error and nothing rings, because a
   restart would forget that ring and could go over the cap.
 - Any token may ask about a call. So a colleague who sends `CALL` learns which of my devices ring
-  now, or my divert and the reason, and uses up one of my attempts if it rings.
+  now, or my divert and the reason, such as that the caller they named is blocked. If it rings, it
+  uses up one of my attempts, and one of that caller's.
 - `ERR own_device` is only given when a request has no other error. While saved settings overlap,
   any change that doesn't itself name the divert as a device, or a device as the divert, is accepted.
 - A colleague may put my desk phone in their own rules or divert, and it then rings by their hours
@@ -46,7 +55,8 @@
 - A ring counts from when its call is decided, which is before it's saved, and leaves the window
   exactly that many seconds later. If the disk stalls for 5 seconds, that `RING` comes 5 seconds
   late. It can then arrive after do-not-disturb has begun, or closer to the next than the cap allows.
-- A new cap counts the rings from before it was set. Removing a callee forgets theirs.
+- A new cap or redial cap counts the rings from before it was set. Removing a callee forgets theirs.
+  Rings that were saved before there was a redial cap count against the cap, and against no caller.
 - Setting the machine's date while the server runs doesn't move a cap's window, even at the next
   restart. The server looks for a new date every second and as it stops, and saves it.
 - A restart goes by the date to tell how long it has been since the last ring or new date, and takes
@@ -60,9 +70,9 @@
 - A connection counts against its token from `AUTH` until the server ends it or sees it end. One that
   hasn't signed in, or that the server is closing, counts against none. Two tokens can fill the
   server between them, and so can one if there's only room for one connection.
-- The limits are 1,000 callees, 64 rules each, 10 different devices in a list, 300 calendars of 1,000
-  dates, caps of 1 to 1,000 rings in 1 to 86,400 seconds, and 16 KB in a line.
+- The limits are 1,000 callees, 64 rules and 200 caller entries each, 10 different devices in a list,
+  300 calendars of 1,000 dates, caps of 1 to 1,000 rings in 1 to 86,400 seconds, and 16 KB in a line.
 - A name is 1 to 32 of `a-z 0-9 - _ .`. An address is 1 to 96 visible ASCII characters, and is
-  compared exactly as it's written. A device or a divert has to be one.
+  compared exactly as it's written. A device, a divert or a pattern has to be one.
 - A space, tab, carriage return or form feed ends a caller, as it does any word, and what follows is
   the `via`. A `CALL` with no caller at all gets `ERR arguments`.

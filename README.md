@@ -46,7 +46,8 @@ as `PREVIEW` writes it: in UTC, with three decimals, or six if it has microsecon
 
 Calls go on if standard error is a pipe that isn't read. The server holds 1 MB of lines, and drops
 the rest. Once the pipe is read, the next line or the shutdown brings one that says how many weren't
-written. If the server ends before the pipe is read, those lines and their count are lost.
+written. The limit is that a stalled log loses its lines, and their count, if the server ends first.
+A shutdown waits about 5 seconds for the pipe to be read, and a kill doesn't wait.
 
 ## The protocol
 A request is one line of words, and replies come in order. The first line is `AUTH token`. The
