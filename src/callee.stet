@@ -8,6 +8,7 @@ import ./names { Address, Name, ZoneName }
 import ./rejection { Rejection }
 import ./ring_cap { Cap, RingLog }
 import ./schedule { Devices, Match, Route, Rule, Schedule }
+import ./screening { Entry, Screening }
 import ./steady_clock { Now }
 
 const default_cap = Cap { rings: 10, seconds: 60 }
@@ -18,6 +19,7 @@ pub type Callee {
   pub readonly calendar: Name? = none,
   pub readonly cap: Cap = default_cap,
   pub readonly divert: Address? = none,  // where a call goes if it rings nothing
+  pub readonly screening: Screening = Screening.new(),
   pub readonly rings: RingLog = RingLog.new(),
 }
 
@@ -32,12 +34,14 @@ pub type Change =
   | observe(calendar: Name?)
   | set_cap(Cap)
   | set_divert(Address?)
+  | put_entry(Entry)
+  | drop_entry(pattern: Address)
 
 // `via` lists those who have already diverted or forwarded this call.
 pub data Call { callee: Name, caller: Address, via: List<Address> = [] }
 
 // Why a call rings nothing.
-pub type Obstacle = unavailable | do_not_disturb | capped(wait: Duration) | looped
+pub type Obstacle = unavailable | do_not_disturb | capped(wait: Duration) | looped | blocked
 
 pub type Outcome = ring(Devices) | busy(Obstacle) | divert(Address, Obstacle)
 
@@ -58,6 +62,8 @@ pub spec fn Callee.accepts(self, change: Change) -> Bool {
     :drop_rule(name) => @schedule.has_rule(name)
     :set_breakthrough(devices) => devices.all(device => @divert != device)
     :set_divert(some(target)) => not @schedule.has_device(target)
+    :put_entry(entry) => @screening.has_room_for(entry)
+    :drop_entry(pattern) => @screening.has_entry(pattern)
     else => true
   }
 }
@@ -79,6 +85,11 @@ pub spec fn Callee.has_applied(self, before: Callee, change: Change) -> Bool {
       :put_rule(rule) => @schedule.has_put(before.schedule, rule)
       :drop_rule(name) => @schedule.has_dropped(before.schedule, name)
       else => @schedule.rules == before.schedule.rules
+    }
+    and match change {
+      :put_entry(entry) => @screening.has_put(before.screening, entry)
+      :drop_entry(pattern) => @screening.has_dropped(before.screening, pattern)
+      else => @screening == before.screening
     }
 }
 
@@ -102,6 +113,8 @@ pub fn Callee.apply(edit self, change: Change) {
     :observe(name) => @calendar = name
     :set_cap(cap) => @cap = cap
     :set_divert(target) => @divert = target
+    :put_entry(entry) => @screening.put_entry(entry)
+    :drop_entry(pattern) => @screening.drop_entry(pattern)
   }
 }
 
@@ -121,8 +134,29 @@ fn Callee.zone(self) -> Zone {
   tzdata.load(@zone_name) else panic("a ZoneName names a zone")
 }
 
-fn Callee.route(self, now: Instant, holidays: [Holiday]) -> Route {
-  @schedule.route(local_time.reached(@zone(), now), holidays)
+// Gives the schedule's route, as the caller's entry changes it. With no caller, no entry applies.
+fn Callee.route(self, now: Instant, caller: Address?, holidays: [Holiday]) -> Route {
+  spec wall = local_time.reached(@zone(), now)
+  spec scheduled = @schedule.route(wall, holidays)
+  claim if caller is some(who) and @screening.entry_for(who) is some(entry) {
+    match entry.treatment {
+      :allow => result == scheduled
+      :hush => result.matched == scheduled.matched
+        and result.devices
+          == if @schedule.is_quiet(wall, holidays) { [] } else { scheduled.devices }
+      :block => result.matched == :block(entry.pattern) and result.devices.is_empty()
+    }
+  } else {
+    result == scheduled
+  }
+
+  route = @schedule.route(local_time.reached(@zone(), now), holidays)
+  entry = @screening.entry_for(caller else return route) else return route
+  match entry.treatment {
+    :hush if route.matched is :do_not_disturb(_) | :holiday => Route { ..route, devices: [] }
+    :allow | :hush => route
+    :block => Route { matched: :block(entry.pattern), devices: [] }
+  }
 }
 
 // Says what the schedule gives at any time. The cap plays no part.
@@ -141,17 +175,20 @@ pub fn Callee.preview(self, when: When, holidays: [Holiday]) -> Preview {
     :local(wall) => Instant.of(local_time.resolve(@zone(), wall)) else fail Rejection.bad_time
   }
 
-  Preview { at, route: @route(at, holidays) }
+  Preview { at, route: @route(at, none, holidays) }
 }
 
 // Says what a call would get, without counting it.
 pub fn Callee.decide(self, call: Call, now: Now, holidays: [Holiday]) -> Decision {
-  // A call rings exactly when the schedule has devices for it, the cap has room and it hasn't
-  // been here before.
+  // A call rings exactly when the schedule has devices for it, its caller's entry lets it through,
+  // the cap has room and it hasn't been here before.
   spec wall = local_time.reached(@zone(), now.actual)
   spec scheduled = @schedule.route(wall, holidays).devices
+  spec treatment = @screening.treatment_of(call.caller)
+  spec is_hushed = treatment is :hush and @schedule.is_quiet(wall, holidays)
+  spec is_wanted = not scheduled.is_empty() and treatment is not :block and not is_hushed
   claim (result.outcome is :ring(_))
-    == (not scheduled.is_empty()
+    == (is_wanted
       and not @rings.is_full(@cap, now.steady.micros())
       and not call.via.has(call.callee))
   claim if result.outcome is :ring(rung) { rung == scheduled }
@@ -160,6 +197,10 @@ pub fn Callee.decide(self, call: Call, now: Now, holidays: [Holiday]) -> Decisio
   claim if result.outcome is :ring(rung) and @schedule.is_quiet(wall, holidays) {
     every device in rung { @schedule.breakthrough.has(device) }
   }
+
+  // A blocked caller reaches nothing, and a hushed one doesn't even reach a breakthrough device.
+  claim if treatment is :block { result.outcome is :busy(:blocked | :looped) }
+  claim if is_hushed { result.outcome is not :ring(_) }
 
   // A call is never sent to where it has already been, so a loop of diverts ends.
   claim if result.outcome is :divert(target, _) {
@@ -183,22 +224,24 @@ pub fn Callee.decide(self, call: Call, now: Now, holidays: [Holiday]) -> Decisio
       or @schedule.has_device(target)
       or call.via.has(target)
       or call.via.has(call.callee)
+      or treatment is :block
   }
 
   // The time and the rule that are logged, the reason that's given and the wait are the true ones.
   claim result.at == now.actual
-  claim result.matched == @schedule.route(wall, holidays).matched
+  claim result.matched == @route(now.actual, call.caller, holidays).matched
   claim call.via.has(call.callee) == (result.outcome == :busy(:looped))
   claim if result.outcome is :busy(obstacle) | :divert(_, obstacle) {
     match obstacle {
       :looped => result.outcome is :busy(_)
-      :do_not_disturb => scheduled.is_empty() and @schedule.is_quiet(wall, holidays)
+      :blocked => treatment is :block
+      :do_not_disturb => not is_wanted and @schedule.is_quiet(wall, holidays)
       :unavailable => scheduled.is_empty() and not @schedule.is_quiet(wall, holidays)
-      :capped(wait) => not scheduled.is_empty() and @rings.wait(@cap, now.steady) == wait
+      :capped(wait) => is_wanted and @rings.wait(@cap, now.steady) == wait
     }
   }
 
-  Route { matched, devices } = @route(now.actual, holidays)
+  Route { matched, devices } = @route(now.actual, call.caller, holidays)
   outcome: Outcome = if call.via.has(call.callee) {
     :busy(:looped)
   } else if devices.is_empty() {
@@ -213,6 +256,7 @@ pub fn Callee.decide(self, call: Call, now: Now, holidays: [Holiday]) -> Decisio
 }
 
 fn Callee.turn_away(self, call: Call, obstacle: Obstacle) -> Outcome {
+  if obstacle is :blocked { return :busy(obstacle) }
   target = @divert else return :busy(obstacle)
   has_been_there = target == call.callee or target == call.caller or call.via.has(target)
   if has_been_there or @schedule.has_device(target) { return :busy(obstacle) }
@@ -241,5 +285,6 @@ fn why_no_devices(matched: Match) -> Obstacle {
   match matched {
     :do_not_disturb(_) | :holiday => :do_not_disturb
     :follow(_) | :no_rule => :unavailable
+    :block(_) => :blocked
   }
 }

@@ -1020,6 +1020,92 @@ test "while a divert is also a device, only the changes that name it are refused
   })
 }
 
+// ## Caller entries
+
+fn expect_calls(callee: Str, callers: [Str], reply: Str) {
+  for caller in callers { expect send("admin", "CALL {callee} {caller}") == reply }
+}
+
+// These helpers each go on from where the one before left the server.
+fn block_premium_numbers() {
+  set_up("admin", [
+    "ADD ann UTC",
+    "FOLLOW ann all daily 00:00-24:00 desk",
+    "DIVERT ann voicemail",
+    "CAP ann 100 60",
+    "CALLER ann +1900555* allow",
+    "CALLER ann +1900* block",
+    "CALLER ann +19005550 block",
+  ])
+  since = checkpoint()
+  expect_calls("ann", ["+1900", "+19001", "+19005550"], "BUSY blocked")
+  expect since.was_logged(
+    `caller="+19001" user="admin" rule="block:+1900*" devices="" reply="BUSY blocked"`
+  )
+  expect_calls("ann", ["+190", "+19005551", "+190055501", "100 +19001"], "RING desk")
+  expect send("admin", "CALL ann +19001 ann") == "BUSY loop"
+}
+
+fn block_odd_callers() {
+  set_up("admin", ["CALLER ann M%C3%BC* block", "CALLER ann *98 block"])
+  expect_calls("ann", ["Müller", "*98"], "BUSY blocked")
+  expect send("admin", "CALL ann 198") == "RING desk"
+  set_up("admin", ["CALLER ann *98"])
+  expect rejection("admin", "CALLER ann *98") == "no_rule"
+  expect rejection("admin", "CALLER ann Müller block") == "bad_address"
+  expect rejection("admin", "CALLER ann 100 ban") == "bad_treatment"
+  sign_in("bo")
+  expect rejection("bo", "CALLER ann 100 block") == "forbidden"
+}
+
+fn hush_all_but_mum() {
+  set_up("admin", [
+    "BREAKTHROUGH ann pager",
+    "DND ann night daily 00:00-24:00",
+    "CALLER ann * hush",
+    "CALLER ann mum allow",
+  ])
+  expect send("admin", "CALL ann 100") == "DIVERT voicemail dnd"
+  expect_calls("ann", ["mum", "+19005551"], "RING pager")
+  expect send("admin", "CALL ann +19001") == "BUSY blocked"
+  set_up("admin", ["DROP ann night"])
+  expect send("admin", "CALL ann 100") == "RING desk"
+}
+
+test "a callee blocks, hushes and allows callers by their patterns" {
+  with_server(() => {
+    block_premium_numbers()
+    block_odd_callers()
+    hush_all_but_mum()
+  })
+}
+
+test "a hushed caller is turned away on a holiday, and a blocked one at an hour with no rule" {
+  with_ann(() => {
+    sign_in("ann")
+    set_up("ann", ["BREAKTHROUGH ann pager", "CALLER ann 100 hush", "DROP ann work"])
+    expect_logged("", "none", "", "BUSY unavailable")
+    set_up("admin", ["HOLIDAYS de 03-01", "OBSERVE ann de"])
+    expect_logged("", "holiday", "", "BUSY dnd")
+    set_up("ann", ["OBSERVE ann", "CALLER ann 100 block"])
+    expect_logged("", "block:100", "", "BUSY blocked")
+    expect_logged("ann", "block:100", "", "BUSY loop")
+  })
+}
+
+test "a block that's set between a call's query and its command still holds" {
+  with_ann(() => {
+    sign_in("ann")
+
+    // The query finds the desk, and then waits for the first change to be saved.
+    set_disk_fault(:slow(2s))
+    expect write_bytes("admin", "ADD bo UTC\n", 100ms).bytes().is_empty()
+    expect write_bytes("trunk", "CALL ann 100\n", 100ms).bytes().is_empty()
+    expect send("ann", "CALLER ann 100 block") == "OK"
+    expect write_bytes("trunk", "", 10s).bytes() == "BUSY blocked\n"
+  })
+}
+
 // ## Looking at a schedule
 
 test "a callee's settings are shown as the commands that make them, and outlast a restart" {
@@ -1125,6 +1211,8 @@ test "a refusal is the same whether or not the other callee exists" {
       "CAP _ 1 60",
       "DIVERT _",
       "DIVERT _ bo",
+      "CALLER _ 100",
+      "CALLER _ 100 block",
     ] {
       for name in ["ann", "nobody"] {
         expect send("bo", request.replace("_", name))
@@ -1160,6 +1248,23 @@ table Shift | hours: Str    | start: Int | end: Int {
 // A rule with no device is do-not-disturb.
 data ModelRule { name: RuleName, shift: Shift, device: Device? }
 
+table Pattern | text: Str {
+  anyone      | "*"
+  b_on        | "b*"
+  bo_on       | "bo*"
+  bo          | "bo"
+  d_on        | "d*"
+}
+
+// The patterns that match a caller, with the one that wins first.
+table patterns_for(caller: Party) -> List<Pattern> {
+  :bo   => [:bo, :bo_on, :b_on, :anyone]
+  :desk => [:d_on, :anyone]
+  else  => [:anyone]
+}
+
+type Treatment = allow | hush | block
+
 type Setting =
   | zone(Place)
   | rule(ModelRule)
@@ -1168,6 +1273,7 @@ type Setting =
   | observe(Country?)
   | cap(FewRings)
   | divert(Party?)
+  | entry(Pattern, Treatment?)
 
 type Action =
   | set(Person, Setting)
@@ -1187,6 +1293,7 @@ data ModelCallee {
   country: Country? = none,
   cap: FewRings = 2,
   divert: Party? = none,
+  entries: Map<Pattern, Treatment> = Map(),
   rung_after_pauses: List<Int> = [],
 }
 
@@ -1208,6 +1315,7 @@ fn setting_line(who: Person, setting: Setting) -> Text {
     :observe(country) => "OBSERVE {who.name} {country?.name else ""}"
     :cap(rings) => "CAP {who.name} {rings} 150"
     :divert(target) => "DIVERT {who.name} {target?.name else ""}"
+    :entry(pattern, treatment) => "CALLER {who.name} {pattern.text} {treatment?.name else ""}"
   }
 
   line.trim_end()
@@ -1245,6 +1353,11 @@ fn Model.set(edit self, who: Person, setting: Setting) -> Text {
     :observe(country) => callee.country = country
     :cap(rings) => callee.cap = rings
     :divert(target) => callee.divert = target
+    :entry(pattern, some(treatment)) => callee.entries[pattern] = treatment
+    :entry(pattern, none) => {
+      if not callee.entries.has(pattern) { return "ERR no_rule" }
+      callee.entries.retain((other, _) => other != pattern)
+    }
   }
 
   "OK"
@@ -1255,10 +1368,14 @@ fn Model.call(edit self, who: Person, caller: Party, via: Person?) -> Text {
   edit callee = @callees.get(who) else return "ERR no_callee there's no such callee"
   if via == who { return "BUSY loop" }
 
+  treatment = patterns_for(caller).filter_map(pattern => callee.entries.get(pattern)).first()
+  if treatment == :block { return "BUSY blocked" }
+
   covering = callee.rules.filter(rule => rule.shift.start <= callee.place.hour < rule.shift.end)
   is_holiday = callee.country is some(country) and @holidays[country] == callee.place.date
   is_quiet = is_holiday or covering.any(rule => rule.device is none)
-  scheduled = if is_quiet { callee.breakthrough } else { covering.last()?.device }
+  breakthrough = if treatment == :hush { none } else { callee.breakthrough }
+  scheduled = if is_quiet { breakthrough } else { covering.last()?.device }
   has_room = callee.rung_after_pauses.count(then => @pauses - then < 2) < callee.cap
   if scheduled is some(device) and has_room {
     callee.rung_after_pauses.push(@pauses)
@@ -1283,6 +1400,7 @@ fn Model.show(self, who: Person) -> Text {
   if callee.country is not none { settings.push(:observe(callee.country)) }
   if callee.breakthrough is not none { settings.push(:breakthrough(callee.breakthrough)) }
   for rule in callee.rules { settings.push(:rule(rule)) }
+  for pattern, treatment in callee.entries { settings.push(:entry(pattern, treatment)) }
   "OK {settings.size}\n" + settings.map(setting => setting_line(who, setting)).join("\n")
 }
 

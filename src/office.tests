@@ -242,6 +242,7 @@ const valid_requests: [Str] = [
   "FOLLOW ann work fri-mon 09:00-24:00 desk mobile",
   "DND ann night daily 22:00-07:00",
   "CAP ann 1 86400",
+  "CALLER ann 1* hush",
   "CALL ann 100 bo",
   "PREVIEW ann 2027-03-28T02:30",
   "PREVIEW ann 2027-03-28T02:30:00+01:00",

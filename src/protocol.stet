@@ -8,6 +8,7 @@ import ./office { Answer, Command, Query }
 import ./period { Period }
 import ./ring_cap { Cap, Rings, WindowSeconds }
 import ./schedule { Action, Devices, Match, Rule }
+import ./screening { Entry, Treatment }
 import ./rejection { Rejection }
 
 pub type Request = call(Call) | command(Command) | query(Query)
@@ -47,6 +48,8 @@ pub fn parse(line: [u8]) -> Request {
       change(name, :set_cap(parse_cap(rings, seconds) else fail Rejection.bad_cap))
     ["DIVERT", name] => change(name, :set_divert(none))
     ["DIVERT", name, target] => change(name, :set_divert(parse_address(target)))
+    ["CALLER", name, pattern] => change(name, :drop_entry(parse_address(pattern)))
+    ["CALLER", name, pattern, treatment] => change(name, put_entry(pattern, treatment))
     ["HOLIDAYS", name, _, ..] =>
       :command(:put_calendar(parse_name(name), parse_calendar(words[2..])))
     ["FORGET", name] => :command(:remove_calendar(parse_name(name)))
@@ -64,7 +67,7 @@ pub fn parse(line: [u8]) -> Request {
 fn is_command(word: Str) -> Bool {
   word is "ADD" | "REMOVE" | "CALLEES" | "ZONE" | "CALL" | "FOLLOW" | "DROP" | "DND"
     | "BREAKTHROUGH" | "OBSERVE" | "HOLIDAYS" | "FORGET" | "CALENDARS" | "CALENDAR" | "CAP"
-    | "DIVERT" | "SHOW" | "PREVIEW"
+    | "DIVERT" | "CALLER" | "SHOW" | "PREVIEW"
 }
 
 fn change(callee: Str, take change: Change) -> Request {
@@ -74,6 +77,13 @@ fn change(callee: Str, take change: Change) -> Request {
 fn put_rule(name: Str, days: Str, hours: Str, take action: Action) -> Change {
   period = Period.parse(days, hours) else fail Rejection.bad_period
   :put_rule(Rule { name: parse_name(name), period, action })
+}
+
+fn put_entry(pattern: Str, treatment: Str) -> Change {
+  :put_entry(Entry {
+    pattern: parse_address(pattern),
+    treatment: Treatment.from_name(treatment) else fail Rejection.bad_treatment,
+  })
 }
 
 fn parse_devices(words: [Str]) -> Devices {
@@ -135,6 +145,10 @@ fn settings_lines(name: Name, callee: Callee) -> List<Text> {
     })
   }
 
+  for entry in callee.screening.entries {
+    lines.push("CALLER {name} {entry.pattern} {entry.treatment.name}")
+  }
+
   lines
 }
 
@@ -157,6 +171,7 @@ fn obstacle_text(obstacle: Obstacle) -> Text {
     :do_not_disturb => "dnd"
     :capped(wait) => "cap {wait.round_up(1s).seconds()}"
     :looped => "loop"
+    :blocked => "blocked"
   }
 }
 
@@ -166,6 +181,7 @@ pub fn match_text(matched: Match) -> Text {
     :do_not_disturb(rule) => "dnd:{rule}"
     :holiday => "holiday"
     :no_rule => "none"
+    :block(pattern) => "block:{pattern}"
   }
 }
 

@@ -17,8 +17,13 @@ pub type Action = follow(Devices) | do_not_disturb
 
 pub data Rule { name: Name, period: Period, action: Action }
 
-// What in a schedule decided a route.
-pub type Match = follow(rule: Name) | do_not_disturb(rule: Name) | holiday | no_rule
+// What decided a route. A block comes from a caller entry, and the rest from a schedule.
+pub type Match =
+  | follow(rule: Name)
+  | do_not_disturb(rule: Name)
+  | holiday
+  | no_rule
+  | block(pattern: Address)
 
 pub data Route { matched: Match, devices: Devices }
 
@@ -122,6 +127,7 @@ pub fn Schedule.route(self, wall: WallTime, holidays: [Holiday]) -> Route {
       rule.name == name and rule.period.covers(wall) and rule.action == :follow(result.devices)
     }
     :no_rule => not @rules.any(rule => rule.period.covers(wall))
+    :block(_) => false
   }
 
   if has_holiday_on(holidays, wall.date()) {

@@ -47,6 +47,10 @@ pub spec fn Screening.has_dropped(self, before: Screening, pattern: Address) -> 
   }
 }
 
+pub spec fn Screening.treatment_of(self, caller: Address) -> Treatment {
+  if @entry_for(caller) is some(entry) { entry.treatment } else { :allow }
+}
+
 pub fn Screening.put_entry(edit self, take entry: Entry) {
   claim succeeds == (old self).has_room_for(old entry)
   claim if succeeds { @has_put(old self, old entry) }
