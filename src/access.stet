@@ -8,7 +8,7 @@ pub fn is_allowed(user: Str, request: Request) -> Bool {
   claim if user != "admin" {
     result == match request {
       :call(_) | :query(:calendars | :calendar(_)) => true
-      :command(:change(callee, _)) | :query(:settings(callee) | :preview(callee, _)) =>
+      :command(:change(callee, _)) | :query(:settings(callee) | :preview(callee, ..)) =>
         callee == user
       else => false
     }
@@ -17,7 +17,8 @@ pub fn is_allowed(user: Str, request: Request) -> Bool {
   if user == administrator { return true }
   match request {
     :call(_) | :query(:calendars | :calendar(_)) => true
-    :command(:change(callee, _)) | :query(:settings(callee) | :preview(callee, _)) => callee == user
+    :command(:change(callee, _)) | :query(:settings(callee) | :preview(callee, ..)) =>
+      callee == user
     :command(:add_callee(..) | :remove_callee(_) | :put_calendar(..) | :remove_calendar(_)) => false
     :query(:callees) => false
     // Only the server makes these.

@@ -159,15 +159,14 @@ fn Callee.route(self, now: Instant, caller: Address?, holidays: [Holiday]) -> Ro
   }
 }
 
-// Says what the schedule gives at any time. The cap plays no part.
-pub fn Callee.preview(self, when: When, holidays: [Holiday]) -> Preview {
+// Says what the schedule gives at any time, to one caller if there is one. The cap plays no part.
+pub fn Callee.preview(self, when: When, caller: Address?, holidays: [Holiday]) -> Preview {
   // It resolves a time by the rule for gaps and overlaps, and routes it as a call would be routed.
   claim if succeeds {
-    result.route == @schedule.route(local_time.reached(@zone(), result.at), holidays)
-      and match when {
-        :exact(instant) => result.at == instant
-        :local(wall) => result.at == local_time.resolve(@zone(), wall)
-      }
+    result.route == @route(result.at, caller, holidays) and match when {
+      :exact(instant) => result.at == instant
+      :local(wall) => result.at == local_time.resolve(@zone(), wall)
+    }
   }
 
   at = match when {
@@ -175,7 +174,7 @@ pub fn Callee.preview(self, when: When, holidays: [Holiday]) -> Preview {
     :local(wall) => Instant.of(local_time.resolve(@zone(), wall)) else fail Rejection.bad_time
   }
 
-  Preview { at, route: @route(at, none, holidays) }
+  Preview { at, route: @route(at, caller, holidays) }
 }
 
 // Says what a call would get, without counting it.

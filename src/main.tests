@@ -1068,6 +1068,18 @@ fn hush_all_but_mum() {
   expect send("admin", "CALL ann 100") == "DIVERT voicemail dnd"
   expect_calls("ann", ["mum", "+19005551"], "RING pager")
   expect send("admin", "CALL ann +19001") == "BUSY blocked"
+  for (caller, route) in [
+    ("100", "dnd:night"),
+    ("mum", "dnd:night pager"),
+    ("", "dnd:night pager"),
+    ("+19001", "block:+1900*"),
+    ("Müller", "block:M%C3%BC*"),
+  ] {
+    expect send("admin", "PREVIEW ann 2027-03-01T10:00 {caller}")
+      == "OK 2027-03-01T10:00:00.000Z {route}"
+  }
+
+  expect rejection("admin", "PREVIEW ann 2027-03-01T10:00 100 bo") == "arguments"
   set_up("admin", ["DROP ann night"])
   expect send("admin", "CALL ann 100") == "RING desk"
 }
@@ -1199,6 +1211,7 @@ test "a refusal is the same whether or not the other callee exists" {
     for request in [
       "SHOW _",
       "PREVIEW _ 2027-03-01T10:00",
+      "PREVIEW _ 2027-03-01T10:00 100",
       "ADD _ UTC",
       "REMOVE _",
       "ZONE _ UTC",

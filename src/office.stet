@@ -5,7 +5,7 @@ part cap_history, privacy
 import bytes { Bytes }
 import ./calendar { Calendar, Holiday }
 import ./callee { Call, Callee, Change, Decision, Preview, When }
-import ./names { Name, ZoneName }
+import ./names { Address, Name, ZoneName }
 import ./rejection { Rejection }
 import ./steady_clock { Now }
 
@@ -40,7 +40,7 @@ pub type Query =
   | calendars
   | calendar(name: Name)
   | settings(callee: Name)
-  | preview(callee: Name, when: When)
+  | preview(callee: Name, when: When, caller: Address?)
   | decide(call: Call, now: Now)
   | last_reading
 
@@ -168,8 +168,8 @@ pub fn Office.look_up(self, query: Query) -> Finding {
     result == :found(:settings(name, callee))
   }
 
-  claim if query is :preview(name, when) and @callees.get(name) is some(callee) {
-    if callee.preview(when, @holidays_of(callee)) returns preview {
+  claim if query is :preview(name, when, caller) and @callees.get(name) is some(callee) {
+    if callee.preview(when, caller, @holidays_of(callee)) returns preview {
       result == :found(:previewed(preview))
     }
   }
@@ -189,9 +189,9 @@ fn Office.answer(self, query: Query) -> Answer {
       :listing(holidays.map(holiday => holiday.word()))
     }
     :settings(name) => :settings(name, @callee(name))
-    :preview(name, when) => {
+    :preview(name, when, caller) => {
       callee = @callee(name)
-      :previewed(callee.preview(when, observed_holidays(@calendars, callee.calendar)))
+      :previewed(callee.preview(when, caller, observed_holidays(@calendars, callee.calendar)))
     }
     :decide(call, now) => :decided(@decide(call, now))
     :last_reading => :last_reading(@last_reading)

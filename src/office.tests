@@ -316,6 +316,9 @@ fn expect_call_from(caller: [u8], via: [List<u8>]) {
   :call(call) = protocol.parse(line) else panic("not a call")
   expect call.callee == "ann"
   expect call.caller.bytes == model_caller(caller)
+  expect protocol.parse(concat(["PREVIEW ann 2027-03-01T10:00 ", caller]))
+      is :query(:preview(_, _, previewed))
+    and previewed == call.caller
   expect call.via.map(address => copy address.bytes)
     == via.filter(word => word.size <= 96 and word.all(byte => 33 <= byte <= 126))
 }

@@ -31,7 +31,7 @@ pub fn parse(line: [u8]) -> Request {
   match words[..] {
     ["CALL", callee, _, ..] => :call(Call {
       callee: parse_name(callee),
-      caller: names.tidy_address(line.words().get(2) else panic("a call has a third word")),
+      caller: parse_caller(line, 2),
       via: words[3..].filter_map(word => Address.of(word)),
     })
     ["ADD", name, zone] => :command(:add_callee(parse_name(name), parse_zone(zone)))
@@ -54,8 +54,8 @@ pub fn parse(line: [u8]) -> Request {
       :command(:put_calendar(parse_name(name), parse_calendar(words[2..])))
     ["FORGET", name] => :command(:remove_calendar(parse_name(name)))
     ["SHOW", name] => :query(:settings(parse_name(name)))
-    ["PREVIEW", name, when] =>
-      :query(:preview(parse_name(name), parse_when(when) else fail Rejection.bad_time))
+    ["PREVIEW", name, when] => preview_request(name, when, none)
+    ["PREVIEW", name, when, _] => preview_request(name, when, parse_caller(line, 3))
     ["CALLEES"] => :query(:callees)
     ["CALENDARS"] => :query(:calendars)
     ["CALENDAR", name] => :query(:calendar(parse_name(name)))
@@ -74,6 +74,10 @@ fn change(callee: Str, take change: Change) -> Request {
   :command(:change(parse_name(callee), change))
 }
 
+fn preview_request(callee: Str, when: Str, take caller: Address?) -> Request {
+  :query(:preview(parse_name(callee), parse_when(when) else fail Rejection.bad_time, caller))
+}
+
 fn put_rule(name: Str, days: Str, hours: Str, take action: Action) -> Change {
   period = Period.parse(days, hours) else fail Rejection.bad_period
   :put_rule(Rule { name: parse_name(name), period, action })
@@ -84,6 +88,10 @@ fn put_entry(pattern: Str, treatment: Str) -> Change {
     pattern: parse_address(pattern),
     treatment: Treatment.from_name(treatment) else fail Rejection.bad_treatment,
   })
+}
+
+fn parse_caller(line: [u8], position: Size) -> Address {
+  names.tidy_address(line.words().get(position) else panic("the line has a word for its caller"))
 }
 
 fn parse_devices(words: [Str]) -> Devices {
