@@ -270,13 +270,13 @@ pub spec fn Callee.has_settings_of(self, other: Callee) -> Bool {
 pub fn Callee.take_call(edit self, call: Call, now: Now, holidays: [Holiday]) -> Decision {
   claim result == (old self).decide(call, now, holidays)
   claim if result.outcome is :ring(_) {
-    @rings.has_recorded(old @rings, now.steady) and @has_settings_of(old self)
+    @rings.has_recorded(old @rings, call.caller, now.steady) and @has_settings_of(old self)
   } else {
     self == old self
   }
 
   decision = @decide(call, now, holidays)
-  if decision.outcome is :ring(_) { @rings.record(now.steady) }
+  if decision.outcome is :ring(_) { @rings.record(call.caller, now.steady) }
   decision
 }
 

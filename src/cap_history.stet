@@ -43,7 +43,13 @@ pub fn Office.rings_during(edit self, commands: [Command], name: Name) -> List<R
         and answer is :decided(decision)
         and decision.outcome is :ring(_) {
       proof if before is some(was) {
-        recording_accounts_for(was.rings, @callees[name].rings, times_of(rings), now.steady)
+        recording_accounts_for(
+          was.rings,
+          @callees[name].rings,
+          times_of(rings),
+          call.caller,
+          now.steady,
+        )
       }
 
       rings.push(Ring { at: now.steady, cap: cap else panic("only a callee is rung") })

@@ -884,6 +884,38 @@ test "a cap goes by real time, however the running server's date is set between 
   })
 }
 
+fn restart_server(how: Stop) {
+  stop_server(how)
+  close("admin")
+  start([])
+  sign_in("admin")
+}
+
+// The data folder of a build that didn't keep the callers of rings. It was given ADD dee UTC, these
+// settings and two calls from 100, at 08:35:54.91 UTC on 2027-01-07, and was stopped cleanly.
+const callerless_data: [(Str, [u8])] = embed "../test/callerless-data/"
+
+const callerless_settings =
+  "OK 3\nZONE dee UTC\nCAP dee 3 3600\nFOLLOW dee all daily 00:00-24:00 desk"
+
+test "rings that were saved without their callers count against the cap" {
+  with_server(() => {
+    send_sigterm()
+    close("admin")
+    for (name, contents) in callerless_data { write_file("data/{name}", contents) }
+    set_clock("2027-01-07T08:45:55Z")
+    start([])
+    sign_in("admin")
+    expect send("admin", "SHOW dee") == callerless_settings
+    expect send("admin", "CALL dee 100") == "RING desk"
+    expect send("admin", "CALL dee 200") == "BUSY cap 3000"
+
+    // They're saved again beside the new ring.
+    restart_server(each(Stop.all))
+    expect is_capped(send("admin", "CALL dee 200"))
+  })
+}
+
 // ## Diverts and loops
 
 test "with a divert, a call that rings nothing is sent on, with the reason" {

@@ -96,7 +96,7 @@ pub fn Office.execute(edit self, command: Command) -> Answer {
           and call.callee == name
           and result is :decided(decision)
           and decision.outcome is :ring(_) {
-        after.rings.has_recorded(before.rings, now.steady)
+        after.rings.has_recorded(before.rings, call.caller, now.steady)
       } else {
         after.rings == before.rings
       }

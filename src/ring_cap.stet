@@ -4,6 +4,7 @@
 // a restart or a change of cap would forget the rings so far.
 import bytes { Bytes }
 import ./local_time { Instant }
+import ./names { Address }
 
 const max_rings = 1000
 
@@ -13,10 +14,16 @@ pub type WindowSeconds = Int where 1 <= it <= 86_400
 // At most `rings` in any `seconds`.
 pub data Cap { rings: Rings, seconds: WindowSeconds }
 
-// The times of the latest rings. It keeps as many as the largest cap allows, however old they are,
-// so that a new cap counts the rings from before it was set.
-pub type RingLog { pub readonly times: List<Instant> = [] }
+// The latest rings. It keeps as many as the largest cap allows, however old they are, so that a new
+// cap counts the rings from before it was set.
+pub type RingLog {
+  pub readonly times: List<Instant> = [],
+  // These line up with the end of `times`, since an earlier build saved rings without their
+  // callers.
+  pub readonly callers: List<Address> = [],
+}
   claim @times.size <= max_rings and @times.is_sorted()
+  claim @callers.size <= @times.size
 
 pub RingLog is Bytes
 
@@ -58,19 +65,22 @@ pub fn RingLog.wait(self, cap: Cap, now: Instant) -> Duration? {
   if now < frees_at { frees_at - now } else { none }
 }
 
-// Whether this log is `before` with a ring at `now` added.
-pub spec fn RingLog.has_recorded(self, before: RingLog, now: Instant) -> Bool {
+// Whether this log is `before` with this caller's ring at `now` added.
+pub spec fn RingLog.has_recorded(self, before: RingLog, caller: Address, now: Instant) -> Bool {
   @times == (before.times + [max(now, before.times.last() else now)]).last_items(max_rings)
+    and @callers == (before.callers + [caller]).last_items(max_rings)
 }
 
 // Calls may reach the log slightly out of order. A late one counts from the ring before it, which
 // keeps it in the window for longer and never for less.
-pub fn RingLog.record(edit self, now: Instant) {
-  claim @has_recorded(old self, now)
+pub fn RingLog.record(edit self, caller: Address, now: Instant) {
+  claim @has_recorded(old self, caller, now)
 
   at = max(now, @times.last() else now)
   if @times.size == max_rings { _ = @times.remove(0) }
+  if @callers.size == max_rings { _ = @callers.remove(0) }
   @times.push(at)
+  @callers.push(caller)
 }
 
 // Whether the log counts all of these rings after any cutoff, as far as a cap could tell. They may
@@ -85,9 +95,10 @@ pub proof fn recording_accounts_for(
   before: RingLog,
   after: RingLog,
   rung: [Instant],
+  caller: Address,
   now: Instant,
 ) {
-  require before.accounts_for(rung) and after.has_recorded(before, now)
+  require before.accounts_for(rung) and after.has_recorded(before, caller, now)
 
   claim after.accounts_for(rung + [now])
 

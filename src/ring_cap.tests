@@ -6,7 +6,7 @@ fn at(elapsed: Duration) -> Instant {
 
 fn log_of(rings: [Duration]) -> RingLog {
   var log = RingLog.new()
-  for elapsed in rings { log.record(at(elapsed)) }
+  for elapsed in rings { log.record("100", at(elapsed)) }
   log
 }
 
@@ -42,8 +42,15 @@ test "it decides as rate_limit's window does" (rings: Few, seconds: Few, gaps: [
       :wait(delay) => expect wait == delay
       :allowed => {
         expect wait is none
-        log.record(at(elapsed))
+        log.record("100", at(elapsed))
       }
     }
   }
+}
+
+test "the log keeps the callers of the latest 1,000 rings" {
+  var log = RingLog.new()
+  for i in 0..=1000 { log.record("{i}", at(1s * i)) }
+  expect log.times == List.filled_by(1000, i => at(1s * (i + 1)))
+  expect log.callers == List.filled_by(1000, i => "{i + 1}")
 }
