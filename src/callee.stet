@@ -20,6 +20,7 @@ pub type Callee {
   pub readonly cap: Cap = default_cap,
   pub readonly divert: Address? = none,  // where a call goes if it rings nothing
   pub readonly screening: Screening = Screening.new(),
+  pub readonly redial: Cap? = none,  // the cap on each caller
   pub readonly rings: RingLog = RingLog.new(),
 }
 
@@ -36,12 +37,19 @@ pub type Change =
   | set_divert(Address?)
   | put_entry(Entry)
   | drop_entry(pattern: Address)
+  | set_redial(Cap?)
 
 // `via` lists those who have already diverted or forwarded this call.
 pub data Call { callee: Name, caller: Address, via: List<Address> = [] }
 
 // Why a call rings nothing.
-pub type Obstacle = unavailable | do_not_disturb | capped(wait: Duration) | looped | blocked
+pub type Obstacle =
+  | unavailable
+  | do_not_disturb
+  | capped(wait: Duration)
+  | redialed(wait: Duration)
+  | looped
+  | blocked
 
 pub type Outcome = ring(Devices) | busy(Obstacle) | divert(Address, Obstacle)
 
@@ -78,6 +86,7 @@ pub spec fn Callee.has_applied(self, before: Callee, change: Change) -> Bool {
   @zone_name == (if change is :set_zone(name) { name } else { before.zone_name })
     and @calendar == (if change is :observe(name) { name } else { before.calendar })
     and @cap == (if change is :set_cap(cap) { cap } else { before.cap })
+    and @redial == (if change is :set_redial(cap) { cap } else { before.redial })
     and @divert == (if change is :set_divert(target) { target } else { before.divert })
     and @schedule.breakthrough
       == (if change is :set_breakthrough(devices) { devices } else { before.schedule.breakthrough })
@@ -100,7 +109,7 @@ pub fn Callee.apply(edit self, change: Change) {
   // No change, in any order, makes the divert one of the callee's devices.
   claim if not (old self).has_overlap() { not @has_overlap() }
 
-  // No setting makes the cap forget a ring.
+  // No setting makes either cap forget a ring.
   claim @rings == old @rings
 
   if change is :put_rule(rule) { @schedule.check_room_for(rule) }  // That error comes first.
@@ -115,6 +124,7 @@ pub fn Callee.apply(edit self, change: Change) {
     :set_divert(target) => @divert = target
     :put_entry(entry) => @screening.put_entry(entry)
     :drop_entry(pattern) => @screening.drop_entry(pattern)
+    :set_redial(cap) => @redial = cap
   }
 }
 
@@ -159,7 +169,7 @@ fn Callee.route(self, now: Instant, caller: Address?, holidays: [Holiday]) -> Ro
   }
 }
 
-// Says what the schedule gives at any time, to one caller if there is one. The cap plays no part.
+// Says what the schedule gives at any time, to one caller if there is one. The caps play no part.
 pub fn Callee.preview(self, when: When, caller: Address?, holidays: [Holiday]) -> Preview {
   // It resolves a time by the rule for gaps and overlaps, and routes it as a call would be routed.
   claim if succeeds {
@@ -180,7 +190,7 @@ pub fn Callee.preview(self, when: When, caller: Address?, holidays: [Holiday]) -
 // Says what a call would get, without counting it.
 pub fn Callee.decide(self, call: Call, now: Now, holidays: [Holiday]) -> Decision {
   // A call rings exactly when the schedule has devices for it, its caller's entry lets it through,
-  // the cap has room and it hasn't been here before.
+  // both caps have room and it hasn't been here before.
   spec wall = local_time.reached(@zone(), now.actual)
   spec scheduled = @schedule.route(wall, holidays).devices
   spec treatment = @screening.treatment_of(call.caller)
@@ -189,6 +199,7 @@ pub fn Callee.decide(self, call: Call, now: Now, holidays: [Holiday]) -> Decisio
   claim (result.outcome is :ring(_))
     == (is_wanted
       and not @rings.is_full(@cap, now.steady.micros())
+      and not @has_redialed(call.caller, now.steady.micros())
       and not call.via.has(call.callee))
   claim if result.outcome is :ring(rung) { rung == scheduled }
 
@@ -236,7 +247,12 @@ pub fn Callee.decide(self, call: Call, now: Now, holidays: [Holiday]) -> Decisio
       :blocked => treatment is :block
       :do_not_disturb => not is_wanted and @schedule.is_quiet(wall, holidays)
       :unavailable => scheduled.is_empty() and not @schedule.is_quiet(wall, holidays)
-      :capped(wait) => is_wanted and @rings.wait(@cap, now.steady) == wait
+      :capped(wait) => is_wanted
+        and @rings.wait(@cap, now.steady) == wait
+        and if @redial_wait(call.caller, now.steady) is some(other) { other <= wait }
+      :redialed(wait) => is_wanted
+        and @redial_wait(call.caller, now.steady) == wait
+        and if @rings.wait(@cap, now.steady) is some(other) { other < wait }
     }
   }
 
@@ -245,13 +261,41 @@ pub fn Callee.decide(self, call: Call, now: Now, holidays: [Holiday]) -> Decisio
     :busy(:looped)
   } else if devices.is_empty() {
     @turn_away(call, why_no_devices(matched))
-  } else if @rings.wait(@cap, now.steady) is some(wait) {
-    @turn_away(call, :capped(wait))
+  } else if @longest_wait(call.caller, now.steady) is some(obstacle) {
+    @turn_away(call, obstacle)
   } else {
     :ring(devices)
   }
 
   Decision { at: now.actual, matched, outcome }
+}
+
+// Whether this caller has had all the rings that the redial cap allows in the window before `now`.
+spec fn Callee.has_redialed(self, caller: Address, now: Int) -> Bool {
+  @redial is some(cap) and @rings.count_by(caller, now - cap.seconds * 1_000_000) >= cap.rings
+}
+
+fn Callee.redial_wait(self, caller: Address, now: Instant) -> Duration? {
+  claim (result is not none) == @has_redialed(caller, now.micros())
+
+  // The wait is long enough, and no shorter one is.
+  claim if result is some(delay) {
+    ends = now.micros() + delay.micros()
+    @has_redialed(caller, ends - 1) and not @has_redialed(caller, ends)
+  }
+
+  cap = try @redial
+  @rings.made_by(caller).wait(cap, now)
+}
+
+// Returns the cap that holds this caller up for longer, or none if both have room.
+fn Callee.longest_wait(self, caller: Address, now: Instant) -> Obstacle? {
+  match (@rings.wait(@cap, now), @redial_wait(caller, now)) {
+    (some(wait), some(own)) if own <= wait => :capped(wait)
+    (_, some(own)) => :redialed(own)
+    (some(wait), none) => :capped(wait)
+    (none, none) => none
+  }
 }
 
 fn Callee.turn_away(self, call: Call, obstacle: Obstacle) -> Outcome {

@@ -898,7 +898,7 @@ const callerless_data: [(Str, [u8])] = embed "../test/callerless-data/"
 const callerless_settings =
   "OK 3\nZONE dee UTC\nCAP dee 3 3600\nFOLLOW dee all daily 00:00-24:00 desk"
 
-test "rings that were saved without their callers count against the cap" {
+test "rings that were saved without their callers count against the cap, and against no caller" {
   with_server(() => {
     send_sigterm()
     close("admin")
@@ -907,12 +907,14 @@ test "rings that were saved without their callers count against the cap" {
     start([])
     sign_in("admin")
     expect send("admin", "SHOW dee") == callerless_settings
+    set_up("admin", ["REDIAL dee 1 3600"])
     expect send("admin", "CALL dee 100") == "RING desk"
     expect send("admin", "CALL dee 200") == "BUSY cap 3000"
 
     // They're saved again beside the new ring.
     restart_server(each(Stop.all))
     expect is_capped(send("admin", "CALL dee 200"))
+    expect is_redial(send("admin", "CALL dee 100"))
   })
 }
 
@@ -1086,8 +1088,11 @@ fn block_odd_callers() {
   expect rejection("admin", "CALLER ann *98") == "no_rule"
   expect rejection("admin", "CALLER ann Müller block") == "bad_address"
   expect rejection("admin", "CALLER ann 100 ban") == "bad_treatment"
+  expect rejection("admin", "REDIAL ann 0 60") == "bad_cap"
+  expect rejection("admin", "REDIAL ann 2") == "arguments"
   sign_in("bo")
   expect rejection("bo", "CALLER ann 100 block") == "forbidden"
+  expect rejection("bo", "REDIAL ann 1 60") == "forbidden"
 }
 
 fn hush_all_but_mum() {
@@ -1147,6 +1152,178 @@ test "a block that's set between a call's query and its command still holds" {
     expect write_bytes("trunk", "CALL ann 100\n", 100ms).bytes().is_empty()
     expect send("ann", "CALLER ann 100 block") == "OK"
     expect write_bytes("trunk", "", 10s).bytes() == "BUSY blocked\n"
+  })
+}
+
+// ## The redial cap
+
+fn is_redial(reply: Str) -> Bool { reply.starts_with("BUSY redial ") }
+
+// Waits until just over this long after `began`, so that a wait is rounded up to what's left.
+fn wait_until(began: Duration, elapsed: Duration) { wait(began + elapsed + 100ms - real_time()) }
+
+// A request that's sent by itself takes a tenth of a second, so these go in one write.
+fn expect_calls_together(callee: Str, callers: [Text], reply: Str) {
+  requests = callers.map(caller => "CALL {callee} {caller}\n").join("")
+  expect write_bytes("admin", requests, 10s).bytes() == "{reply}\n".repeat(callers.size)
+}
+
+fn redial_bo(began: Duration) {
+  expect send("admin", "CALL bo 100") == "RING mobile"
+  wait_until(began, 10s)
+  expect send("admin", "CALL bo 100") == "RING mobile"
+  set_up("admin", ["REDIAL bo 2 3600"])
+  wait_until(began, 20s)
+  expect_calls_together("bo", List.filled_by(50, _ => "100"), "BUSY redial 3580")
+  wait_until(began, 30s)
+  expect send("admin", "CALL bo 200") == "RING mobile"
+  wait_until(began, 40s)
+  expect send("admin", "CALL bo 300") == "RING mobile"
+  wait_until(began, 50s)
+  expect send("admin", "CALL bo 400") == "BUSY cap 550"
+  expect send("admin", "CALL bo 100") == "BUSY redial 3550"
+  for request in ["REDIAL bo 2 100", "REDIAL bo 2 600"] {
+    set_up("admin", [request])
+    expect send("admin", "CALL bo 100") == "BUSY cap 550"
+  }
+}
+
+fn redial_bo_after_a_kill(began: Duration) {
+  set_up("admin", ["REDIAL bo 2 3600", "DIVERT bo voicemail"])
+  restart_server(:crash)
+  wait_until(began, 700s)
+  expect send("admin", "CALL bo 100") == "DIVERT voicemail redial 2900"
+  expect send("admin", "CALL ann 100") == "RING desk"
+  wait_until(began, 3600s + 100ms)
+  expect send("admin", "CALL bo 100") == "RING mobile"
+  expect send("admin", "CALL bo 100") == "DIVERT voicemail redial 10"
+  set_up("admin", ["REDIAL bo"])
+  expect send("admin", "CALL bo 100") == "RING mobile"
+}
+
+fn show_and_fill_the_entries() {
+  set_up("admin", ["REDIAL ann 3 600", "CALLER ann +1900* hush"])
+  expect send("admin", "SHOW ann").lines() == [
+    "OK 12",
+    "ZONE ann UTC",
+    "CAP ann 100 60",
+    "DIVERT ann voicemail",
+    "BREAKTHROUGH ann pager",
+    "FOLLOW ann all daily 00:00-24:00 desk",
+    "REDIAL ann 3 600",
+    "CALLER ann +1900555* allow",
+    "CALLER ann +1900* hush",
+    "CALLER ann +19005550 block",
+    "CALLER ann M%C3%BC* block",
+    "CALLER ann * hush",
+    "CALLER ann mum allow",
+  ]
+  for i in 0..194 { set_up("admin", ["CALLER ann {i} block"]) }
+  expect rejection("admin", "CALLER ann extra block") == "too_many"
+  set_up("admin", ["CALLER ann mum hush"])
+}
+
+fn push_a_ring_out_of_the_latest(began: Duration) {
+  set_up("admin", [
+    "ADD cy UTC",
+    "FOLLOW cy all daily 00:00-24:00 home",
+    "CAP cy 1000 1",
+    "REDIAL cy 1 86400",
+  ])
+  wait_until(began, 4000s)
+  expect send("admin", "CALL cy 100") == "RING home"
+  expect_calls_together("cy", List.filled_by(999, i => "other-{i}"), "RING home")
+  wait_until(began, 4020s + 100ms)
+  expect send("admin", "CALL cy 100") == "BUSY redial 86380"
+  expect_calls("cy", ["one-more", "100"], "RING home")
+}
+
+test "each caller has a count of their own, beside the cap and through a kill" {
+  set_time_limit(120s)
+  with_server(() => {
+    block_premium_numbers()
+    block_odd_callers()
+    hush_all_but_mum()
+    set_up("admin", ["ADD bo UTC", "FOLLOW bo all daily 00:00-24:00 mobile", "CAP bo 4 600"])
+    began = real_time()
+    redial_bo(began)
+    redial_bo_after_a_kill(began)
+    show_and_fill_the_entries()
+    push_a_ring_out_of_the_latest(began)
+  })
+}
+
+test "a redialer gets only their own rings, and leaves the rest of the cap to others" {
+  with_ann(() => {
+    set_up("admin", ["CAP ann 2 60", "REDIAL ann 1 60", "CALLER ann 100 allow"])
+    set_up("admin", ["BREAKTHROUGH ann pager", "DND ann nap daily 10:00-11:00"])
+    expect_logged("", "dnd:nap", "pager", "RING pager")
+    expect_logged("", "dnd:nap", "", "BUSY redial 60")
+    expect send("trunk", "CALL ann 200 100") == "RING pager"
+  })
+}
+
+test "callers who are tidied alike share a count, until their callee is removed" {
+  with_ann(() => {
+    set_up("admin", ["REDIAL ann 1 600"])
+    expect send("trunk", "CALL ann Müller") == rings_ann
+    expect is_redial(send("trunk", "CALL ann M%C3%BCller"))
+    set_up("admin", ["REMOVE ann", "ADD ann UTC"])
+    expect send("admin", "SHOW ann") == "OK 2\nZONE ann UTC\nCAP ann 10 60"
+    set_up("admin", ["FOLLOW ann all daily 00:00-24:00 desk", "REDIAL ann 1 600"])
+    expect send("trunk", "CALL ann Müller") == "RING desk"
+  })
+}
+
+test "a redial cap holds through a new date and a restart" {
+  with_ann(() => {
+    set_up("admin", ["REDIAL ann 1 600"])
+    expect call_ann() == rings_ann
+    move_clock(day * 7 * each(1, -1))
+    expect call_ann() == "BUSY redial 600"
+    restart_server(each(Stop.all))
+    expect is_redial(send("admin", "CALL ann +15550100"))
+    wait(10m, jumps: 10)
+    expect send("admin", "CALL ann +15550100") == rings_ann
+  })
+}
+
+test "a call that's blocked, hushed or over its redial cap needs no room on the disk" {
+  with_ann(() => {
+    set_up("admin", ["CALLER ann 100 block", "CALLER ann 200 hush", "REDIAL ann 1 600"])
+    set_up("admin", ["BREAKTHROUGH ann pager", "DND ann nap daily 10:00-11:00"])
+    expect call_ann() == "RING pager"
+    set_disk_fault(:full, optional: true)
+    expect send("trunk", "CALL ann 100") == "BUSY blocked"
+    expect send("trunk", "CALL ann 200") == "BUSY dnd"
+    expect is_redial(call_ann())
+  })
+}
+
+test "when one caller is on several trunks at once, they take only their own rings" {
+  with_ann(() => {
+    set_up("admin", ["CAP ann 2 60", "REDIAL ann 1 60"])
+    trunks = ["a", "b", "c", "d"]
+    for name in trunks { sign_in_as(name, "trunk") }
+    replies = simulate(only: [], () => tasks.map(trunks, name => send(name, "CALL ann 100")))
+    expect replies.count(reply => reply == rings_ann) == 1
+    expect replies.count(reply => is_redial(reply)) == 3
+    expect call_ann() == rings_ann
+  })
+}
+
+test "whatever fails while one caller is on several trunks, they ring no more than allowed" {
+  with_ann(() => {
+    set_up("admin", ["REDIAL ann 1 3600"])
+    trunks = ["a", "b"]
+    for name in trunks { sign_in_as(name, "trunk") }
+    var replies = simulate(() => tasks.map(trunks, name => send(name, "CALL ann 100")))
+    power_loss()
+    start([])
+    sign_in_as("later", "trunk")
+    for _ in 0..2 { replies.push(send("later", "CALL ann 100")) }
+    expect replies.count(reply => reply == rings_ann) <= 1
+    expect is_redial(replies[3])
   })
 }
 
@@ -1256,6 +1433,8 @@ test "a refusal is the same whether or not the other callee exists" {
       "CAP _ 1 60",
       "DIVERT _",
       "DIVERT _ bo",
+      "REDIAL _",
+      "REDIAL _ 1 60",
       "CALLER _ 100",
       "CALLER _ 100 block",
     ] {

@@ -210,6 +210,13 @@ test "names, addresses, lists and caps are accepted up to their limits, and no f
     ("DIVERT ann !~", "DIVERT ann é", Rejection.bad_address),
     ("BREAKTHROUGH ann{ten}", "BREAKTHROUGH ann{ten} k", Rejection.bad_devices),
     ("CAP ann 1000 86400", "CAP ann 1001 86400", Rejection.bad_cap),
+    ("REDIAL ann 1000 86400", "REDIAL ann 1001 86400", Rejection.bad_cap),
+    ("REDIAL ann 1000 86400", "REDIAL ann 1000 86401", Rejection.bad_cap),
+    (
+      "CALLER ann {"x".repeat(95)}* hush",
+      "CALLER ann {"x".repeat(96)}* hush",
+      Rejection.bad_address,
+    ),
   ] {
     expect run(edit office, largest) is :done
     expect run(edit office, too_large) fails reason
@@ -242,6 +249,7 @@ const valid_requests: [Str] = [
   "FOLLOW ann work fri-mon 09:00-24:00 desk mobile",
   "DND ann night daily 22:00-07:00",
   "CAP ann 1 86400",
+  "REDIAL ann 1 86400",
   "CALLER ann 1* hush",
   "CALL ann 100 bo",
   "PREVIEW ann 2027-03-28T02:30",

@@ -46,6 +46,9 @@ pub fn parse(line: [u8]) -> Request {
     ["OBSERVE", name, wanted] => change(name, :observe(parse_name(wanted)))
     ["CAP", name, rings, seconds] =>
       change(name, :set_cap(parse_cap(rings, seconds) else fail Rejection.bad_cap))
+    ["REDIAL", name] => change(name, :set_redial(none))
+    ["REDIAL", name, rings, seconds] =>
+      change(name, :set_redial(parse_cap(rings, seconds) else fail Rejection.bad_cap))
     ["DIVERT", name] => change(name, :set_divert(none))
     ["DIVERT", name, target] => change(name, :set_divert(parse_address(target)))
     ["CALLER", name, pattern] => change(name, :drop_entry(parse_address(pattern)))
@@ -67,7 +70,7 @@ pub fn parse(line: [u8]) -> Request {
 fn is_command(word: Str) -> Bool {
   word is "ADD" | "REMOVE" | "CALLEES" | "ZONE" | "CALL" | "FOLLOW" | "DROP" | "DND"
     | "BREAKTHROUGH" | "OBSERVE" | "HOLIDAYS" | "FORGET" | "CALENDARS" | "CALENDAR" | "CAP"
-    | "DIVERT" | "CALLER" | "SHOW" | "PREVIEW"
+    | "DIVERT" | "CALLER" | "REDIAL" | "SHOW" | "PREVIEW"
 }
 
 fn change(callee: Str, take change: Change) -> Request {
@@ -153,6 +156,7 @@ fn settings_lines(name: Name, callee: Callee) -> List<Text> {
     })
   }
 
+  if callee.redial is some(cap) { lines.push("REDIAL {name} {cap.rings} {cap.seconds}") }
   for entry in callee.screening.entries {
     lines.push("CALLER {name} {entry.pattern} {entry.treatment.name}")
   }
@@ -178,6 +182,7 @@ fn obstacle_text(obstacle: Obstacle) -> Text {
     :unavailable => "unavailable"
     :do_not_disturb => "dnd"
     :capped(wait) => "cap {wait.round_up(1s).seconds()}"
+    :redialed(wait) => "redial {wait.round_up(1s).seconds()}"
     :looped => "loop"
     :blocked => "blocked"
   }

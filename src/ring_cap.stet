@@ -65,6 +65,33 @@ pub fn RingLog.wait(self, cap: Cap, now: Instant) -> Duration? {
   if now < frees_at { frees_at - now } else { none }
 }
 
+// How many of the rings after a cutoff this caller made.
+pub spec fn RingLog.count_by(self, caller: Address, cutoff: Int) -> Int {
+  count_made_by(@times.last_items(@callers.size), @callers, caller, cutoff)
+}
+
+spec fn count_made_by(times: [Instant], callers: [Address], caller: Address, cutoff: Int) -> Int {
+  if times.is_empty() or callers.is_empty() { return 0 }
+  is_counted = callers[callers.size - 1] == caller and times[times.size - 1].micros() > cutoff
+  count_made_by(times[..times.size - 1], callers[..callers.size - 1], caller, cutoff)
+    + Int(is_counted)
+}
+
+// Returns a log of just this caller's rings, for the redial cap to go by.
+pub fn RingLog.made_by(self, caller: Address) -> RingLog {
+  claim every cutoff: Int {
+    count_after(result.times, cutoff) == @count_by(caller, cutoff)
+  }
+
+  known = @times.last_items(@callers.size)
+  var times = List<Instant>()
+  for i, other in @callers {
+    if other == caller { times.push(known[i]) }
+  }
+
+  RingLog { times }
+}
+
 // Whether this log is `before` with this caller's ring at `now` added.
 pub spec fn RingLog.has_recorded(self, before: RingLog, caller: Address, now: Instant) -> Bool {
   @times == (before.times + [max(now, before.times.last() else now)]).last_items(max_rings)
