@@ -1498,6 +1498,7 @@ type Setting =
   | cap(FewRings)
   | divert(Party?)
   | entry(Pattern, Treatment?)
+  | redial(FewRings?)
 
 type Action =
   | set(Person, Setting)
@@ -1509,6 +1510,8 @@ type Action =
 // A call follows each action.
 data Turn { action: Action, callee: Person, caller: Party, via: Person? }
 
+data ModelRing { caller: Party, after_pauses: Int }
+
 // A pause is 100 seconds and a window is 150, so a ring counts until the second pause after it.
 data ModelCallee {
   place: Place = :london,
@@ -1518,7 +1521,8 @@ data ModelCallee {
   cap: FewRings = 2,
   divert: Party? = none,
   entries: Map<Pattern, Treatment> = Map(),
-  rung_after_pauses: List<Int> = [],
+  redial: FewRings? = none,
+  rings: List<ModelRing> = [],
 }
 
 data Model {
@@ -1539,6 +1543,8 @@ fn setting_line(who: Person, setting: Setting) -> Text {
     :observe(country) => "OBSERVE {who.name} {country?.name else ""}"
     :cap(rings) => "CAP {who.name} {rings} 150"
     :divert(target) => "DIVERT {who.name} {target?.name else ""}"
+    :redial(some(rings)) => "REDIAL {who.name} {rings} 150"
+    :redial(none) => "REDIAL {who.name}"
     :entry(pattern, treatment) => "CALLER {who.name} {pattern.text} {treatment?.name else ""}"
   }
 
@@ -1577,6 +1583,7 @@ fn Model.set(edit self, who: Person, setting: Setting) -> Text {
     :observe(country) => callee.country = country
     :cap(rings) => callee.cap = rings
     :divert(target) => callee.divert = target
+    :redial(rings) => callee.redial = rings
     :entry(pattern, some(treatment)) => callee.entries[pattern] = treatment
     :entry(pattern, none) => {
       if not callee.entries.has(pattern) { return "ERR no_rule" }
@@ -1585,6 +1592,16 @@ fn Model.set(edit self, who: Person, setting: Setting) -> Text {
   }
 
   "OK"
+}
+
+// Both windows are as long, so the longer wait is for the cap that's full over the fewest rings.
+fn ModelCallee.full_cap(self, recent: [ModelRing], caller: Party) -> Text? {
+  for count in 1..=recent.size {
+    if count == @cap { return "cap" }
+    if @redial == recent.last_items(count).count(ring => ring.caller == caller) { return "redial" }
+  }
+
+  none
 }
 
 // Returns the reply, without a cap's wait.
@@ -1600,13 +1617,21 @@ fn Model.call(edit self, who: Person, caller: Party, via: Person?) -> Text {
   is_quiet = is_holiday or covering.any(rule => rule.device is none)
   breakthrough = if treatment == :hush { none } else { callee.breakthrough }
   scheduled = if is_quiet { breakthrough } else { covering.last()?.device }
-  has_room = callee.rung_after_pauses.count(then => @pauses - then < 2) < callee.cap
-  if scheduled is some(device) and has_room {
-    callee.rung_after_pauses.push(@pauses)
+  recent = callee.rings.filter(ring => @pauses - ring.after_pauses < 2)
+  full_cap = callee.full_cap(recent, caller)
+  if scheduled is some(device) and full_cap is none {
+    callee.rings.push(ModelRing { caller, after_pauses: @pauses })
     return "RING {device.name}"
   }
 
-  reason = if scheduled is not none { "cap" } else if is_quiet { "dnd" } else { "unavailable" }
+  reason = if scheduled is not none and full_cap is some(name) {
+    name
+  } else if is_quiet {
+    "dnd"
+  } else {
+    "unavailable"
+  }
+
   if callee.divert is some(target)
       and target != caller
       and target.name != who.name
@@ -1624,6 +1649,7 @@ fn Model.show(self, who: Person) -> Text {
   if callee.country is not none { settings.push(:observe(callee.country)) }
   if callee.breakthrough is not none { settings.push(:breakthrough(callee.breakthrough)) }
   for rule in callee.rules { settings.push(:rule(rule)) }
+  if callee.redial is not none { settings.push(:redial(callee.redial)) }
   for pattern, treatment in callee.entries { settings.push(:entry(pattern, treatment)) }
   "OK {settings.size}\n" + settings.map(setting => setting_line(who, setting)).join("\n")
 }

@@ -168,11 +168,7 @@ fn cap_ann(rings: ring_cap.Rings, seconds: ring_cap.WindowSeconds) -> Command {
 
 // Returns the seconds at which the commands ring ann, who takes calls all day.
 fn seconds_rung(commands: [Command]) -> List<Int> {
-  var office = new()
-  for line in ["ADD ann UTC", "FOLLOW ann always daily 00:00-24:00 desk"] {
-    _ = run(edit office, line)
-  }
-
+  var office = always_at_her_desk()
   office.rings_during(commands, "ann").map(ring => ring.at.seconds())
 }
 
@@ -186,6 +182,145 @@ test "a call that reaches the office late is held to the cap, and counts toward 
   expect seconds_rung([cap_ann(1, 60), call_at(100), call_at(99), call_at(160)]) == [100, 160]
   expect seconds_rung([cap_ann(2, 60), call_at(100), call_at(99), call_at(158), call_at(160)])
     == [100, 99, 160]
+}
+
+// ## Both caps
+// The model keeps every ring, and finds a wait by trying each later tick.
+
+const tick = 250ms
+
+data ModelRing { caller: Text, at: Int }
+
+data CapsModel {
+  cap: Cap = Cap { rings: 10, seconds: 60 },
+  redial: Cap? = none,
+  rings: List<ModelRing> = [],
+  now: Int = 0,
+}
+
+fn ticks_to_wait(times: [Int], cap: Cap, now: Int) -> Int {
+  var ticks = 0
+  while times.count(at => tick * (now + ticks - at) < 1s * cap.seconds) >= cap.rings { ticks += 1 }
+  ticks
+}
+
+fn CapsModel.call(edit self, caller: Str) -> Text {
+  for_cap = ticks_to_wait(@rings.map(ring => ring.at), @cap, @now)
+  own = @rings.last_items(1000).filter(ring => ring.caller == caller).map(ring => ring.at)
+  for_redial = if @redial is some(cap) { ticks_to_wait(own, cap, @now) } else { 0 }
+  if for_redial > for_cap { return "BUSY redial {for_redial.ceil_div(4)}\n" }
+  if for_cap > 0 { return "BUSY cap {for_cap.ceil_div(4)}\n" }
+  @rings.push(ModelRing { caller, at: @now })
+  "RING desk\n"
+}
+
+fn always_at_her_desk() -> Office {
+  var office = new()
+  for line in ["ADD ann UTC", "FOLLOW ann always daily 00:00-24:00 desk"] {
+    _ = run(edit office, line)
+  }
+
+  office
+}
+
+// Calls ann, and returns the reply.
+fn call_from(edit office: Office, caller: Address, elapsed: Duration) -> Text {
+  call = Call { callee: "ann", caller }
+  now = now_at(Moment.from_seconds(1_800_000_000) + elapsed)
+  foreseen = office.look_up(:decide(call, now))
+  answer = office.execute(:take_call(call, now))
+  expect foreseen == :found(answer)
+  protocol.answer_text(answer)
+}
+
+type Adjustment =
+  | cap(rings: Few, seconds: Few)
+  | redial(rings: Few, seconds: Few)
+  | no_redial
+  | reload
+
+type Caller = bo | cy
+type Pause = Int where 0 <= it <= 3  // in ticks
+
+data Round { adjustment: Adjustment, calls: [(Pause, Caller); 6] }
+
+test "each reply and wait agrees with the model, through changes of both caps and reloads" (
+  rounds: [Round],
+) {
+  var office = always_at_her_desk(), model = CapsModel {}
+  for round in rounds {
+    match round.adjustment {
+      :cap(rings, seconds) => {
+        _ = run(edit office, "CAP ann {rings} {seconds}")
+        model.cap = Cap { rings, seconds }
+      }
+      :redial(rings, seconds) => {
+        _ = run(edit office, "REDIAL ann {rings} {seconds}")
+        model.redial = Cap { rings, seconds }
+      }
+      :no_redial => {
+        _ = run(edit office, "REDIAL ann")
+        model.redial = none
+      }
+      :reload =>
+        office = bytes.try_decode<Office>(bytes.encode(office)) else panic("it didn't load")
+    }
+
+    for (pause, caller) in round.calls {
+      model.now += pause
+      expect call_from(edit office, caller.name, tick * model.now) == model.call(caller.name)
+    }
+  }
+}
+
+test "the redial cap agrees with the model after the log has begun to drop rings" {
+  var office = always_at_her_desk()
+  for line in ["CAP ann 1000 1", "REDIAL ann 2 5"] { _ = run(edit office, line) }
+  var model = CapsModel {
+    cap: Cap { rings: 1000, seconds: 1 },
+    redial: Cap { rings: 2, seconds: 5 },
+  }
+
+  for i in 0..2500 {
+    model.now = i / 100
+    caller: Address = if i % 3 == 0 { "redialer-{i % 4}" } else { "other-{i}" }
+    expect call_from(edit office, caller, tick * model.now) == model.call(caller)
+  }
+}
+
+test "a caller's ring counts until 1,000 others have followed it" {
+  var office = always_at_her_desk()
+  for line in ["CAP ann 1000 1", "REDIAL ann 1 86400"] { _ = run(edit office, line) }
+  expect call_from(edit office, "100", 4000s) == "RING desk\n"
+  for i in 1..=999 {
+    expect call_from(edit office, "other-{i}", 4000s + 10ms * i) == "RING desk\n"
+  }
+
+  expect call_from(edit office, "100", 4020s) == "BUSY redial 86380\n"
+  expect call_from(edit office, "one-more", 4020s) == "RING desk\n"
+  expect call_from(edit office, "100", 4020s) == "RING desk\n"
+}
+
+test "the longer wait is the exact one, even if both round to the same second" {
+  var office = always_at_her_desk()
+  for line in ["CAP ann 2 60", "REDIAL ann 1 60"] { _ = run(edit office, line) }
+  expect call_from(edit office, "100", 0s) == "RING desk\n"
+  expect call_from(edit office, "200", 1us) == "RING desk\n"
+  expect call_from(edit office, "100", 500ms) == "BUSY cap 60\n"
+  expect call_from(edit office, "200", 500ms) == "BUSY redial 60\n"
+  expect call_from(edit office, "200", 60s) == "BUSY redial 1\n"
+  expect call_from(edit office, "200", 60s + 1us) == "RING desk\n"
+}
+
+test "a redialer at 20 calls a second leaves room for every real caller" {
+  var office = always_at_her_desk()
+  for line in ["CAP ann 5 2", "REDIAL ann 1 2"] { _ = run(edit office, line) }
+  for i in 0..400 {
+    _ = call_from(edit office, "redialer", 50ms * i)
+    if i % 20 == 10 {
+      expect call_from(edit office, "real-{i}", 50ms * i) == "RING desk\n"
+    }
+  }
 }
 
 // ## Limits and odd requests
