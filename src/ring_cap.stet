@@ -70,7 +70,14 @@ pub spec fn RingLog.count_by(self, caller: Address, cutoff: Int) -> Int {
   count_made_by(@times.last_items(@callers.size), @callers, caller, cutoff)
 }
 
-spec fn count_made_by(times: [Instant], callers: [Address], caller: Address, cutoff: Int) -> Int {
+pub spec fn count_made_by(
+  times: [Instant],
+  callers: [Address],
+  caller: Address,
+  cutoff: Int,
+) -> Int {
+  claim result >= 0
+
   if times.is_empty() or callers.is_empty() { return 0 }
   is_counted = callers[callers.size - 1] == caller and times[times.size - 1].micros() > cutoff
   count_made_by(times[..times.size - 1], callers[..callers.size - 1], caller, cutoff)
