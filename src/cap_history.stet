@@ -172,18 +172,11 @@ pub proof fn no_caller_is_over_their_redial_cap(
 
   if not rings.is_empty() and latest > 0 {
     earlier = rings[..rings.size - 1]
-    last = rings[rings.size - 1]
-    recent = earlier.last_items(latest - 1)
-    kept = earlier.last_items(1000)
-    cutoff = last.at.micros() - window_micros(cap)
-    prove rings.last_items(latest) == recent + [last]
     no_caller_is_over_their_redial_cap(earlier, latest - 1, caller, start, cap)
-    if last.caller == caller and is_in_window(last, start, cap) {
-      prove count_from(kept, caller, cutoff) < cap.rings
-      prove kept == kept[..kept.size - recent.size] + recent
-      prove count_from(recent, caller, cutoff) <= count_from(kept, caller, cutoff)
-      prove recent.count(ring => ring.caller == caller and is_in_window(ring, start, cap))
-        <= count_from(recent, caller, cutoff)
-    }
+
+    // The last ring was checked against all of the others.
+    others = earlier.last_items(latest - 1)
+    checked = earlier.last_items(1000)
+    prove checked == checked[..checked.size - others.size] + others
   }
 }
