@@ -15,6 +15,7 @@ from pathlib import Path
 PORT = int(os.environ["PORT"])
 TOKENS = {user: os.urandom(16).hex() for user in ["admin", "trunk", "ann"]}
 CALLEES, RULES, CALENDARS, HOLIDAYS, RINGS = 1000, 64, 300, 1000, 1000
+ENTRIES = 200
 DEVICES = " ".join(f"{i}".ljust(96, "x") for i in range(10))
 
 
@@ -112,6 +113,36 @@ def divert_the_largest_callee():
         assert client.ask("CALL c2 100").startswith(f"DIVERT {voicemail} cap ")
 
 
+def long_caller(number):
+    return f"{number}".rjust(96, "y")
+
+
+def screen_the_largest_callee():
+    client = Client()
+    client.set("REDIAL c3 1 86400")
+    for entry in range(ENTRIES):
+        client.set(f"CALLER c3 {entry:y>94}-* block")
+    assert client.ask("CALLER c3 extra block").startswith("ERR too_many ")
+
+    blocked = f"{ENTRIES - 1:y>94}-"
+    assert client.ask(f"CALL c3 {blocked}" + "ü" * 8000) == "BUSY blocked"
+    assert client.ask(f"PREVIEW c3 2027-03-01T10:00 {blocked}" + "ü" * 8000).endswith(f"Z block:{blocked}*")
+
+    # Every trunk tries its callers in step with another, and only one of the two gets through.
+    def call_five(trunk, i):
+        return [trunk.ask(f"CALL c3 {long_caller(i // 2 * 5 + n)}") for n in range(5)]
+
+    replies = [reply for batch in on_many_connections(2 * RINGS // 5, call_five) for reply in batch]
+    assert replies.count(f"RING {DEVICES}") == RINGS
+    assert sum(reply.startswith("BUSY ") for reply in replies) == RINGS
+
+    client.set(f"CAP c3 {RINGS} 1")
+    for number in range(RINGS):
+        assert client.ask(f"CALL c3 {long_caller(number)}").startswith("BUSY redial ")
+    for lines in on_many_connections(200, lambda reader, _: reader.listing("SHOW c3")):
+        assert len(lines) == 5 + RULES + ENTRIES
+
+
 def check_that_nothing_was_lost():
     client = Client()
     assert len(client.listing("CALLEES")) == CALLEES
@@ -120,6 +151,8 @@ def check_that_nothing_was_lost():
     assert len(client.listing(f"SHOW c{CALLEES - 1}")) == 4 + RULES
     assert client.ask("PREVIEW c1 2001-01-01T12:00") == f"OK 2001-01-01T11:00:00.000Z holiday {DEVICES}"
     assert client.ask("CALL c0 100").startswith("BUSY cap ")
+    assert len(client.listing("SHOW c3")) == 5 + RULES + ENTRIES
+    assert client.ask(f"CALL c3 {long_caller(0)}").startswith("BUSY redial ")
 
 
 def check_that_nothing_is_exposed():
@@ -178,6 +211,7 @@ try:
     timed(redial_from_many_trunks)
     timed(send_the_longest_lines)
     timed(divert_the_largest_callee)
+    timed(screen_the_largest_callee)
 
     server.kill()
     server.wait()

@@ -1,0 +1,72 @@
+#!/usr/bin/env python3
+"""Gives all 1,000 callees every rule, caller entry and ring that they can hold, and restarts twice.
+
+It takes about two minutes, so the gate doesn't run it:
+
+    stet build && PROGRAM=tmp/main PORT=5070 python3 slow/full_office.py
+"""
+import os
+import socket
+import subprocess
+import tempfile
+from concurrent.futures import ThreadPoolExecutor
+
+PORT = int(os.environ["PORT"])
+TOKEN = os.urandom(16).hex()
+CALLEES, RULES, ENTRIES, RINGS = 1000, 64, 200, 1000
+DEVICES = " ".join(f"{i}".ljust(96, "x") for i in range(10))
+
+
+def start_server(data):
+    server = subprocess.Popen(
+        [os.environ["PROGRAM"], "--listen", f"127.0.0.1:{PORT}", "--data", data],
+        env={**os.environ, "TOKENS": f"admin:{TOKEN}"},
+        stdout=subprocess.PIPE,
+        stderr=subprocess.DEVNULL,
+    )
+    assert server.stdout.readline().startswith(b"listening on ")
+    return server
+
+
+def ask_all(requests):
+    with socket.create_connection(("127.0.0.1", PORT), timeout=120) as client, client.makefile("r") as lines:
+        replies = []
+        for request in [f"AUTH {TOKEN}", *requests]:
+            client.sendall(f"{request}\n".encode())
+            replies.append(lines.readline().rstrip("\n"))
+        return replies[1:]
+
+
+def fill_callee(i):
+    settings = [f"ADD c{i} Europe/Berlin", f"CAP c{i} {RINGS} 1", f"REDIAL c{i} 1 86400"]
+    settings += [f"FOLLOW c{i} r{rule} daily 00:00-24:00 {DEVICES}" for rule in range(RULES)]
+    settings += [f"CALLER c{i} {entry:x>95}* block" for entry in range(ENTRIES)]
+    assert set(ask_all(settings)) == {"OK"}
+    assert set(ask_all(f"CALL c{i} {caller:y>96}" for caller in range(RINGS))) == {f"RING {DEVICES}"}
+
+
+def check_that_nothing_was_lost():
+    for reply in ask_all(f"CALL c{i} {0:y>96}" for i in range(CALLEES)):
+        assert reply.startswith("BUSY redial "), reply
+    assert set(ask_all(f"CALL c{i} {ENTRIES - 1:x>95}" for i in range(CALLEES))) == {"BUSY blocked"}
+
+
+with tempfile.TemporaryDirectory() as folder:
+    data = f"{folder}/data"
+    server = start_server(data)
+    try:
+        with ThreadPoolExecutor(100) as pool:
+            list(pool.map(fill_callee, range(CALLEES)))
+
+        server.kill()
+        server.wait()
+        server = start_server(data)
+        check_that_nothing_was_lost()
+
+        server.terminate()
+        assert server.wait(60) == 0, "the server didn't stop cleanly"
+        server = start_server(data)
+        check_that_nothing_was_lost()
+    finally:
+        server.kill()
+        server.wait()
