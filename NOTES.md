@@ -1,7 +1,10 @@
 # Notes
 
 ## Open questions
-None.
+- **May a call that loses a race still be written to the disk?** A call that's turned away writes
+  nothing, with one exception that the cap has always had. If it would have rung when it arrived, and
+  another call or a change then gets in first, it's written before it's turned away. It counts
+  against neither cap, but on a full disk it gets an error in place of `BUSY`.
 
 ## Rules that must always hold
 1. I'm never rung more often in any window than my cap allows, even if the server restarts.
@@ -57,11 +60,11 @@ None.
   late. It can then arrive after do-not-disturb has begun, or closer to the next than the cap allows.
 - A new cap or redial cap counts the rings from before it was set. Removing a callee forgets theirs.
   Rings that were saved before there was a redial cap count against the cap, and against no caller.
-- Setting the machine's date while the server runs doesn't move a cap's window, even at the next
-  restart. The server looks for a new date every second and as it stops, and saves it.
+- Setting the machine's date while the server runs doesn't move either cap's window, even at the
+  next restart. The server looks for a new date every second and as it stops, and saves it.
 - A restart goes by the date to tell how long it has been since the last ring or new date, and takes
   a date before that as no time. So a date that's put ahead while the server is down, or that a crash
-  left no time to save, frees rings early, and a callee can then be rung over their cap.
+  left no time to save, frees rings early, and a callee can then be rung over either cap.
 - A connection is closed after a bad token, a line that's too long or doesn't begin with a command
   (even an empty one), 10 seconds of silence before it signs in, or 30 seconds over one line. Once
   signed in, it may stay silent.

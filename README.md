@@ -1,8 +1,9 @@
 # followme
 A signaling server for a small office or guest house. A phone or trunk asks it about each call, and
 is told which devices to ring and in what order, or to answer busy or divert. It goes by the
-callee's follow-me rules, do-not-disturb hours and holidays, in their own time zone, and it caps how
-often anyone is rung. It speaks a line protocol over TCP, and logs each decision to standard error.
+callee's follow-me rules, do-not-disturb hours and holidays, in their own time zone, and by who's
+calling. It caps how often anyone is rung, in all and by each caller. It speaks a line protocol over
+TCP, and logs each decision to standard error.
 
 ## Running it
     stet build
@@ -37,6 +38,10 @@ The previews give these lines. Berlin's clocks skip 02:30 that night.
 - There's no TLS, so keep the server on a network that you trust.
 - Zone rules are built into the program. Build it again with a newer Stet when a country changes them.
 - Stop it with SIGTERM before an upgrade. After a crash, a different build refuses the saved log.
+- A build from before `CALLER` and `REDIAL` refuses the data that this one saves, so keep a copy if
+  you may go back.
+- The data holds the caller of each callee's latest 1,000 rings, whether or not `REDIAL` is on.
+- With every callee at every limit, the server takes about 250 MB, and up to 850 MB while it saves.
 
 ## The log
 Each decision is one line. `at` is the instant at which the schedule was read for that reply, written
@@ -63,17 +68,22 @@ forwarded it, so after a divert, add that callee's name when you ask about the n
 
 Any word will do for a caller. Each byte that isn't visible ASCII becomes `%` and two upper-case hex
 digits, and the first 96 characters are kept, even if that cuts an escape. So `Müller` is
-`M%C3%BCller`, in the log and when it's compared with a divert. A word in `via` that isn't a valid
-address is ignored.
+`M%C3%BCller`, in the log and when it's compared with a divert or a pattern. A word in `via` that
+isn't a valid address is ignored.
 
 | Reply | Meaning |
 |-|-|
 | `RING device…` | Ring these, in this order. It counts as one attempt |
 | `DIVERT target reason` | Nothing rings, and the call goes to the callee's divert |
-| `BUSY reason` | Nothing rings, and there's no divert, or it's the caller, in `via`, the callee or one of their devices |
+| `BUSY reason` | Nothing rings, and the call is a loop or blocked, or there's no divert, or it's the caller, in `via`, the callee or one of their devices |
 
-The reason is `dnd`, `unavailable` if no rule covers this time, `cap SECONDS` with the wait until
-the next attempt is allowed, or `loop` if the callee is in `via`, which is always `BUSY`.
+The reason is the first of these that applies:
+
+1. `loop`, if the callee is in `via`.
+2. `blocked`, if the caller's entry says so.
+3. `dnd`, or `unavailable` if no rule covers this time.
+4. `cap SECONDS` or `redial SECONDS`, with the wait until that cap allows an attempt, rounded up. If
+   both are full, it's the one with the longer exact wait, and `cap` on a tie.
 
 | A callee's settings | |
 |-|-|
@@ -83,10 +93,12 @@ the next attempt is allowed, or `loop` if the callee is in `via`, which is alway
 | `BREAKTHROUGH callee [device…]` | Sets what rings during do-not-disturb and holidays |
 | `OBSERVE callee [calendar]` | Makes a calendar's holidays do-not-disturb all day, or stops that |
 | `CAP callee rings seconds` | Allows that many attempts in any window. It starts at 10 in 60 |
+| `REDIAL callee [rings seconds]` | Allows each caller that many in any window, or turns that off. It starts off |
+| `CALLER callee pattern [treatment]` | Adds or replaces a caller entry, or removes it |
 | `DIVERT callee [target]` | Sets or clears the divert |
 | `ZONE callee zone` | Moves the schedule to another IANA time zone |
 | `SHOW callee` | Lists the settings, as commands |
-| `PREVIEW callee time` | Gives the instant, the rule and the devices for a local or RFC 3339 time. It ignores the cap |
+| `PREVIEW callee time [caller]` | Gives the instant, the rule and the devices for a local or RFC 3339 time. It ignores both caps, and with no caller, the entries too |
 
 | The office | |
 |-|-|
@@ -111,24 +123,57 @@ and calls get `BUSY` in place of `DIVERT` until they no longer do. The rule has 
   device and the divert.
 - A phone's other addresses aren't checked, and nor are colleagues' settings.
 
+### Who may ring, and how often
+A callee may have 200 caller entries. A pattern is an address. If it ends in `*`, it matches each
+caller that begins with the rest, so `*` alone matches everyone. Otherwise it matches only that
+caller. It's compared with the tidied caller, and never with `via`. Of the entries that match, one
+without a final `*` wins, and else the longest.
+
+| Treatment | Meaning |
+|-|-|
+| `allow` | The schedule applies. A caller who matches no entry gets this |
+| `hush` | The same, but during do-not-disturb and holidays nothing rings, and the reason is `dnd` |
+| `block` | At any hour the reply is `BUSY blocked`, even with a divert. The rule is `block:PATTERN` |
+
+So `CALLER ann * hush` and `CALLER ann mum allow` let only mum ring ann's pager at night.
+
+Under `REDIAL`, each tidied caller has their own count, whatever their entry. Every ring counts
+against both caps, and a call that rings nothing counts against neither. These settings have limits:
+
+- A caller ID can be forged. A caller who changes theirs gets round a block and starts a new count,
+  and one who borrows another's gets that caller's treatment and uses up their count.
+- Callers who share an ID, such as `anonymous`, share an entry and a count.
+- The redial cap looks only at the callee's latest 1,000 rings. Once 1,000 others have followed a
+  ring, it no longer counts, even inside the window.
+
 ## What's proved
 - **The cap.** Over any run of commands, with changing caps and calls in any order, a call only rings
   if fewer than the cap then in force rang in the window before it. So no window holds more rings
   than its cap. A cap that's lowered can't undo earlier rings, and `REMOVE` starts the count again.
+- **The redial cap.** Over any such run, a call only rings if its caller had fewer rings in the window
+  before it than the redial cap then in force, among the callee's latest 1,000. So among those, no
+  window holds more of one caller's rings than its redial cap. Lowering it can't undo earlier rings.
+- **Turning away.** A call that rings nothing leaves every callee's settings and counts as they were.
+- **Caller entries.** The entry that applies matches the caller, and beats every other that does. A
+  blocked caller gets `BUSY`, and so neither rings nor is diverted. A hushed one rings nothing during
+  do-not-disturb or a holiday.
 - **Do-not-disturb.** When a do-not-disturb rule or one of the callee's holidays covers the local
-  time, only their breakthrough devices ring, and they do if the cap has room and there's no loop.
+  time, only their breakthrough devices ring. They do if the caller is neither hushed nor blocked,
+  both caps have room and there's no loop.
 - **Gaps and overlaps.** In any zone, a local time resolves to the first instant at which the clocks
   show it or anything later, which is the end of a gap or the earlier instant of an overlap. A
   schedule passes that time at exactly that instant. Working either out always ends, with no panic.
-- **Following.** Otherwise a call that's under the cap and isn't in a loop rings the devices of the
-  last rule that covers the time, in their order.
+- **Following.** Otherwise a call that's under both caps, and isn't blocked or in a loop, rings the
+  devices of the last rule that covers the time, in their order.
 - **Diverts.** A call is never diverted to its callee, one of their devices, its caller or anyone in
-  its `via`. Apart from that and loops, one that rings nothing goes to the callee's divert. Its reason
-  and wait are the true ones. No change makes a callee's divert one of their devices.
+  its `via`. Apart from that, loops and blocks, one that rings nothing goes to the callee's divert.
+  Its reason and wait are the true ones, and come in the order above. No change makes a callee's
+  divert one of their devices.
 - **Callers.** A `CALL` with a valid callee's name and any caller and `via` is never refused as
   malformed. Tidying leaves a valid address as it is.
 - **One decision.** The query that first decides a call, the command that counts it and `PREVIEW` all
-  go by the callee's own zone, rules and holidays. A call only rings on that command's answer.
+  go by the callee's own zone, rules, holidays and caller entries. A call only rings on that
+  command's answer.
 - **Changes.** A command changes the setting, callee or calendar that it names, and no other. The
   saved state accepts any valid one within its limits, unless it names a device as the divert or the
   divert as a device. One that it refuses changes nothing.
@@ -146,11 +191,11 @@ end with an answer that hasn't been worded. They take the libraries' word for ea
 whose a token is, and that the engine runs one command at a time and brings the same state back after
 a restart.
 
-- The cap and do-not-disturb are proved of a callee's `RING` replies. A divert to another address
-  of their phone, or a colleague's rule or divert, can still send a call to it.
+- The caps, blocks and do-not-disturb are proved of a callee's own replies. A divert to another
+  address of their phone, or a colleague's rule or divert, can still send a call to it.
 - They go by the time at which a call is decided. A slow disk delays the reply, so two rings can
-  come closer together than the cap allows.
-- The cap is proved by the readings of the clock that caps go by. Putting the date ahead while the
+  come closer together than a cap allows.
+- The caps are proved by the readings of the clock that they go by. Putting the date ahead while the
   server is down moves that clock, and frees rings early.
 - A log line is proved to be handed to the logger, and no further.
 
@@ -159,7 +204,8 @@ a restart.
 - That a callee's devices are just those named above. It's proved that no call is diverted to
   anything that their schedule rings at any time.
 - That reading an odd caller never panics, what it's tidied to, and which words of a `via` are kept.
-- That an earlier build's settings load unchanged.
+- That an earlier build's settings load unchanged, and its rings count against `CAP` and no caller.
+- That a call that's turned away needs no write to the disk.
 - That while the log is stalled calls go on, and each line is either written later or counted.
 - That confirmed changes and counted rings survive a crash or a power failure.
 - Calls and changes that arrive together, and that an allowed request gets to the engine at all.
@@ -170,8 +216,9 @@ a restart.
   then gives it back.
 - Checking tokens, the other limits on connections, and that the saved files are private.
 
-Generated tests also compare the whole server with a plain model through changes and restarts, and
-calls around clock changes with the zone library.
+Generated tests also compare the whole server with a plain model through changes and restarts, both
+caps' waits with another, and calls around clock changes with the zone library. slow/full_office.py,
+which the gate doesn't run, fills every callee's rules, entries and rings.
 
 ### What's checked as it runs
 Names, addresses, zones, periods, caps and lists are checked as they're read from a request or from
