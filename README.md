@@ -205,7 +205,7 @@ a restart.
   anything that their schedule rings at any time.
 - That reading an odd caller never panics, what it's tidied to, and which words of a `via` are kept.
 - That an earlier build's settings load unchanged, and its rings count against `CAP` and no caller.
-- That a call that's turned away needs no write to the disk.
+- That a call that's turned away needs no write to the disk, unless it loses a race (see NOTES.md).
 - That while the log is stalled calls go on, and each line is either written later or counted.
 - That confirmed changes and counted rings survive a crash or a power failure.
 - Calls and changes that arrive together, and that an allowed request gets to the engine at all.
