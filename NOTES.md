@@ -1,20 +1,23 @@
 # Notes
 
 ## Open questions
-- **May a call that loses a race still be written to the disk?** A call that's turned away writes
-  nothing, with one exception that the cap has always had. If it would have rung when it arrived, and
-  another call or a change then gets in first, it's written before it's turned away. It counts
-  against neither cap, but on a full disk it gets an error in place of `BUSY`.
+- **Should `HERE` ring during do-not-disturb and holidays?** It was asked to ring "whatever the hour",
+  but SPEC.md and rule 2 let only breakthrough devices ring then, and they win. So at those times
+  `HERE` applies only if all of its devices are on the breakthrough list. Otherwise the call goes as
+  it would with no `HERE`.
+- **Should a `HERE` device count as one of mine after its time has passed?** To keep rule 10, `HERE`
+  can't name my divert, and `DIVERT` can't name a `HERE` device. That lasts for as long as `SHOW`
+  lists the `HERE`, so a divert to last week's room gets `ERR own_device` until I clear it.
 
 ## Rules that must always hold
 1. I'm never rung more often in any window than my cap allows, even if the server restarts.
 2. During my do-not-disturb hours and holidays, only my breakthrough devices ring.
 3. A time in my schedule that the clocks skip means the first instant after the gap.
 4. A time in my schedule that the clocks show twice means the earlier instant.
-5. If my schedule names devices, and neither a caller entry nor a cap turns the call away, it rings
-   them, in my order.
+5. If my `HERE` applies, or else my schedule names devices, and neither a caller entry nor a cap
+   turns the call away, it rings those devices, in my order.
 6. A change that the server confirmed is never lost.
-7. Only I and the administrator can see or change my schedule, caller entries and redial cap.
+7. Only I and the administrator can see or change my schedule, `HERE`, caller entries and redial cap.
 8. Changing one of my settings leaves my others, and everyone else's, alone.
 9. Each decision about a call to me is logged once, or is counted in the line that says how many
    weren't written. Calls go on meanwhile. The one limit is that a stalled log loses its lines, and
@@ -27,6 +30,8 @@
 14. Among my latest 1,000 rings, no caller rings me more often in any window than my redial cap
     allows, even if the server restarts.
 15. A call that's turned away never uses up anyone's chance to ring me.
+16. Once its time has come, `HERE` never chooses the devices for a call.
+17. Setting or clearing `HERE` leaves my rules, my other settings and my counts as they were.
 
 ## Other rules
 - The protocol is a line protocol of its own over TCP, and not SIP. As with a redirect server, the
@@ -35,9 +40,12 @@
   turned away isn't one, so a redialer can't keep a callee busy without ever ringing them.
 - Both caps apply to breakthrough devices too, and to a caller whose entry is `allow`.
 - During do-not-disturb the whole breakthrough list rings, in its own order, for any caller who isn't
-  hushed or blocked.
+  hushed or blocked, unless a `HERE` that names only breakthrough devices takes its place.
+- `HERE` goes by the machine's date, as a schedule does. If the date is set back to before its time,
+  and I haven't cleared it, it applies again.
 - A blocked caller's call that's also a loop gets `BUSY loop`, and its rule in the log is still
-  `block:PATTERN`. A hushed caller's rule is the schedule's.
+  `block:PATTERN`. During do-not-disturb, a hushed caller's rule is the schedule's, even with a
+  `HERE`.
 - A final `*` is always a wildcard, so a caller ID that ends in `*` can't have an entry to itself.
 - If a ring can't be saved, as on a full disk, the call gets an error and nothing rings, because a
   restart would forget that ring and could go over the cap.
@@ -57,7 +65,8 @@
 - A yearly holiday on 02-29 falls only in leap years, and no holiday moves off a weekend.
 - A ring counts from when its call is decided, which is before it's saved, and leaves the window
   exactly that many seconds later. If the disk stalls for 5 seconds, that `RING` comes 5 seconds
-  late. It can then arrive after do-not-disturb has begun, or closer to the next than the cap allows.
+  late. It can then arrive after do-not-disturb has begun or a `HERE` has run out, or closer to the
+  next than the cap allows.
 - A new cap or redial cap counts the rings from before it was set. Removing a callee forgets theirs.
   Rings that were saved before there was a redial cap count against the cap, and against no caller.
 - Setting the machine's date while the server runs doesn't move either cap's window, even at the

@@ -85,6 +85,10 @@ The reason is the first of these that applies:
 4. `cap SECONDS` or `redial SECONDS`, with the wait until that cap allows an attempt, rounded up. If
    both are full, it's the one with the longer exact wait, and `cap` on a tie.
 
+A call that's turned away writes nothing to the disk. The limit is a call that would have rung when
+it arrived, and then loses a race to another call or a change: it may be written before it's turned
+away. It counts against neither cap, but on a full disk it gets an error in place of its reply.
+
 | A callee's settings | |
 |-|-|
 | `FOLLOW callee rule days hours device…` | Adds or replaces a rule. Of those that cover a time, the last one added wins |
@@ -205,7 +209,7 @@ a restart.
   anything that their schedule rings at any time.
 - That reading an odd caller never panics, what it's tidied to, and which words of a `via` are kept.
 - That an earlier build's settings load unchanged, and its rings count against `CAP` and no caller.
-- That a call that's turned away needs no write to the disk, unless it loses a race (see NOTES.md).
+- That a call that's turned away needs no write to the disk, unless it loses a race.
 - That while the log is stalled calls go on, and each line is either written later or counted.
 - That confirmed changes and counted rings survive a crash or a power failure.
 - Calls and changes that arrive together, and that an allowed request gets to the engine at all.
