@@ -22,9 +22,15 @@ pub type Callee {
   pub readonly screening: Screening = Screening.new(),
   pub readonly redial: Cap? = none,  // the cap on each caller
   pub readonly rings: RingLog = RingLog.new(),
+  pub readonly here: Here? = none,  // It's kept after its time, until it's cleared or replaced.
 }
 
 pub Callee is Bytes
+
+pub type HereDevices = Devices where not it.is_empty()
+
+// Where the callee is until some instant.
+pub data Here { until: Instant, devices: HereDevices }
 
 // What a callee may change for themselves.
 pub type Change =
@@ -38,6 +44,8 @@ pub type Change =
   | put_entry(Entry)
   | drop_entry(pattern: Address)
   | set_redial(Cap?)
+  | set_here(until: When, devices: HereDevices)
+  | clear_here
 
 // `via` lists those who have already diverted or forwarded this call.
 pub data Call { callee: Name, caller: Address, via: List<Address> = [] }
@@ -72,6 +80,7 @@ pub spec fn Callee.accepts(self, change: Change) -> Bool {
     :set_divert(some(target)) => not @schedule.has_device(target)
     :put_entry(entry) => @screening.has_room_for(entry)
     :drop_entry(pattern) => @screening.has_entry(pattern)
+    :set_here(until, _) => @instant_of(until) is not none
     else => true
   }
 }
@@ -100,6 +109,12 @@ pub spec fn Callee.has_applied(self, before: Callee, change: Change) -> Bool {
       :drop_entry(pattern) => @screening.has_dropped(before.screening, pattern)
       else => @screening == before.screening
     }
+    and match change {
+      :set_here(when, devices) => before.instant_of(when) is some(until)
+        and @here == Here { until, devices }
+      :clear_here => @here is none
+      else => @here == before.here
+    }
 }
 
 pub fn Callee.apply(edit self, change: Change) {
@@ -125,6 +140,11 @@ pub fn Callee.apply(edit self, change: Change) {
     :put_entry(entry) => @screening.put_entry(entry)
     :drop_entry(pattern) => @screening.drop_entry(pattern)
     :set_redial(cap) => @redial = cap
+    :set_here(when, devices) => @here = Here {
+      until: @instant_of(when) else fail Rejection.bad_time,
+      devices,
+    }
+    :clear_here => @here = none
   }
 }
 
@@ -142,6 +162,14 @@ fn Callee.zone(self) -> Zone {
   claim tzdata.load(@zone_name) is some(named) and identical(result, named)
 
   tzdata.load(@zone_name) else panic("a ZoneName names a zone")
+}
+
+// Reads a local time in the callee's zone. It's none if that's out of range.
+fn Callee.instant_of(self, when: When) -> Instant? {
+  match when {
+    :exact(instant) => instant
+    :local(wall) => Instant.of(local_time.resolve(@zone(), wall))
+  }
 }
 
 // Gives the schedule's route, as the caller's entry changes it. With no caller, no entry applies.
@@ -179,11 +207,7 @@ pub fn Callee.preview(self, when: When, caller: Address?, holidays: [Holiday]) -
     }
   }
 
-  at = match when {
-    :exact(instant) => instant
-    :local(wall) => Instant.of(local_time.resolve(@zone(), wall)) else fail Rejection.bad_time
-  }
-
+  at = @instant_of(when) else fail Rejection.bad_time
   Preview { at, route: @route(at, caller, holidays) }
 }
 

@@ -1327,6 +1327,65 @@ test "whatever fails while one caller is on several trunks, they ring no more th
   })
 }
 
+// ## Ringing here until a given time
+
+fn expect_last_setting(callee: Str, count: Int, line: Str) {
+  lines = send("admin", "SHOW {callee}").lines().map(shown => "{shown}")
+  expect lines.first() == "OK {count}" and lines.last() == line
+}
+
+fn put_ann_in_room_12() {
+  set_up("admin", [
+    "ADD ann Europe/Berlin",
+    "FOLLOW ann work mon-fri 09:00-17:00 desk",
+    "HERE ann 2027-03-01T15:00 room12 mobile",
+  ])
+}
+
+test "HERE's time is read once, in the zone of the moment, and a bad HERE changes nothing" {
+  with_server(() => {
+    put_ann_in_room_12()
+    set_up("admin", ["HERE ann 2027-03-28T02:30 lobby"])
+    expect_last_setting("ann", 4, "HERE ann 2027-03-28T01:00:00.000Z lobby")
+    shown = "HERE ann 2027-10-31T00:30:00.000Z lobby"
+    for request in ["HERE ann 2027-10-31T02:30 lobby", "ZONE ann America/New_York", shown] {
+      set_up("admin", [request])
+      expect_last_setting("ann", 4, shown)
+    }
+
+    settings = send("admin", "SHOW ann")
+    for (request, word) in [
+      ("HERE ann 2027-02-30T10:00 lobby", "bad_time"),
+      ("HERE ann 8999-12-31T23:59 lobby", "bad_time"),  // It's 9000 in UTC by then.
+      ("HERE ann 1969-12-31T23:59:59Z lobby", "bad_time"),
+      ("HERE ann 2027-03-01T10:00", "arguments"),
+      ("HERE", "arguments"),
+      ("HERE ann 2027-03-01T10:00 lobby lobby", "bad_devices"),
+      ("HERE ann 2027-03-01T10:00 Büro", "bad_address"),
+      ("HERE nobody", "no_callee"),
+    ] {
+      expect rejection("admin", request) == word
+    }
+
+    sign_in("bo")
+    expect rejection("bo", "HERE ann") == "forbidden"
+    expect send("admin", "SHOW ann") == settings
+  })
+}
+
+test "HERE keeps its instant through a new zone and a restart, and stays cleared through another" {
+  with_server(() => {
+    how = each(Stop.all)
+    put_ann_in_room_12()
+    set_up("admin", ["ZONE ann Asia/Tokyo"])
+    restart_server(how)
+    expect_last_setting("ann", 4, "HERE ann 2027-03-01T14:00:00.000Z room12 mobile")
+    set_up("admin", ["HERE ann"])
+    restart_server(how)
+    expect_last_setting("ann", 3, "FOLLOW ann work mon,tue,wed,thu,fri 09:00-17:00 desk")
+  })
+}
+
 // ## Looking at a schedule
 
 test "a callee's settings are shown as the commands that make them, and outlast a restart" {
@@ -1437,6 +1496,8 @@ test "a refusal is the same whether or not the other callee exists" {
       "REDIAL _ 1 60",
       "CALLER _ 100",
       "CALLER _ 100 block",
+      "HERE _",
+      "HERE _ 2027-03-01T10:00 lobby",
     ] {
       for name in ["ann", "nobody"] {
         expect send("bo", request.replace("_", name))

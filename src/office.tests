@@ -344,6 +344,8 @@ test "names, addresses, lists and caps are accepted up to their limits, and no f
     ("DIVERT ann {"x".repeat(96)}", "DIVERT ann {"x".repeat(97)}", Rejection.bad_address),
     ("DIVERT ann !~", "DIVERT ann é", Rejection.bad_address),
     ("BREAKTHROUGH ann{ten}", "BREAKTHROUGH ann{ten} k", Rejection.bad_devices),
+    ("HERE ann 2027-03-01T10:00{ten}", "HERE ann 2027-03-01T10:00{ten} k", Rejection.bad_devices),
+    ("HERE ann 8999-12-31T23:59 a", "HERE ann 9000-01-01T00:00 a", Rejection.bad_time),
     ("CAP ann 1000 86400", "CAP ann 1001 86400", Rejection.bad_cap),
     ("REDIAL ann 1000 86400", "REDIAL ann 1001 86400", Rejection.bad_cap),
     ("REDIAL ann 1000 86400", "REDIAL ann 1000 86401", Rejection.bad_cap),
@@ -386,6 +388,7 @@ const valid_requests: [Str] = [
   "CAP ann 1 86400",
   "REDIAL ann 1 86400",
   "CALLER ann 1* hush",
+  "HERE ann 2027-03-28T02:30 room12 mobile",
   "CALL ann 100 bo",
   "PREVIEW ann 2027-03-28T02:30",
   "PREVIEW ann 2027-03-28T02:30:00+01:00",

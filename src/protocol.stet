@@ -1,7 +1,7 @@
 // Parses a line into a request, and words the reply. README.md lists the commands.
 import time
 import ./calendar { Calendar, Holiday }
-import ./callee { Call, Callee, Change, Obstacle, Outcome, Preview, When }
+import ./callee { Call, Callee, Change, HereDevices, Obstacle, Outcome, Preview, When }
 import ./local_time { Instant, WallTime }
 import ./names { Address, Name, ZoneName }
 import ./office { Answer, Command, Query }
@@ -53,6 +53,8 @@ pub fn parse(line: [u8]) -> Request {
     ["DIVERT", name, target] => change(name, :set_divert(parse_address(target)))
     ["CALLER", name, pattern] => change(name, :drop_entry(parse_address(pattern)))
     ["CALLER", name, pattern, treatment] => change(name, put_entry(pattern, treatment))
+    ["HERE", name] => change(name, :clear_here)
+    ["HERE", name, until, _, ..] => change(name, set_here(until, words[3..]))
     ["HOLIDAYS", name, _, ..] =>
       :command(:put_calendar(parse_name(name), parse_calendar(words[2..])))
     ["FORGET", name] => :command(:remove_calendar(parse_name(name)))
@@ -70,7 +72,7 @@ pub fn parse(line: [u8]) -> Request {
 fn is_command(word: Str) -> Bool {
   word is "ADD" | "REMOVE" | "CALLEES" | "ZONE" | "CALL" | "FOLLOW" | "DROP" | "DND"
     | "BREAKTHROUGH" | "OBSERVE" | "HOLIDAYS" | "FORGET" | "CALENDARS" | "CALENDAR" | "CAP"
-    | "DIVERT" | "CALLER" | "REDIAL" | "SHOW" | "PREVIEW"
+    | "DIVERT" | "CALLER" | "REDIAL" | "HERE" | "SHOW" | "PREVIEW"
 }
 
 fn change(callee: Str, take change: Change) -> Request {
@@ -91,6 +93,13 @@ fn put_entry(pattern: Str, treatment: Str) -> Change {
     pattern: parse_address(pattern),
     treatment: Treatment.from_name(treatment) else fail Rejection.bad_treatment,
   })
+}
+
+fn set_here(until: Str, devices: [Str]) -> Change {
+  :set_here(
+    parse_when(until) else fail Rejection.bad_time,
+    HereDevices.of(parse_devices(devices)) else fail Rejection.bad_devices,
+  )
 }
 
 fn parse_caller(line: [u8], position: Size) -> Address {
@@ -159,6 +168,10 @@ fn settings_lines(name: Name, callee: Callee) -> List<Text> {
   if callee.redial is some(cap) { lines.push("REDIAL {name} {cap.rings} {cap.seconds}") }
   for entry in callee.screening.entries {
     lines.push("CALLER {name} {entry.pattern} {entry.treatment.name}")
+  }
+
+  if callee.here is some(here) {
+    lines.push("HERE {name} {time.format(here.until)} {here.devices.join(" ")}")
   }
 
   lines
