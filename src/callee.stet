@@ -77,18 +77,22 @@ pub spec fn Callee.accepts(self, change: Change) -> Bool {
       and if rule.action is :follow(devices) { devices.all(device => @divert != device) }
     :drop_rule(name) => @schedule.has_rule(name)
     :set_breakthrough(devices) => devices.all(device => @divert != device)
-    :set_divert(some(target)) => not @schedule.has_device(target)
+    :set_divert(some(target)) => not @has_device(target)
     :put_entry(entry) => @screening.has_room_for(entry)
     :drop_entry(pattern) => @screening.has_entry(pattern)
-    :set_here(until, _) => @instant_of(until) is not none
+    :set_here(until, devices) =>
+      @instant_of(until) is not none and devices.all(device => @divert != device)
     else => true
   }
 }
 
-// This isn't ruled out for every Callee, because settings that an earlier build saved may overlap.
-spec fn Callee.has_overlap(self) -> Bool {
-  @divert is some(target) and @schedule.has_device(target)
+// A HERE's devices count whatever its time, as a rule's do whatever its hours.
+fn Callee.has_device(self, address: Address) -> Bool {
+  @schedule.has_device(address) or (@here is some(here) and here.devices.has(address))
 }
+
+// This isn't ruled out for every Callee, because settings that an earlier build saved may overlap.
+spec fn Callee.has_overlap(self) -> Bool { @divert is some(target) and @has_device(target) }
 
 // Whether this is `before` with the one setting changed, and every other as it was.
 pub spec fn Callee.has_applied(self, before: Callee, change: Change) -> Bool {
@@ -127,7 +131,9 @@ pub fn Callee.apply(edit self, change: Change) {
   // No setting makes either cap forget a ring.
   claim @rings == old @rings
 
-  if change is :put_rule(rule) { @schedule.check_room_for(rule) }  // That error comes first.
+  // Any other error comes before own_device.
+  if change is :put_rule(rule) { @schedule.check_room_for(rule) }
+  if change is :set_here(when, _) and @instant_of(when) is none { fail Rejection.bad_time }
   if @would_overlap(change) { fail Rejection.own_device }
   match change {
     :set_zone(name) => @zone_name = name
@@ -151,9 +157,10 @@ pub fn Callee.apply(edit self, change: Change) {
 // Whether the change names a device as the divert, or the divert as a device.
 fn Callee.would_overlap(self, change: Change) -> Bool {
   match change {
-    :set_divert(some(target)) => @schedule.has_device(target)
+    :set_divert(some(target)) => @has_device(target)
     :put_rule(Rule { action: :follow(devices), .. }) | :set_breakthrough(devices) =>
       @divert is some(target) and devices.has(target)
+    :set_here(_, devices) => @divert is some(target) and devices.has(target)
     else => false
   }
 }
@@ -247,7 +254,7 @@ pub fn Callee.decide(self, call: Call, now: Now, holidays: [Holiday]) -> Decisio
   // A divert is no way round do-not-disturb or the cap. It reaches none of the callee's devices,
   // and so nothing that their schedule rings at any time.
   claim if result.outcome is :divert(target, _) {
-    not @schedule.has_device(target)
+    not @has_device(target)
       and every time: WallTime { not @schedule.route(time, holidays).devices.has(target) }
   }
 
@@ -255,7 +262,7 @@ pub fn Callee.decide(self, call: Call, now: Now, holidays: [Holiday]) -> Decisio
   claim if result.outcome is :busy(_) and @divert is some(target) {
     target == call.callee
       or target == call.caller
-      or @schedule.has_device(target)
+      or @has_device(target)
       or call.via.has(target)
       or call.via.has(call.callee)
       or treatment is :block
@@ -326,7 +333,7 @@ fn Callee.turn_away(self, call: Call, obstacle: Obstacle) -> Outcome {
   if obstacle is :blocked { return :busy(obstacle) }
   target = @divert else return :busy(obstacle)
   has_been_there = target == call.callee or target == call.caller or call.via.has(target)
-  if has_been_there or @schedule.has_device(target) { return :busy(obstacle) }
+  if has_been_there or @has_device(target) { return :busy(obstacle) }
   :divert(target, obstacle)
 }
 

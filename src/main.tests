@@ -1041,6 +1041,7 @@ test "while a divert is also a device, only the changes that name it are refused
       "DIVERT ann mobile",
       "FOLLOW ann all daily 00:00-24:00 mobile",
       "BREAKTHROUGH ann mobile",
+      "HERE ann 2099-01-01T00:00 mobile",
     ] {
       expect rejection("admin", request) == "own_device"
     }
@@ -1049,6 +1050,7 @@ test "while a divert is also a device, only the changes that name it are refused
     set_up("admin", [
       "FOLLOW ann late sun 20:00-21:00 home",
       "BREAKTHROUGH ann pager",
+      "HERE ann 2099-01-01T00:00 room12",
       each("DIVERT ann", "DIVERT ann voicemail", "FOLLOW ann all daily 00:00-24:00 desk"),
     ])
   })
@@ -1383,6 +1385,30 @@ test "HERE keeps its instant through a new zone and a restart, and stays cleared
     set_up("admin", ["HERE ann"])
     restart_server(how)
     expect_last_setting("ann", 3, "FOLLOW ann work mon,tue,wed,thu,fri 09:00-17:00 desk")
+  })
+}
+
+test "a HERE device can't be the divert, whichever is set first and whatever its time" {
+  with_ann(() => {
+    until = each("2099-01-01T00:00", "2020-01-01T00:00")
+    set_up("admin", ["DIVERT ann voicemail", "HERE ann {until} room12 lobby"])
+    shown = send("admin", "SHOW ann")
+    for request in ["HERE ann {until} room12 voicemail", "DIVERT ann lobby"] {
+      expect rejection("admin", request) == "own_device"
+    }
+
+    expect send("admin", "SHOW ann") == shown
+    set_up("admin", [each("HERE ann", "HERE ann {until} room12"), "DIVERT ann lobby"])
+  })
+}
+
+test "when a HERE and a divert name one device at once, only one is accepted" {
+  with_ann(() => {
+    sign_in("ann")
+    requests = [("ann", "HERE ann 2099-01-01T00:00 lobby"), ("admin", "DIVERT ann lobby")]
+    replies = simulate(only: [], () => tasks.map(requests, ((user, line)) => send(user, line)))
+    expect replies.count(reply => reply == "OK") == 1
+    expect replies.count(reply => reply.starts_with("ERR own_device ")) == 1
   })
 }
 

@@ -362,7 +362,7 @@ test "names, addresses, lists and caps are accepted up to their limits, and no f
 
 test "any other error comes before own_device" {
   var office = new()
-  for line in ["ADD ann UTC", "DIVERT ann voicemail"] { _ = run(edit office, line) }
+  for line in ["ADD ann Europe/Berlin", "DIVERT ann voicemail"] { _ = run(edit office, line) }
   for i in 0..64 {
     _ = run(edit office, "FOLLOW ann r{i} daily 09:00-17:00 desk")
   }
@@ -374,6 +374,9 @@ test "any other error comes before own_device" {
     ("BREAKTHROUGH ann voicemail é", Rejection.bad_address),
     ("FOLLOW ann r0 daily 09:00-17:00 voicemail", Rejection.own_device),
     ("DIVERT ann desk", Rejection.own_device),
+    ("HERE ann 1970-01-01T00:00 voicemail", Rejection.bad_time),  // It's still 1969 in UTC.
+    ("HERE ann 2027-03-01T10:00 voicemail voicemail", Rejection.bad_devices),
+    ("HERE ann 2027-03-01T10:00 voicemail", Rejection.own_device),
   ] {
     expect run(edit office, request) fails reason
   }
