@@ -179,32 +179,54 @@ fn Callee.instant_of(self, when: When) -> Instant? {
   }
 }
 
-// Gives the schedule's route, as the caller's entry changes it. With no caller, no entry applies.
+// The route for a caller whom no entry turns away. HERE takes the schedule's place until its time,
+// unless that would ring something that isn't a breakthrough device during do-not-disturb.
+spec fn Callee.open_route(self, now: Instant, holidays: [Holiday]) -> Route {
+  wall = local_time.reached(@zone(), now)
+  if @here is some(here) and now < here.until {
+    would_disturb = @schedule.is_quiet(wall, holidays)
+      and any device in here.devices { not @schedule.breakthrough.has(device) }
+    if not would_disturb { return Route { matched: :here, devices: here.devices } }
+  }
+
+  @schedule.route(wall, holidays)
+}
+
+// Gives the route from HERE or the schedule, as the caller's entry changes it. With no caller, no
+// entry applies.
 fn Callee.route(self, now: Instant, caller: Address?, holidays: [Holiday]) -> Route {
   spec wall = local_time.reached(@zone(), now)
-  spec scheduled = @schedule.route(wall, holidays)
   claim if caller is some(who) and @screening.entry_for(who) is some(entry) {
     match entry.treatment {
-      :allow => result == scheduled
-      :hush => result.matched == scheduled.matched
-        and result.devices
-          == if @schedule.is_quiet(wall, holidays) { [] } else { scheduled.devices }
+      :hush if @schedule.is_quiet(wall, holidays) =>
+        result.matched == @schedule.route(wall, holidays).matched and result.devices.is_empty()
+      :allow | :hush => result == @open_route(now, holidays)
       :block => result.matched == :block(entry.pattern) and result.devices.is_empty()
     }
   } else {
-    result == scheduled
+    result == @open_route(now, holidays)
   }
 
-  route = @schedule.route(local_time.reached(@zone(), now), holidays)
-  entry = @screening.entry_for(caller else return route) else return route
-  match entry.treatment {
-    :hush if route.matched is :do_not_disturb(_) | :holiday => Route { ..route, devices: [] }
-    :allow | :hush => route
-    :block => Route { matched: :block(entry.pattern), devices: [] }
+  scheduled = @schedule.route(local_time.reached(@zone(), now), holidays)
+  is_quiet = scheduled.matched is :do_not_disturb(_) | :holiday
+  if caller is some(who) and @screening.entry_for(who) is some(entry) {
+    match entry.treatment {
+      :hush if is_quiet => return Route { ..scheduled, devices: [] }
+      :allow | :hush => {}
+      :block => return Route { matched: :block(entry.pattern), devices: [] }
+    }
   }
+
+  here = @here else return scheduled
+  if now >= here.until { return scheduled }
+  if is_quiet and not here.devices.all(device => @schedule.breakthrough.has(device)) {
+    return scheduled
+  }
+
+  Route { matched: :here, devices: here.devices }
 }
 
-// Says what the schedule gives at any time, to one caller if there is one. The caps play no part.
+// Says what would ring at any time, for one caller if there is one. The caps play no part.
 pub fn Callee.preview(self, when: When, caller: Address?, holidays: [Holiday]) -> Preview {
   // It resolves a time by the rule for gaps and overlaps, and routes it as a call would be routed.
   claim if succeeds {
@@ -220,10 +242,10 @@ pub fn Callee.preview(self, when: When, caller: Address?, holidays: [Holiday]) -
 
 // Says what a call would get, without counting it.
 pub fn Callee.decide(self, call: Call, now: Now, holidays: [Holiday]) -> Decision {
-  // A call rings exactly when the schedule has devices for it, its caller's entry lets it through,
-  // both caps have room and it hasn't been here before.
+  // A call rings exactly when HERE or the schedule has devices for it, its caller's entry lets it
+  // through, both caps have room and it isn't a loop.
   spec wall = local_time.reached(@zone(), now.actual)
-  spec scheduled = @schedule.route(wall, holidays).devices
+  spec scheduled = @open_route(now.actual, holidays).devices
   spec treatment = @screening.treatment_of(call.caller)
   spec is_hushed = treatment is :hush and @schedule.is_quiet(wall, holidays)
   spec is_wanted = not scheduled.is_empty() and treatment is not :block and not is_hushed
@@ -239,6 +261,12 @@ pub fn Callee.decide(self, call: Call, now: Now, holidays: [Holiday]) -> Decisio
     every device in rung { @schedule.breakthrough.has(device) }
   }
 
+  // With no HERE, or once its time has come, only the schedule chooses the devices.
+  claim if not (@here is some(here) and now.actual < here.until) {
+    result.matched is not :here
+      and if result.outcome is :ring(rung) { rung == @schedule.route(wall, holidays).devices }
+  }
+
   // A blocked caller reaches nothing, and a hushed one doesn't even reach a breakthrough device.
   claim if treatment is :block { result.outcome is :busy(:blocked | :looped) }
   claim if is_hushed { result.outcome is not :ring(_) }
@@ -252,10 +280,11 @@ pub fn Callee.decide(self, call: Call, now: Now, holidays: [Holiday]) -> Decisio
   }
 
   // A divert is no way round do-not-disturb or the cap. It reaches none of the callee's devices,
-  // and so nothing that their schedule rings at any time.
+  // and so nothing that their schedule or their HERE rings at any time.
   claim if result.outcome is :divert(target, _) {
     not @has_device(target)
       and every time: WallTime { not @schedule.route(time, holidays).devices.has(target) }
+      and if @here is some(here) { not here.devices.has(target) }
   }
 
   // Any other call that rings nothing is diverted, if there's somewhere new to send it.
@@ -358,7 +387,7 @@ pub fn Callee.take_call(edit self, call: Call, now: Now, holidays: [Holiday]) ->
 fn why_no_devices(matched: Match) -> Obstacle {
   match matched {
     :do_not_disturb(_) | :holiday => :do_not_disturb
-    :follow(_) | :no_rule => :unavailable
+    :follow(_) | :here | :no_rule => :unavailable
     :block(_) => :blocked
   }
 }

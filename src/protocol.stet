@@ -208,6 +208,7 @@ pub fn match_text(matched: Match) -> Text {
     :holiday => "holiday"
     :no_rule => "none"
     :block(pattern) => "block:{pattern}"
+    :here => "here"
   }
 }
 

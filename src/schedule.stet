@@ -17,13 +17,14 @@ pub type Action = follow(Devices) | do_not_disturb
 
 pub data Rule { name: Name, period: Period, action: Action }
 
-// What decided a route. A block comes from a caller entry, and the rest from a schedule.
+// What decided a route. All come from a schedule, except a caller entry's block and HERE.
 pub type Match =
   | follow(rule: Name)
   | do_not_disturb(rule: Name)
   | holiday
   | no_rule
   | block(pattern: Address)
+  | here
 
 pub data Route { matched: Match, devices: Devices }
 
@@ -127,7 +128,7 @@ pub fn Schedule.route(self, wall: WallTime, holidays: [Holiday]) -> Route {
       rule.name == name and rule.period.covers(wall) and rule.action == :follow(result.devices)
     }
     :no_rule => not @rules.any(rule => rule.period.covers(wall))
-    :block(_) => false
+    :block(_) | :here => false
   }
 
   if has_holiday_on(holidays, wall.date()) {
