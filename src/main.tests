@@ -1649,10 +1649,11 @@ type Device = desk | mobile | pager
 type Party = ann | bo | desk | mobile | voicemail  // who may call, or be a divert
 type FewRings = Int where 1 <= it <= 3
 
-table Place | zone: Str          | hour: Int | date: Str {
-  london    | "Europe/London"    | 9         | "03-01"
-  tokyo     | "Asia/Tokyo"       | 18        | "03-01"
-  honolulu  | "Pacific/Honolulu" | 23        | "02-28"
+// `noon` is the hour in UTC when it's noon there on 03-01, which is when each HERE ends.
+table Place | zone: Str          | hour: Int | date: Str | noon: Int {
+  london    | "Europe/London"    | 9         | "03-01"   | 12
+  tokyo     | "Asia/Tokyo"       | 18        | "03-01"   | 3
+  honolulu  | "Pacific/Honolulu" | 23        | "02-28"   | 22
 }
 
 table Shift | hours: Str    | start: Int | end: Int {
@@ -1691,6 +1692,7 @@ type Setting =
   | divert(Party?)
   | entry(Pattern, Treatment?)
   | redial(FewRings?)
+  | here(Device?)
 
 type Action =
   | set(Person, Setting)
@@ -1703,6 +1705,7 @@ type Action =
 data Turn { action: Action, callee: Person, caller: Party, via: Person? }
 
 data ModelRing { caller: Party, after_pauses: Int }
+data ModelHere { until_utc_hour: Int, device: Device }
 
 // A pause is 100 seconds and a window is 150, so a ring counts until the second pause after it.
 data ModelCallee {
@@ -1714,6 +1717,7 @@ data ModelCallee {
   divert: Party? = none,
   entries: Map<Pattern, Treatment> = Map(),
   redial: FewRings? = none,
+  here: ModelHere? = none,
   rings: List<ModelRing> = [],
 }
 
@@ -1737,6 +1741,8 @@ fn setting_line(who: Person, setting: Setting) -> Text {
     :divert(target) => "DIVERT {who.name} {target?.name else ""}"
     :redial(some(rings)) => "REDIAL {who.name} {rings} 150"
     :redial(none) => "REDIAL {who.name}"
+    :here(some(device)) => "HERE {who.name} 2027-03-01T12:00 {device.name}"
+    :here(none) => "HERE {who.name}"
     :entry(pattern, treatment) => "CALLER {who.name} {pattern.text} {treatment?.name else ""}"
   }
 
@@ -1750,9 +1756,10 @@ fn is_same(party: Party?, device: Device?) -> Bool {
 fn ModelCallee.would_overlap(self, setting: Setting) -> Bool {
   match setting {
     :rule(rule) => is_same(@divert, rule.device)
-    :breakthrough(device) => is_same(@divert, device)
-    :divert(target) =>
-      is_same(target, @breakthrough) or @rules.any(rule => is_same(target, rule.device))
+    :breakthrough(device) | :here(device) => is_same(@divert, device)
+    :divert(target) => is_same(target, @breakthrough)
+      or is_same(target, @here?.device)
+      or @rules.any(rule => is_same(target, rule.device))
     else => false
   }
 }
@@ -1776,6 +1783,8 @@ fn Model.set(edit self, who: Person, setting: Setting) -> Text {
     :cap(rings) => callee.cap = rings
     :divert(target) => callee.divert = target
     :redial(rings) => callee.redial = rings
+    :here(some(device)) => callee.here = ModelHere { until_utc_hour: callee.place.noon, device }
+    :here(none) => callee.here = none
     :entry(pattern, some(treatment)) => callee.entries[pattern] = treatment
     :entry(pattern, none) => {
       if not callee.entries.has(pattern) { return "ERR no_rule" }
@@ -1808,7 +1817,10 @@ fn Model.call(edit self, who: Person, caller: Party, via: Person?) -> Text {
   is_holiday = callee.country is some(country) and @holidays[country] == callee.place.date
   is_quiet = is_holiday or covering.any(rule => rule.device is none)
   breakthrough = if treatment == :hush { none } else { callee.breakthrough }
-  scheduled = if is_quiet { breakthrough } else { covering.last()?.device }
+  here = if callee.here is some(set) and set.until_utc_hour > 9 { set.device } else { none }
+
+  // With one device in each list, a HERE that breaks through is the breakthrough list.
+  scheduled = if is_quiet { breakthrough } else { here else covering.last()?.device }
   recent = callee.rings.filter(ring => @pauses - ring.after_pauses < 2)
   full_cap = callee.full_cap(recent, caller)
   if scheduled is some(device) and full_cap is none {
@@ -1843,7 +1855,13 @@ fn Model.show(self, who: Person) -> Text {
   for rule in callee.rules { settings.push(:rule(rule)) }
   if callee.redial is not none { settings.push(:redial(callee.redial)) }
   for pattern, treatment in callee.entries { settings.push(:entry(pattern, treatment)) }
-  "OK {settings.size}\n" + settings.map(setting => setting_line(who, setting)).join("\n")
+  var lines = settings.map(setting => setting_line(who, setting))
+  if callee.here is some(here) {
+    until = "2027-03-01T{here.until_utc_hour.zero_pad(2)}:00:00.000Z"
+    lines.push("HERE {who.name} {until} {here.device.name}")
+  }
+
+  "OK {lines.size}\n" + lines.join("\n")
 }
 
 // Does the same to the server and to the model.

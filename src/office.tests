@@ -48,6 +48,7 @@ table ClockChange   | zone_name: Str        | date: Str {
 type Quarter = Int where 0 <= it < 96  // Quarters of an hour since midnight.
 type Length = Int where 1 <= it < 96
 type NearbyDay = Int where -1 <= it <= 1
+type NearbyQuarter = Int where -24 <= it < 24
 
 // Hours that begin on one day near the clock change.
 data Hours { day: NearbyDay, start: Quarter, length: Length, is_quiet: Bool }
@@ -66,6 +67,7 @@ fn model_devices(
   date: time.Date,
   rules: [Hours],
   holiday: NearbyDay?,
+  here_until: Moment?,
   t: Moment,
 ) -> List<Text> {
   if holiday is some(day)
@@ -82,7 +84,7 @@ fn model_devices(
     }
   }
 
-  devices
+  if here_until is some(until) and t < until { ["room", "lobby"] } else { devices }
 }
 
 fn quarter_text(quarters: Int) -> Text {
@@ -93,6 +95,7 @@ test "calls around a clock change ring what the model says" (
   change: ClockChange,
   rules: [Hours; 3],
   holiday: NearbyDay?,
+  here: NearbyQuarter?,
 ) {
   set_time_limit(120s)
   place = tzdata.load(change.zone_name) else panic("no such zone")
@@ -117,10 +120,16 @@ test "calls around a clock change ring what the model says" (
     )
   }
 
+  if here is some(quarters) {
+    until = "{time.date(date.start_of_day() + 15m * quarters)}T{quarter_text(quarters + 96)}"
+    _ = run(edit office, "HERE ann {until} room lobby")
+  }
+
+  here_until = here.map(quarters => model_instant(place, date, quarters))
   midnight = model_instant(place, date, 0)
   for quarter in -24..24 {
     for t in [midnight + 15m * quarter - 1us, midnight + 15m * quarter] {
-      expect call_ann(edit office, t) == model_devices(place, date, rules, holiday, t)
+      expect call_ann(edit office, t) == model_devices(place, date, rules, holiday, here_until, t)
     }
   }
 }
