@@ -1517,6 +1517,32 @@ test "when a HERE and a divert name one device at once, only one is accepted" {
   })
 }
 
+// The data folder of a build without HERE. It was given ADD dee UTC, these settings and a call from
+// 100, at 09:02:37.07 UTC on 2027-01-07, and was stopped cleanly.
+const hereless_data: [(Str, [u8])] = embed "../test/hereless-data/"
+
+const hereless_settings =
+  "OK 4\nZONE dee UTC\nCAP dee 10 60\nFOLLOW dee all daily 00:00-24:00 desk\nREDIAL dee 1 3600"
+
+test "data from before HERE opens with its settings and counts, and takes a HERE" {
+  with_server(() => {
+    send_sigterm()
+    close("admin")
+    for (name, contents) in hereless_data { write_file("data/{name}", contents) }
+    set_clock("2027-01-07T09:12:37.1Z")
+    start([])
+    sign_in("admin")
+    expect send("admin", "SHOW dee") == hereless_settings
+    set_up("admin", ["HERE dee 2099-01-01T00:00 annex"])
+    expect send("admin", "CALL dee 200") == "RING annex"
+    expect send("admin", "CALL dee 100") == "BUSY redial 3000"
+
+    restart_server(each(Stop.all))
+    expect send("admin", "CALL dee 300") == "RING annex"
+    expect is_redial(send("admin", "CALL dee 100"))
+  })
+}
+
 // ## Looking at a schedule
 
 test "a callee's settings are shown as the commands that make them, and outlast a restart" {
