@@ -173,6 +173,14 @@ fn Callee.zone(self) -> Zone {
 
 // Reads a local time in the callee's zone. It's none if that's out of range.
 fn Callee.instant_of(self, when: When) -> Instant? {
+  // The claims on changes go by this, so it refuses no time in range and moves none.
+  claim every instant: Instant {
+    (result == instant) == match when {
+      :exact(given) => given == instant
+      :local(wall) => local_time.resolve(@zone(), wall) == instant
+    }
+  }
+
   match when {
     :exact(instant) => instant
     :local(wall) => Instant.of(local_time.resolve(@zone(), wall))
