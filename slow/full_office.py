@@ -1,5 +1,5 @@
 #!/usr/bin/env python3
-"""Gives all 1,000 callees every rule, caller entry and ring that they can hold, and restarts twice.
+"""Gives all 1,000 callees every setting and ring that they can hold, and restarts twice.
 
 It takes about two minutes, so the gate doesn't run it:
 
@@ -15,6 +15,7 @@ PORT = int(os.environ["PORT"])
 TOKEN = os.urandom(16).hex()
 CALLEES, RULES, ENTRIES, RINGS = 1000, 64, 200, 1000
 DEVICES = " ".join(f"{i}".ljust(96, "x") for i in range(10))
+ROOMS = DEVICES.replace("x", "z")
 
 
 def start_server(data):
@@ -41,14 +42,18 @@ def fill_callee(i):
     settings = [f"ADD c{i} Europe/Berlin", f"CAP c{i} {RINGS} 1", f"REDIAL c{i} 1 86400"]
     settings += [f"FOLLOW c{i} r{rule} daily 00:00-24:00 {DEVICES}" for rule in range(RULES)]
     settings += [f"CALLER c{i} {entry:x>95}* block" for entry in range(ENTRIES)]
+    settings.append(f"HERE c{i} 8999-01-01T00:00 {ROOMS}")
     assert set(ask_all(settings)) == {"OK"}
-    assert set(ask_all(f"CALL c{i} {caller:y>96}" for caller in range(RINGS))) == {f"RING {DEVICES}"}
+    assert set(ask_all(f"CALL c{i} {caller:y>96}" for caller in range(RINGS))) == {f"RING {ROOMS}"}
 
 
 def check_that_nothing_was_lost():
     for reply in ask_all(f"CALL c{i} {0:y>96}" for i in range(CALLEES)):
         assert reply.startswith("BUSY redial "), reply
     assert set(ask_all(f"CALL c{i} {ENTRIES - 1:x>95}" for i in range(CALLEES))) == {"BUSY blocked"}
+    for when, route in [("8998-12-31T23:59", f"here {ROOMS}"), ("8999-01-01T00:00", f"follow:r63 {DEVICES}")]:
+        for reply in ask_all(f"PREVIEW c{i} {when}" for i in range(CALLEES)):
+            assert reply.endswith(f"Z {route}"), reply
 
 
 with tempfile.TemporaryDirectory() as folder:

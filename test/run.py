@@ -143,6 +143,20 @@ def screen_the_largest_callee():
         assert len(lines) == 5 + RULES + ENTRIES
 
 
+ROOMS = " ".join(reversed(DEVICES.split()))
+LATEST = "8999-12-31T23:59:59.999999Z"
+
+
+def move_the_largest_callee():
+    client = Client()
+    assert client.ask(f"HERE c4 {LATEST}" + " x" * 8174).startswith("ERR bad_devices ")
+    client.set(f"HERE c4 {LATEST} {ROOMS}")
+    assert client.ask("CALL c4 100") == f"RING {ROOMS}"
+
+    # It's a holiday, and they're all breakthrough devices.
+    assert client.ask("PREVIEW c4 2001-01-01T12:00") == f"OK 2001-01-01T11:00:00.000Z here {ROOMS}"
+
+
 def check_that_nothing_was_lost():
     client = Client()
     assert len(client.listing("CALLEES")) == CALLEES
@@ -153,6 +167,7 @@ def check_that_nothing_was_lost():
     assert client.ask("CALL c0 100").startswith("BUSY cap ")
     assert len(client.listing("SHOW c3")) == 5 + RULES + ENTRIES
     assert client.ask(f"CALL c3 {long_caller(0)}").startswith("BUSY redial ")
+    assert client.listing("SHOW c4")[4 + RULES:] == [f"HERE c4 {LATEST} {ROOMS}"]
 
 
 def check_that_nothing_is_exposed():
@@ -212,6 +227,7 @@ try:
     timed(send_the_longest_lines)
     timed(divert_the_largest_callee)
     timed(screen_the_largest_callee)
+    timed(move_the_largest_callee)
 
     server.kill()
     server.wait()
