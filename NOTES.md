@@ -41,8 +41,6 @@
 - Both caps apply to breakthrough devices too, and to a caller whose entry is `allow`.
 - During do-not-disturb the whole breakthrough list rings, in its own order, for any caller who isn't
   hushed or blocked, unless a `HERE` that names only breakthrough devices takes its place.
-- `HERE` goes by the machine's date, as a schedule does. If the date is set back to before its time,
-  and I haven't cleared it, it applies again.
 - A blocked caller's call that's also a loop gets `BUSY loop`, and its rule in the log is still
   `block:PATTERN`. During do-not-disturb, a hushed caller's rule is the schedule's, even with a
   `HERE`.

@@ -38,8 +38,7 @@ The previews give these lines. Berlin's clocks skip 02:30 that night.
 - There's no TLS, so keep the server on a network that you trust.
 - Zone rules are built into the program. Build it again with a newer Stet when a country changes them.
 - Stop it with SIGTERM before an upgrade. After a crash, a different build refuses the saved log.
-- A build from before `CALLER` and `REDIAL` refuses the data that this one saves, so keep a copy if
-  you may go back.
+- A build from before `HERE` refuses the data that this one saves, so keep a copy if you may go back.
 - The data holds the caller of each callee's latest 1,000 rings, whether or not `REDIAL` is on.
 - With every callee at every limit, the server takes about 250 MB, and up to 850 MB while it saves.
 
@@ -81,7 +80,7 @@ The reason is the first of these that applies:
 
 1. `loop`, if the callee is in `via`.
 2. `blocked`, if the caller's entry says so.
-3. `dnd`, or `unavailable` if no rule covers this time.
+3. `dnd`, or `unavailable` if no rule or `HERE` covers this time.
 4. `cap SECONDS` or `redial SECONDS`, with the wait until that cap allows an attempt, rounded up. If
    both are full, it's the one with the longer exact wait, and `cap` on a tie.
 
@@ -94,6 +93,7 @@ away. It counts against neither cap, but on a full disk it gets an error in plac
 | `FOLLOW callee rule days hours device…` | Adds or replaces a rule. Of those that cover a time, the last one added wins |
 | `DND callee rule days hours` | The same for do-not-disturb, which beats every follow-me rule |
 | `DROP callee rule` | Removes a rule |
+| `HERE callee [time device…]` | Rings those devices until that time, in place of the follow-me rules, or clears that |
 | `BREAKTHROUGH callee [device…]` | Sets what rings during do-not-disturb and holidays |
 | `OBSERVE callee [calendar]` | Makes a calendar's holidays do-not-disturb all day, or stops that |
 | `CAP callee rings seconds` | Allows that many attempts in any window. It starts at 10 in 60 |
@@ -118,14 +118,29 @@ These commands reply `OK`, and a listing is `OK n` followed by n lines. Any requ
 `ERR word explanation` (src/rejection.stet has them all), and then changes nothing, except that
 after `ERR unsure` or no reply it may have been saved.
 
-A callee's devices are those in their breakthrough list or in any of their `FOLLOW` rules, whatever
-its hours, and their divert may not be one of them. A `DIVERT`, `FOLLOW` or `BREAKTHROUGH` that would
-make it one gets `ERR own_device`. Settings that an earlier build saved may overlap. They're kept,
-and calls get `BUSY` in place of `DIVERT` until they no longer do. The rule has limits:
+A callee's devices are those in their breakthrough list, in any of their `FOLLOW` rules, whatever its
+hours, or in their `HERE`, whatever its time. Their divert may not be one of them. A `DIVERT`,
+`FOLLOW`, `BREAKTHROUGH` or `HERE` that would make it one gets `ERR own_device`. Settings that an
+earlier build saved may overlap. They're kept, and calls get `BUSY` in place of `DIVERT` until they no
+longer do. The rule has limits:
 
 - The server can't tell a voicemail from a phone, so a voicemail needs two addresses to be both a
   device and the divert.
 - A phone's other addresses aren't checked, and nor are colleagues' settings.
+
+### Ringing here until a given time
+After `HERE ann 2027-03-01T15:00 room12 mobile`, a call before 15:00 rings room12 and then mobile,
+even at an hour that no rule covers. From 15:00 on, ann's schedule applies again. A second `HERE`
+replaces the first, and `HERE ann` clears it, if there is one.
+
+- **It doesn't lift do-not-disturb or a holiday.** At those times it applies only if all of its 1 to
+  10 devices are on the breakthrough list. Otherwise the call goes as it would with no `HERE`.
+- The time is written as for `PREVIEW`, and may have passed. A local one is read in the callee's zone
+  as it's sent, and a later `ZONE` doesn't move it.
+- Its rule is `here`, in the log and in `PREVIEW`. It has no start, so a preview of any earlier time
+  gives it too.
+- `SHOW` lists it last, in UTC, until it's cleared or replaced, even after its time.
+- Loops, caller entries and both caps apply as they do to any call.
 
 ### Who may ring, and how often
 A callee may have 200 caller entries. A pattern is an address. If it ends in `*`, it matches each
@@ -162,13 +177,18 @@ against both caps, and a call that rings nothing counts against neither. These s
   blocked caller gets `BUSY`, and so neither rings nor is diverted. A hushed one rings nothing during
   do-not-disturb or a holiday.
 - **Do-not-disturb.** When a do-not-disturb rule or one of the callee's holidays covers the local
-  time, only their breakthrough devices ring. They do if the caller is neither hushed nor blocked,
-  both caps have room and there's no loop.
+  time, only their breakthrough devices ring, even with a `HERE`. They do if the caller is neither
+  hushed nor blocked, both caps have room and there's no loop: all of them, or just those of a `HERE`
+  that names no others.
+- **Here.** At any other time before its end, a call that's under both caps, and isn't blocked or in a
+  loop, rings `HERE`'s devices in their order. From its end on, `HERE` never chooses the devices. Its
+  local time is resolved in the zone that the callee has as it's set, and no other change moves it.
+  Setting or clearing it leaves the rules, the other settings and both counts as they were.
 - **Gaps and overlaps.** In any zone, a local time resolves to the first instant at which the clocks
   show it or anything later, which is the end of a gap or the earlier instant of an overlap. A
   schedule passes that time at exactly that instant. Working either out always ends, with no panic.
-- **Following.** Otherwise a call that's under both caps, and isn't blocked or in a loop, rings the
-  devices of the last rule that covers the time, in their order.
+- **Following.** With no do-not-disturb, holiday or `HERE` in force, a call that's under both caps, and
+  isn't blocked or in a loop, rings the devices of the last rule that covers the time, in their order.
 - **Diverts.** A call is never diverted to its callee, one of their devices, its caller or anyone in
   its `via`. Apart from that, loops and blocks, one that rings nothing goes to the callee's divert.
   Its reason and wait are the true ones, and come in the order above. No change makes a callee's
@@ -176,7 +196,7 @@ against both caps, and a call that rings nothing counts against neither. These s
 - **Callers.** A `CALL` with a valid callee's name and any caller and `via` is never refused as
   malformed. Tidying leaves a valid address as it is.
 - **One decision.** The query that first decides a call, the command that counts it and `PREVIEW` all
-  go by the callee's own zone, rules, holidays and caller entries. A call only rings on that
+  go by the callee's own zone, rules, holidays, `HERE` and caller entries. A call only rings on that
   command's answer.
 - **Changes.** A command changes the setting, callee or calendar that it names, and no other. The
   saved state accepts any valid one within its limits, unless it names a device as the divert or the
@@ -198,7 +218,8 @@ a restart.
 - The caps, blocks and do-not-disturb are proved of a callee's own replies. A divert to another
   address of their phone, or a colleague's rule or divert, can still send a call to it.
 - They go by the time at which a call is decided. A slow disk delays the reply, so two rings can
-  come closer together than a cap allows.
+  come closer together than a cap allows, and a `HERE`'s ring can come just after its end.
+- `HERE` is proved to end by the machine's date. If that's set back, it applies again.
 - The caps are proved by the readings of the clock that they go by. Putting the date ahead while the
   server is down moves that clock, and frees rings early.
 - A log line is proved to be handed to the logger, and no further.
@@ -206,7 +227,7 @@ a restart.
 ### What's only tested
 - Parsing requests, which error a refusal gives, and the words of replies and log lines.
 - That a callee's devices are just those named above. It's proved that no call is diverted to
-  anything that their schedule rings at any time.
+  anything that their schedule or their `HERE` rings at any time.
 - That reading an odd caller never panics, what it's tidied to, and which words of a `via` are kept.
 - That an earlier build's settings load unchanged, and its rings count against `CAP` and no caller.
 - That a call that's turned away needs no write to the disk, unless it loses a race.
@@ -222,7 +243,7 @@ a restart.
 
 Generated tests also compare the whole server with a plain model through changes and restarts, both
 caps' waits with another, and calls around clock changes with the zone library. slow/full_office.py,
-which the gate doesn't run, fills every callee's rules, entries and rings.
+which the gate doesn't run, fills every callee's rules, entries, `HERE` and rings.
 
 ### What's checked as it runs
 Names, addresses, zones, periods, caps and lists are checked as they're read from a request or from
