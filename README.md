@@ -169,52 +169,53 @@ against both caps, and a call that rings nothing counts against neither. These s
 - **The cap.** Over any run of commands, with changing caps and calls in any order, a call only rings
   if fewer than the cap then in force rang in the window before it. So no window holds more rings
   than its cap. A cap that's lowered can't undo earlier rings, and `REMOVE` starts the count again.
-- **The redial cap.** Over any such run, a call only rings if its caller had fewer rings in the window
-  before it than the redial cap then in force, among the callee's latest 1,000. So among those, no
-  window holds more of one caller's rings than its redial cap. Lowering it can't undo earlier rings.
-- **Turning away.** A call that rings nothing leaves every callee's settings and counts as they were.
-- **Caller entries.** The entry that applies matches the caller, and beats every other that does. A
+- **The redial cap.** The same holds for each caller and the redial cap, counting only the callee's
+  latest 1,000 rings.
+- **Turning away.** A call that gets `BUSY` or `DIVERT` leaves everyone's settings and counts alone.
+- **Caller entries.** Of the entries that match a caller, the exact one applies, or else the longest. A
   blocked caller gets `BUSY`, and so neither rings nor is diverted. A hushed one rings nothing during
   do-not-disturb or a holiday.
 - **Do-not-disturb.** When a do-not-disturb rule or one of the callee's holidays covers the local
-  time, only their breakthrough devices ring, even with a `HERE`. They do if the caller is neither
-  hushed nor blocked, both caps have room and there's no loop: all of them, or just those of a `HERE`
-  that names no others.
-- **Here.** At any other time before its end, a call that's under both caps, and isn't blocked or in a
-  loop, rings `HERE`'s devices in their order. From its end on, `HERE` never chooses the devices. Its
-  local time is resolved in the zone that the callee has as it's set, and no other change moves it.
-  Setting or clearing it leaves the rules, the other settings and both counts as they were.
+  time, only their breakthrough devices ring, even with a `HERE`. A call that's under both caps, and
+  isn't hushed, blocked or in a loop, rings all of them. If a `HERE` that hasn't run out names only
+  breakthrough devices, it rings just those.
+- **Here.** Outside do-not-disturb and holidays, a call that's under both caps, and isn't blocked or in
+  a loop, rings `HERE`'s devices in their order until its time. From then on, `HERE` never chooses the
+  devices. A local time is read in the zone that the callee has as it's set, and no other change moves
+  it. Setting or clearing `HERE` leaves the rules, the other settings and both counts as they were.
 - **Gaps and overlaps.** In any zone, a local time resolves to the first instant at which the clocks
   show it or anything later, which is the end of a gap or the earlier instant of an overlap. A
   schedule passes that time at exactly that instant. Working either out always ends, with no panic.
 - **Following.** With no do-not-disturb, holiday or `HERE` in force, a call that's under both caps, and
   isn't blocked or in a loop, rings the devices of the last rule that covers the time, in their order.
 - **Diverts.** A call is never diverted to its callee, one of their devices, its caller or anyone in
-  its `via`. Apart from that, loops and blocks, one that rings nothing goes to the callee's divert.
-  Its reason and wait are the true ones, and come in the order above. No change makes a callee's
-  divert one of their devices.
-- **Callers.** A `CALL` with a valid callee's name and any caller and `via` is never refused as
-  malformed. Tidying leaves a valid address as it is.
-- **One decision.** The query that first decides a call, the command that counts it and `PREVIEW` all
-  go by the callee's own zone, rules, holidays, `HERE` and caller entries. A call only rings on that
-  command's answer.
-- **Changes.** A command changes the setting, callee or calendar that it names, and no other. The
-  saved state accepts any valid one within its limits, unless it names a device as the divert or the
-  divert as a device. One that it refuses changes nothing.
-- **The log.** Each call that's decided logs one line, whether it rings, is busy or is diverted. The
-  decision that it's given holds the instant at which the schedule was read.
+  its `via`. If the divert is none of those, a call that rings nothing goes there, unless it's blocked
+  or in a loop. No change makes a callee's divert one of their devices.
+- **Reasons.** A `BUSY` or `DIVERT` gives the true reason and wait, in the order listed above.
+- **Callers.** A `CALL` that fits in a line is never refused for how its caller or `via` is spelled.
+  Tidying leaves a valid address as it is.
+- **Calls and previews.** Both are routed the same way, by the callee's own zone, rules, holidays,
+  `HERE` and caller entries. No call gets `RING` without being counted.
+- **Changes.** A command changes the setting, callee or calendar that it names, and no other. An
+  allowed one is only refused if what it names is missing, already there or still observed, if it's past
+  a limit or out of range, or if it would make the divert a device. One that's refused changes nothing.
+- **The log.** Each call that gets `RING`, `BUSY` or `DIVERT` logs one line. The line is made from the
+  same decision as the reply, with the instant at which the schedule was read.
 - **Access.** Every request is checked against the name that its connection signed in with. Nobody
   but the administrator can change another's settings or a calendar, and apart from `CALL`, no
   answer or refusal that they get depends on another callee.
-- **Connections.** No request is run unless its connection's token was given a place for it. A token
-  gets one exactly when it holds less than half of the room, whatever the others hold.
+- **Connections.** A connection runs no request until it's counted against its token. The token's limit
+  refuses it exactly when that token already holds half of the room. That doesn't promise it a way in,
+  since two other tokens can fill the server between them.
 
 ### Where the proofs stop
 Apart from those about callers and connections, they begin with a request that has been parsed. They
-end with an answer that hasn't been worded. They take the libraries' word for each zone's offsets, for
-whose a token is, and that the engine runs one command at a time and brings the same state back after
-a restart.
+end with an answer that hasn't been worded. They trust Stet's libraries for each zone's offsets, for
+who owns a token, and for the engine, which runs one command at a time and brings the same state back
+after a restart.
 
+- A failing disk can refuse any change, or any call that would ring. A call that gets `ERR unsure`,
+  or no reply, may count against both caps though nothing rang, and have no `routed` line in the log.
 - The caps, blocks and do-not-disturb are proved of a callee's own replies. A divert to another
   address of their phone, or a colleague's rule or divert, can still send a call to it.
 - They go by the time at which a call is decided. A slow disk delays the reply, so two rings can
@@ -226,8 +227,9 @@ a restart.
 
 ### What's only tested
 - Parsing requests, which error a refusal gives, and the words of replies and log lines.
-- That a callee's devices are just those named above. It's proved that no call is diverted to
-  anything that their schedule or their `HERE` rings at any time.
+- That `PREVIEW` answers for every time in range.
+- Which addresses count as a callee's own devices, for `ERR own_device` and for holding back a divert.
+  It's proved that no call is diverted to anything that their schedule or `HERE` rings at any time.
 - That reading an odd caller never panics, what it's tidied to, and which words of a `via` are kept.
 - That an earlier build's settings load unchanged, and its rings count against `CAP` and no caller.
 - That a call that's turned away needs no write to the disk, unless it loses a race.
