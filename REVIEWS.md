@@ -50,3 +50,49 @@ README.md or NOTES.md allows each of these, but each could hurt a user. All were
    then rings again that day.
 10. **A `HERE` that has run out still blocks a divert.** After `HERE ann 2020-01-01T00:00 room12`,
     `DIVERT ann room12` gets `ERR own_device`. This is the second open question in NOTES.md.
+
+## 2027-01-07, at 9a19516 (a second look, where the first didn't go)
+**No bug found.**
+
+### What was tried
+These all ran on the built server, with the real clock and disk.
+
+- Data from four earlier builds, each stopped and each killed, and one folder taken through all five
+  builds in turn. Settings and counts were kept. A build that refused some data said why, and left it
+  usable.
+- 400 random callees whose `SHOW` was sent back, to them and to a new callee. The settings and 8,000
+  previews were the same, and so was a preview of each instant that `PREVIEW` gave.
+- About 2 million requests on each of three connections, with no growth in memory and one log line
+  for each call. Also lines split across packets for 100 seconds, a half-closed connection, and
+  do-not-disturb that began during a stream of calls.
+- An office at every limit. The slowest call took 0.6 seconds, even while one token sent requests on
+  100 connections. Kills during its last save and then during its start lost nothing that was checked.
+- 150 copies of the data folder, made during changes. Each opened with the last confirmed change.
+- A log on a paused terminal, on an unread socket and on a closed standard error. Calls went on.
+- Quotes, backslashes and control bytes in the log, odd `TOKENS`, and SIGINT and SIGHUP.
+
+### For the owner to decide
+README.md or NOTES.md allows each of these, and none is in the list above. All were seen. Worst first:
+
+1. **A `FOLLOW` can remove do-not-disturb without a word.** After `DND ann night daily 22:00-07:00`,
+   `FOLLOW ann night fri 18:00-20:00 mobile` gets `OK` and replaces it, since the names are the same.
+   With an all-day rule for desk, a preview of 23:00 on a Monday then gives desk in place of pager.
+2. **An empty line costs a trunk its connection.** After a blank keepalive, as SIP equipment sends, the
+   reply is `ERR unknown`, and the `CALL` that follows it gets no answer. A call with an empty caller
+   ID gets `ERR arguments`, and neither rings nor is diverted.
+3. **Someone with no token can keep phones from signing in.** With room for 448, a stranger opened up
+   to 200 connections a second, sent a bad token on each and kept sending bytes. 26 of 40 good
+   sign-ins got `ERR full`. One token does much the same with connections that the server is closing.
+   A trunk that was already signed in went on.
+4. **Different callers can count as one.** With `REDIAL ann 1 3600`, `CALL ann John Doe` is turned away
+   after `CALL ann John Smith`, since a space ends a caller. So is the second of two whose IDs begin
+   with the same 16 Cyrillic letters, which fill the 96 characters. `CALL ann jo ann` gets `BUSY loop`.
+5. **A block can be accepted and miss its caller.** `CALLER ann Müller block` gets `ERR bad_address`,
+   and `CALLER ann M%c3%bcller block` gets `OK`, but Müller still rings. Only `M%C3%BCller` works.
+   With `CALLER ann 666 block`, `CALL ann Mary 666` rings too.
+6. **After a crash, a new build won't start,** so no call is answered. Starting and stopping the old
+   build cures that, and so does `DATA_NEW_RULES=1`. The error says so, but README.md gives neither.
+   Just starting and stopping this build, with no `HERE` sent, makes the one before refuse the data.
+7. **Nothing limits how fast a blocked redialer fills the log.** One connection wrote 5 MB a second.
+   If the log shares the data's disk, that leads to item 7 above. And a stop while the log was stalled
+   lost 1,506 of 2,000 decisions, with exit code 0 and no count of them.
