@@ -1,13 +1,7 @@
 # Notes
 
 ## Open questions
-- **Should `HERE` ring during do-not-disturb and holidays?** It was asked to ring "whatever the hour",
-  but SPEC.md and rule 2 let only breakthrough devices ring then, and they win. So at those times
-  `HERE` applies only if all of its devices are on the breakthrough list. Otherwise the call goes as
-  it would with no `HERE`.
-- **Should a `HERE` device count as one of mine after its time has passed?** To keep rule 10, `HERE`
-  can't name my divert, and `DIVERT` can't name a `HERE` device. That lasts for as long as `SHOW`
-  lists the `HERE`, so a divert to last week's room gets `ERR own_device` until I clear it.
+None.
 
 ## Rules that must always hold
 1. I'm never rung more often in any window than my cap allows, even if the server restarts.
@@ -32,6 +26,10 @@
 15. A call that's turned away never uses up anyone's chance to ring me.
 16. Once its time has come, `HERE` never chooses the devices for a call.
 17. Setting or clearing `HERE` leaves my rules, my other settings and my counts as they were.
+18. `HERE` doesn't lift do-not-disturb or a holiday. At those times it applies only if all of its
+    devices are on my breakthrough list.
+19. `HERE`'s devices are mine until it's cleared or replaced, even after its time, so none of them
+    can be my divert.
 
 ## Other rules
 - The protocol is a line protocol of its own over TCP, and not SIP. As with a redirect server, the
