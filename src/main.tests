@@ -317,6 +317,40 @@ test "a malformed rule is rejected, and the old one stays" {
   })
 }
 
+fn with_ann_all_day(scenario: fn()) {
+  with_server(() => {
+    set_up("admin", ["ADD ann UTC", "FOLLOW ann day daily 00:00-24:00 desk mobile"])
+    scenario()
+  })
+}
+
+test "a rule can't take the name of one of the other kind, until that's dropped" {
+  with_ann_all_day(() => {
+    set_up("admin", [
+      "BREAKTHROUGH ann pager",
+      "DIVERT ann voicemail",
+      "DND ann night daily 22:00-07:00",
+    ])
+    shown = send("admin", "SHOW ann")
+    for request in [
+      "FOLLOW ann night fri 18:00-20:00 mobile",
+      "FOLLOW ann night fri 18:00-20:00 voicemail",
+      "DND ann day sun 00:00-24:00",
+    ] {
+      expect rejection("admin", request) == "other_kind"
+    }
+
+    expect send("admin", "SHOW ann") == shown
+    expect send("admin", "PREVIEW ann 2027-03-01T23:00")
+      == "OK 2027-03-01T23:00:00.000Z dnd:night pager"
+    set_up("admin", [
+      "DND ann night daily 23:00-06:00",
+      "DROP ann night",
+      "FOLLOW ann night fri 18:00-20:00 mobile",
+    ])
+  })
+}
+
 test "a caller who isn't in UTF-8 rings, and so does the trunk's next call" {
   with_ann(() => {
     in_latin_1 = concat(["CALL ann M", [u8(0xfc)], "ller\n"])
