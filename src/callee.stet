@@ -128,6 +128,16 @@ pub fn Callee.apply(edit self, change: Change) {
   // No change, in any order, makes the divert one of the callee's devices.
   claim if not (old self).has_overlap() { not @has_overlap() }
 
+  // No rule is lost unawares. Each stays, unless it's dropped or replaced by one of its own kind.
+  claim every was in old @schedule.rules {
+    @schedule.rules.has(was) or match change {
+      :drop_rule(name) => name == was.name
+      :put_rule(rule) => rule.name == was.name
+        and (rule.action is :do_not_disturb) == (was.action is :do_not_disturb)
+      else => false
+    }
+  }
+
   // No setting makes either cap forget a ring.
   claim @rings == old @rings
 

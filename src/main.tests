@@ -1827,6 +1827,12 @@ fn ModelCallee.would_overlap(self, setting: Setting) -> Bool {
 // Returns how the reply begins.
 fn Model.set(edit self, who: Person, setting: Setting) -> Text {
   edit callee = @callees.get(who) else return "ERR no_callee"
+  if setting is :rule(rule)
+      and callee.rules.first_where(other => other.name == rule.name) is some(namesake)
+      and (namesake.device is none) != (rule.device is none) {
+    return "ERR other_kind"
+  }
+
   if callee.would_overlap(setting) { return "ERR own_device" }
   match setting {
     :zone(place) => callee.place = place
