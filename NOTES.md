@@ -30,6 +30,7 @@ None.
     devices are on my breakthrough list.
 19. `HERE`'s devices are mine until it's cleared or replaced, even after its time, so none of them
     can be my divert.
+20. A `FOLLOW` never removes or changes a do-not-disturb rule, nor a `DND` a follow-me rule.
 
 ## Other rules
 - The protocol is a line protocol of its own over TCP, and not SIP. As with a redirect server, the
@@ -57,7 +58,6 @@ None.
 - While the clocks repeat an hour, a schedule stays as it was at the end of the first pass.
 - Hours that lie wholly inside a gap don't happen that day.
 - A rule that's replaced keeps its place in the order. Hours that start and end at the same time are refused.
-- `FOLLOW` and `DND` rules share their names, so either replaces the other's rule of the same name.
 - A yearly holiday on 02-29 falls only in leap years, and no holiday moves off a weekend.
 - A ring counts from when its call is decided, which is before it's saved, and leaves the window
   exactly that many seconds later. If the disk stalls for 5 seconds, that `RING` comes 5 seconds

@@ -118,6 +118,9 @@ These commands reply `OK`, and a listing is `OK n` followed by n lines. Any requ
 `ERR word explanation` (src/rejection.stet has them all), and then changes nothing, except that
 after `ERR unsure` or no reply it may have been saved.
 
+A rule only replaces one of its own kind. A `FOLLOW` with the name of a `DND` rule, or the reverse,
+gets `ERR other_kind` until `DROP` has freed that name.
+
 A callee's devices are those in their breakthrough list, in any of their `FOLLOW` rules, whatever its
 hours, or in their `HERE`, whatever its time. Their divert may not be one of them. A `DIVERT`,
 `FOLLOW`, `BREAKTHROUGH` or `HERE` that would make it one gets `ERR own_device`. Settings that an
@@ -198,7 +201,9 @@ against both caps, and a call that rings nothing counts against neither. These s
   `HERE` and caller entries. No call gets `RING` without being counted.
 - **Changes.** A command changes the setting, callee or calendar that it names, and no other. An
   allowed one is only refused if what it names is missing, already there or still observed, if it's past
-  a limit or out of range, or if it would make the divert a device. One that's refused changes nothing.
+  a limit or out of range, if it names a rule of the other kind, or if it would make the divert a
+  device. One that's refused changes nothing. While a callee exists, each of their rules stays until
+  it's dropped, or replaced by one of its own name and kind.
 - **The log.** Each call that gets `RING`, `BUSY` or `DIVERT` logs one line. The line is made from the
   same decision as the reply, with the instant at which the schedule was read.
 - **Access.** Every request is checked against the name that its connection signed in with. Nobody

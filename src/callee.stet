@@ -73,7 +73,7 @@ pub fn Callee.new(zone_name: ZoneName) -> Callee { Callee { zone_name, schedule:
 
 pub spec fn Callee.accepts(self, change: Change) -> Bool {
   match change {
-    :put_rule(rule) => @schedule.has_room_for(rule)
+    :put_rule(rule) => @schedule.can_put(rule)
       and if rule.action is :follow(devices) { devices.all(device => @divert != device) }
     :drop_rule(name) => @schedule.has_rule(name)
     :set_breakthrough(devices) => devices.all(device => @divert != device)
@@ -142,7 +142,7 @@ pub fn Callee.apply(edit self, change: Change) {
   claim @rings == old @rings
 
   // Any other error comes before own_device.
-  if change is :put_rule(rule) { @schedule.check_room_for(rule) }
+  if change is :put_rule(rule) { @schedule.check_can_put(rule) }
   if change is :set_here(when, _) and @instant_of(when) is none { fail Rejection.bad_time }
   if @would_overlap(change) { fail Rejection.own_device }
   match change {

@@ -1620,8 +1620,8 @@ test "a change of one setting leaves the others alone" {
       "DIVERT ann reception",
       "OBSERVE ann jp",
       "BREAKTHROUGH ann bedside",
-      "DND ann work mon 10:00-11:00",
-      "FOLLOW ann night sun 23:00-06:00 mobile",
+      "FOLLOW ann work mon 10:00-11:00 mobile",
+      "DND ann night sun 23:00-06:00",
     ]
     set_up("admin", ["ADD ann UTC", "HOLIDAYS de 12-25", "HOLIDAYS jp 01-01"])
     for request in settings { set_up("admin", [request]) }

@@ -371,13 +371,17 @@ test "names, addresses, lists and caps are accepted up to their limits, and no f
 
 test "any other error comes before own_device" {
   var office = new()
-  for line in ["ADD ann Europe/Berlin", "DIVERT ann voicemail"] { _ = run(edit office, line) }
-  for i in 0..64 {
+  for line in ["ADD ann Europe/Berlin", "DIVERT ann voicemail", "DND ann night daily 22:00-07:00"] {
+    _ = run(edit office, line)
+  }
+
+  for i in 0..63 {
     _ = run(edit office, "FOLLOW ann r{i} daily 09:00-17:00 desk")
   }
 
   for (request, reason) in [
     ("FOLLOW ann extra daily 09:00-17:00 voicemail", Rejection.too_many),
+    ("FOLLOW ann night daily 09:00-17:00 voicemail", Rejection.other_kind),
     ("FOLLOW ann r0 daily 9-17 voicemail", Rejection.bad_period),
     ("BREAKTHROUGH ann voicemail voicemail", Rejection.bad_devices),
     ("BREAKTHROUGH ann voicemail é", Rejection.bad_address),

@@ -13,6 +13,7 @@ pub table Rejection | message: Str {
   own_device        | "a callee's divert can't be one of their own devices"
   bad_period        | "a period is days and hours, such as mon-fri,sun 09:00-17:00"
   no_rule           | "there's no such rule"
+  other_kind        | "FOLLOW and DND can't replace each other's rules, so DROP that one first"
   bad_treatment     | "a treatment is allow, hush or block"
   bad_date          | "a holiday is a date such as 2027-03-29, or 12-25 for every year"
   no_calendar       | "there's no such calendar"

@@ -45,8 +45,10 @@ pub fn Schedule.has_device(self, address: Address) -> Bool {
     or @rules.any(rule => rule.action is :follow(devices) and devices.has(address))
 }
 
-pub spec fn Schedule.has_room_for(self, rule: Rule) -> Bool {
-  @has_rule(rule.name) or @rules.size < 64
+pub spec fn Schedule.can_put(self, rule: Rule) -> Bool {
+  (@has_rule(rule.name) or @rules.size < 64) and every other in @rules {
+    if other.name == rule.name { (other.action is :follow(_)) == (rule.action is :follow(_)) }
+  }
 }
 
 // Whether these are the rules of `before`, with `rule` in the place of its namesake or else last.
@@ -67,18 +69,20 @@ pub spec fn Schedule.has_dropped(self, before: Schedule, name: Str) -> Bool {
   }
 }
 
-pub fn Schedule.check_room_for(self, rule: Rule) {
-  if @rules.size >= max_rules and not @rules.any(other => other.name == rule.name) {
+pub fn Schedule.check_can_put(self, rule: Rule) {
+  if @rules.first_where(other => other.name == rule.name) is some(namesake) {
+    if (namesake.action is :follow(_)) != (rule.action is :follow(_)) { fail Rejection.other_kind }
+  } else if @rules.size >= max_rules {
     fail Rejection.too_many
   }
 }
 
 // A rule that replaces one of the same name keeps its place.
 pub fn Schedule.put_rule(edit self, take rule: Rule) {
-  claim succeeds == (old self).has_room_for(old rule)
+  claim succeeds == (old self).can_put(old rule)
   claim if succeeds { @has_put(old self, old rule) }
 
-  @check_room_for(rule)
+  @check_can_put(rule)
   if @rules.find_where(other => other.name == rule.name) is some(at) {
     @rules[at] = rule
   } else {
