@@ -351,6 +351,29 @@ test "a rule can't take the name of one of the other kind, until that's dropped"
   })
 }
 
+test "a blank line is ignored once signed in, and only then" {
+  with_ann_all_day(() => {
+    expect write_bytes("admin", "\r\n\r\n  \nCALL ann 1\n", 1s).bytes() == "RING desk mobile\n"
+    for (connection, line, word) in [("admin", "FOO", "unknown"), ("new", "", "bad_token")] {
+      reply = write_bytes(connection, "{line}\n", 1s)
+      expect reply.bytes().starts_with("ERR {word} ") and reply.is_closed()
+    }
+  })
+}
+
+test "a call with no caller is from anonymous, and a preview with none is from nobody" {
+  with_ann_all_day(() => {
+    since = checkpoint()
+    expect send("admin", "CALL ann") == "RING desk mobile"
+    expect since.was_logged(`caller="anonymous"`)
+    set_up("admin", ["CALLER ann anonymous block"])
+    expect send("admin", "CALL ann") == "BUSY blocked"
+    expect send("admin", "PREVIEW ann 2027-03-01T10:00")
+      == "OK 2027-03-01T10:00:00.000Z follow:day desk mobile"
+    expect rejection("admin", "CALL") == "arguments"
+  })
+}
+
 test "a caller who isn't in UTF-8 rings, and so does the trunk's next call" {
   with_ann(() => {
     in_latin_1 = concat(["CALL ann M", [u8(0xfc)], "ller\n"])
