@@ -361,6 +361,44 @@ test "a blank line is ignored once signed in, and only then" {
   })
 }
 
+table Space       | text: Str {
+  space           | " "
+  tab             | "\t"
+  carriage_return | "\r"
+  form_feed       | "\u{c}"
+}
+
+// The longer pause is under the 30 seconds that one line may take, and two of them are over it.
+table Pause | length: Duration {
+  short     | 1ms
+  long      | 20s
+}
+
+type TrunkLine = blank([Space?; 3]) | call(has_caller: Bool)
+
+// A line's newline comes after the pause, in one packet with the text of the next line.
+test "each call gets its one reply, whatever blank lines and pauses surround it" (
+  lines: [(TrunkLine, Pause); 8],
+) {
+  set_time_limit(120s)
+  with_ann_all_day(() => {
+    var replies = List<u8>()
+    for (line, pause) in lines {
+      text = match line {
+        :blank(spaces) => spaces.filter_map(space => space?.text).join("")
+        :call(has_caller) => if has_caller { "CALL ann 1" } else { "CALL ann" }
+      }
+
+      replies.extend(write_bytes("admin", "\n{text}", 1ms).bytes())
+      wait(pause.length)
+    }
+
+    replies.extend(write_bytes("admin", "\nCALL ann 1\n", 1s).bytes())
+    calls = lines.count(((line, _)) => line is :call(_)) + 1
+    expect replies.utf8_lossy() == "RING desk mobile\n".repeat(calls)
+  })
+}
+
 test "a call with no caller is from anonymous, and a preview with none is from nobody" {
   with_ann_all_day(() => {
     since = checkpoint()

@@ -20,8 +20,9 @@ pub fn parse_sign_in(line: [u8]) -> Text? {
 }
 
 pub fn parse(line: [u8]) -> Request {
-  // No call is refused for how its caller, or anyone in its via, is spelled.
-  claim if line.utf8_lossy().words().list()[..] is ["CALL", callee, _, ..]
+  // No call is refused for what follows its callee, however that's spelled and even if it's
+  // nothing.
+  claim if line.utf8_lossy().words().list()[..] is ["CALL", callee, ..]
       and Name.of(callee) is some(name) {
     succeeds and result is :call(call) and call.callee == name
   }
