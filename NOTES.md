@@ -17,7 +17,8 @@ None.
    weren't written. Calls go on meanwhile. The one limit is that a stalled log loses its lines, and
    their count, if the server ends first.
 10. A call to me is never diverted to one of my own devices, or back to its caller.
-11. No call that fits in a line gets an error because of how its caller is spelled.
+11. No call that fits in a line gets an error because of how its caller is spelled, or because it has
+    none.
 12. No one token can keep the others from signing in by holding signed-in connections.
 13. A caller I've blocked never rings me or reaches my divert, and one I've hushed never rings me
     during do-not-disturb or a holiday.
@@ -70,9 +71,9 @@ None.
 - A restart goes by the date to tell how long it has been since the last ring or new date, and takes
   a date before that as no time. So a date that's put ahead while the server is down, or that a crash
   left no time to save, frees rings early, and a callee can then be rung over either cap.
-- A connection is closed after a bad token, a line that's too long or doesn't begin with a command
-  (even an empty one), 10 seconds of silence before it signs in, or 30 seconds over one line. Once
-  signed in, it may stay silent.
+- A connection is closed after a bad token, a line that's too long or whose first word isn't a
+  command, 10 seconds of silence before it signs in, or 30 seconds over one line. Once signed in, it
+  may stay silent.
 - The count of lines that weren't written covers the server's other lines too, such as its errors.
 - Tokens that have the same name each get their own half of the connections.
 - A connection counts against its token from `AUTH` until the server ends it or sees it end. One that
@@ -83,4 +84,4 @@ None.
 - A name is 1 to 32 of `a-z 0-9 - _ .`. An address is 1 to 96 visible ASCII characters, and is
   compared exactly as it's written. A device, a divert or a pattern has to be one.
 - A space, tab, carriage return or form feed ends a caller, as it does any word, and what follows is
-  the `via`. A `CALL` with no caller at all gets `ERR arguments`.
+  the `via`. Those four are the only white space, so a line with a no-break space isn't blank.

@@ -56,14 +56,19 @@ A shutdown waits about 5 seconds for the pipe to be read, and a kill doesn't wai
 ## The protocol
 A request is one line of words, and replies come in order. The first line is `AUTH token`. The
 token named `admin` may do everything. Any other may call and read calendars, and may see and change
-the settings of the callee who has the token's name.
+the settings of the callee who has the token's name. After `AUTH`, a line that's empty or all white
+space is ignored and gets no reply, so it will do as a keepalive.
 
 One token, even the administrator's, may hold at most half of the connections that the server has
 room for, rounded up. Its next `AUTH` gets `ERR full`, and that connection is closed. A place comes
 back when a connection ends. With a limit of 1,024 open files there's room for 448, so a token gets 224.
 
-`CALL callee caller [via…]` asks about a call. `via` lists those who have already diverted or
+`CALL callee [caller [via…]]` asks about a call. `via` lists those who have already diverted or
 forwarded it, so after a divert, add that callee's name when you ask about the next one.
+
+A trunk has to send the caller as one word, with `%20` for a space, since the next word is read as
+`via`. `CALL ann` is just the same as `CALL ann anonymous`. If a call's ID is withheld and it has a
+`via`, send `anonymous` as its caller.
 
 Any word will do for a caller. Each byte that isn't visible ASCII becomes `%` and two upper-case hex
 digits, and the first 96 characters are kept, even if that cuts an escape. So `Müller` is
@@ -195,8 +200,8 @@ against both caps, and a call that rings nothing counts against neither. These s
   its `via`. If the divert is none of those, a call that rings nothing goes there, unless it's blocked
   or in a loop. No change makes a callee's divert one of their devices.
 - **Reasons.** A `BUSY` or `DIVERT` gives the true reason and wait, in the order listed above.
-- **Callers.** A `CALL` that fits in a line is never refused for how its caller or `via` is spelled.
-  Tidying leaves a valid address as it is.
+- **Callers.** A `CALL` that fits in a line is never refused for how its caller or `via` is spelled, or
+  for having no caller. Tidying leaves a valid address as it is.
 - **Calls and previews.** Both are routed the same way, by the callee's own zone, rules, holidays,
   `HERE` and caller entries. No call gets `RING` without being counted.
 - **Changes.** A command changes the setting, callee or calendar that it names, and no other. An
@@ -232,6 +237,7 @@ after a restart.
 
 ### What's only tested
 - Parsing requests, which error a refusal gives, and the words of replies and log lines.
+- That a blank line is ignored, and that a call with no caller is from `anonymous`.
 - That `PREVIEW` answers for every time in range.
 - Which addresses count as a callee's own devices, for `ERR own_device` and for holding back a divert.
   It's proved that no call is diverted to anything that their schedule or `HERE` rings at any time.

@@ -30,6 +30,7 @@ pub fn parse(line: [u8]) -> Request {
   text = line.utf8_lossy()  // A bad byte just spoils its own word. Only a caller's bytes are kept.
   words = text.words().list()
   match words[..] {
+    ["CALL", callee] => :call(Call { callee: parse_name(callee), caller: "anonymous" })
     ["CALL", callee, _, ..] => :call(Call {
       callee: parse_name(callee),
       caller: parse_caller(line, 2),

@@ -53,6 +53,7 @@ pub fn handle_connection(
   loop {
     connection.mark_idle()  // A shutdown doesn't wait for a connection that is between requests.
     line = connection.read_line(max_line_size)
+    if line.trim().is_empty() { continue }  // a keepalive
     reply = protocol.answer_text(respond(user, line, clock)) catch e {
       match e {
         // The client may be speaking another protocol, so its later lines mustn't run as commands.
