@@ -1047,6 +1047,37 @@ test "a call that comes back to a callee neither rings nor counts" {
   })
 }
 
+test "a device that forwarded a call is left out, and with none left it's a loop that doesn't count" {
+  with_ann_all_day(() => {
+    set_up("admin", ["CAP ann 2 3600", "DIVERT ann voicemail"])
+    sign_in("trunk")
+    began = real_time()
+    expect_logged("desk", "follow:day", "mobile", "RING mobile")
+    for _ in 0..20 { expect_logged("mobile desk", "follow:day", "", "BUSY loop") }
+    expect send("admin", "CALL ann mum") == "RING desk mobile"
+    expect send("admin", "CALL ann 1 mobile desk") == "BUSY loop"
+    wait_until(began, 10s)
+    expect send("admin", "CALL ann 1 desk") == "DIVERT voicemail cap 3590"
+  })
+}
+
+test "HERE or the breakthrough list is chosen before any device is left out" {
+  with_ann_all_day(() => {
+    sign_in("trunk")
+    set_up("admin", ["HERE ann 2099-01-01T00:00 room12"])
+    expect_logged("room12", "here", "", "BUSY loop")
+    expect_logged("desk", "here", "room12", "RING room12")
+    set_up("admin", ["BREAKTHROUGH ann pager bell", "DND ann all daily 00:00-24:00"])
+    expect_logged("pager", "dnd:all", "bell", "RING bell")
+    expect_logged("room12", "dnd:all", "pager bell", "RING pager bell")
+    expect_logged("bell pager", "dnd:all", "", "BUSY loop")
+    set_up("admin", ["CALLER ann 100 hush"])
+    expect_logged("bell pager", "dnd:all", "", "BUSY dnd")
+    set_up("admin", ["CALLER ann 100 block"])
+    expect_logged("bell pager", "block:100", "", "BUSY blocked")
+  })
+}
+
 test "a loop is seen wherever it is in a long via" {
   with_ann(() => {
     set_up("admin", ["DROP ann work", "DIVERT ann voicemail"])
