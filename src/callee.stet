@@ -274,6 +274,11 @@ pub fn Callee.decide(self, call: Call, now: Now, holidays: [Holiday]) -> Decisio
       and not call.via.has(call.callee))
   claim if result.outcome is :ring(rung) { rung == scheduled }
 
+  // No phone is rung for a call that it forwarded, whatever chose the devices.
+  claim if result.outcome is :ring(rung) {
+    not rung.is_empty() and every device in rung { not call.via.has(device) }
+  }
+
   // Nothing but a breakthrough device disturbs the callee.
   claim if result.outcome is :ring(rung) and @schedule.is_quiet(wall, holidays) {
     every device in rung { @schedule.breakthrough.has(device) }

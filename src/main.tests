@@ -1798,7 +1798,7 @@ type Person = ann | bo
 type RuleName = first | second
 type Country = de | jp
 type Device = desk | mobile | pager
-type Party = ann | bo | desk | mobile | voicemail  // who may call, or be a divert
+type Party = ann | bo | desk | mobile | voicemail  // who may call, forward or be a divert
 type FewRings = Int where 1 <= it <= 3
 
 // `noon` is the hour in UTC when it's noon there on 03-01, which is when each HERE ends.
@@ -1854,7 +1854,7 @@ type Action =
   | restart(is_clean: Bool)
 
 // A call follows each action.
-data Turn { action: Action, callee: Person, caller: Party, via: Person? }
+data Turn { action: Action, callee: Person, caller: Party, via: Party? }
 
 data ModelRing { caller: Party, after_pauses: Int }
 data ModelHere { until_utc_hour: Int, device: Device }
@@ -1964,9 +1964,9 @@ fn ModelCallee.full_cap(self, recent: [ModelRing], caller: Party) -> Text? {
 }
 
 // Returns the reply, without a cap's wait.
-fn Model.call(edit self, who: Person, caller: Party, via: Person?) -> Text {
+fn Model.call(edit self, who: Person, caller: Party, via: Party?) -> Text {
   edit callee = @callees.get(who) else return "ERR no_callee there's no such callee"
-  if via == who { return "BUSY loop" }
+  if via?.name == who.name { return "BUSY loop" }
 
   treatment = patterns_for(caller).filter_map(pattern => callee.entries.get(pattern)).first()
   if treatment == :block { return "BUSY blocked" }
@@ -1979,6 +1979,8 @@ fn Model.call(edit self, who: Person, caller: Party, via: Person?) -> Text {
 
   // With one device in each list, a HERE that breaks through is the breakthrough list.
   scheduled = if is_quiet { breakthrough } else { here else covering.last()?.device }
+  if is_same(via, scheduled) { return "BUSY loop" }
+
   recent = callee.rings.filter(ring => @pauses - ring.after_pauses < 2)
   full_cap = callee.full_cap(recent, caller)
   if scheduled is some(device) and full_cap is none {
@@ -1997,7 +1999,7 @@ fn Model.call(edit self, who: Person, caller: Party, via: Person?) -> Text {
   if callee.divert is some(target)
       and target != caller
       and target.name != who.name
-      and via?.name != target.name {
+      and via != target {
     "DIVERT {target.name} {reason}"
   } else {
     "BUSY {reason}"
