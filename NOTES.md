@@ -9,7 +9,7 @@ None.
 3. A time in my schedule that the clocks skip means the first instant after the gap.
 4. A time in my schedule that the clocks show twice means the earlier instant.
 5. If my `HERE` applies, or else my schedule names devices, and neither a caller entry nor a cap
-   turns the call away, it rings those devices, in my order.
+   turns the call away, it rings those devices, in my order, apart from any in its `via`.
 6. A change that the server confirmed is never lost.
 7. Only I and the administrator can see or change my schedule, `HERE`, caller entries and redial cap.
 8. Changing one of my settings leaves my others, and everyone else's, alone.
@@ -32,6 +32,7 @@ None.
 19. `HERE`'s devices are mine until it's cleared or replaced, even after its time, so none of them
     can be my divert.
 20. A `FOLLOW` never removes or changes a do-not-disturb rule, nor a `DND` a follow-me rule.
+21. A call never rings a device that's in its `via`.
 
 ## Other rules
 - The protocol is a line protocol of its own over TCP, and not SIP. As with a redirect server, the
@@ -39,11 +40,12 @@ None.
 - One ring attempt is one call that rings anything, however many devices it tries. A call that's
   turned away isn't one, so a redialer can't keep a callee busy without ever ringing them.
 - Both caps apply to breakthrough devices too, and to a caller whose entry is `allow`.
-- During do-not-disturb the whole breakthrough list rings, in its own order, for any caller who isn't
+- During do-not-disturb the breakthrough list is chosen, in its own order, for any caller who isn't
   hushed or blocked, unless a `HERE` that names only breakthrough devices takes its place.
-- A blocked caller's call that's also a loop gets `BUSY loop`, and its rule in the log is still
-  `block:PATTERN`. During do-not-disturb, a hushed caller's rule is the schedule's, even with a
-  `HERE`.
+- A blocked caller's call that has the callee in its `via` gets `BUSY loop`, and its rule in the log
+  is still `block:PATTERN`. During do-not-disturb, a hushed caller's rule is the schedule's, even
+  with a `HERE`.
+- A device is only left out for being in the `via`. One that's the caller still rings.
 - A final `*` is always a wildcard, so a caller ID that ends in `*` can't have an entry to itself.
 - If a ring can't be saved, as on a full disk, the call gets an error and nothing rings, because a
   restart would forget that ring and could go over the cap.

@@ -43,8 +43,9 @@ The previews give these lines. Berlin's clocks skip 02:30 that night.
 - With every callee at every limit, the server takes about 250 MB, and up to 850 MB while it saves.
 
 ## The log
-Each decision is one line. `at` is the instant at which the schedule was read for that reply, written
-as `PREVIEW` writes it: in UTC, with three decimals, or six if it has microseconds.
+Each decision is one line. `rule` is what chose the devices, and `devices` are those that rang. `at`
+is the instant at which the schedule was read for that reply, written as `PREVIEW` writes it: in UTC,
+with three decimals, or six if it has microseconds.
 
     info: routed callee="ann" caller="100" user="trunk" rule="follow:work" devices="desk" reply="RING desk" at="2027-03-01T09:00:00.000Z"
 
@@ -64,7 +65,10 @@ room for, rounded up. Its next `AUTH` gets `ERR full`, and that connection is cl
 back when a connection ends. With a limit of 1,024 open files there's room for 448, so a token gets 224.
 
 `CALL callee [caller [via…]]` asks about a call. `via` lists those who have already diverted or
-forwarded it, so after a divert, add that callee's name when you ask about the next one.
+forwarded it, so after a divert, add that callee's name when you ask about the next one. The
+devices are chosen as for any call. Then those that are in `via` are left out, and the rest ring in
+their order. So a phone that forwards to its callee isn't rung again, if `via` spells it as the
+callee's settings do.
 
 A trunk has to send the caller as one word, with `%20` for a space, since the next word is read as
 `via`. `CALL ann` is just the same as `CALL ann anonymous`. If a call's ID is withheld and it has a
@@ -83,7 +87,8 @@ isn't a valid address is ignored.
 
 The reason is the first of these that applies:
 
-1. `loop`, if the callee is in `via`.
+1. `loop`, if the callee is in `via`, or if devices were chosen and all of them are. None are chosen
+   for a blocked caller, or for a hushed one during do-not-disturb or a holiday.
 2. `blocked`, if the caller's entry says so.
 3. `dnd`, or `unavailable` if no rule or `HERE` covers this time.
 4. `cap SECONDS` or `redial SECONDS`, with the wait until that cap allows an attempt, rounded up. If
@@ -196,6 +201,9 @@ against both caps, and a call that rings nothing counts against neither. These s
   schedule passes that time at exactly that instant. Working either out always ends, with no panic.
 - **Following.** With no do-not-disturb, holiday or `HERE` in force, a call that's under both caps, and
   isn't blocked or in a loop, rings the devices of the last rule that covers the time, in their order.
+- **Forwarding.** A call never rings a device that's in its `via`. Wherever this list says which
+  devices ring, those are left out and the rest keep their order. If that leaves none, the reply
+  is `BUSY loop`, whatever the divert and the caps.
 - **Diverts.** A call is never diverted to its callee, one of their devices, its caller or anyone in
   its `via`. If the divert is none of those, a call that rings nothing goes there, unless it's blocked
   or in a loop. No change makes a callee's divert one of their devices.

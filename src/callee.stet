@@ -267,12 +267,16 @@ pub fn Callee.decide(self, call: Call, now: Now, holidays: [Holiday]) -> Decisio
   spec treatment = @screening.treatment_of(call.caller)
   spec is_hushed = treatment is :hush and @schedule.is_quiet(wall, holidays)
   spec is_wanted = not scheduled.is_empty() and treatment is not :block and not is_hushed
+  spec is_loop =
+    call.via.has(call.callee) or (is_wanted and scheduled.all(device => call.via.has(device)))
   claim (result.outcome is :ring(_))
     == (is_wanted
       and not @rings.is_full(@cap, now.steady.micros())
       and not @has_redialed(call.caller, now.steady.micros())
-      and not call.via.has(call.callee))
-  claim if result.outcome is :ring(rung) { rung == scheduled }
+      and not is_loop)
+  claim if result.outcome is :ring(rung) {
+    rung == scheduled.filter(device => not call.via.has(device))
+  }
 
   // No phone is rung for a call that it forwarded, whatever chose the devices.
   claim if result.outcome is :ring(rung) {
@@ -287,7 +291,9 @@ pub fn Callee.decide(self, call: Call, now: Now, holidays: [Holiday]) -> Decisio
   // With no HERE, or once its time has come, only the schedule chooses the devices.
   claim if not (@here is some(here) and now.actual < here.until) {
     result.matched is not :here
-      and if result.outcome is :ring(rung) { rung == @schedule.route(wall, holidays).devices }
+      and if result.outcome is :ring(rung) {
+        rung == @schedule.route(wall, holidays).devices.filter(device => not call.via.has(device))
+      }
   }
 
   // A blocked caller reaches nothing, and a hushed one doesn't even reach a breakthrough device.
@@ -316,14 +322,14 @@ pub fn Callee.decide(self, call: Call, now: Now, holidays: [Holiday]) -> Decisio
       or target == call.caller
       or @has_device(target)
       or call.via.has(target)
-      or call.via.has(call.callee)
+      or is_loop
       or treatment is :block
   }
 
   // The time and the rule that are logged, the reason that's given and the wait are the true ones.
   claim result.at == now.actual
   claim result.matched == @route(now.actual, call.caller, holidays).matched
-  claim call.via.has(call.callee) == (result.outcome == :busy(:looped))
+  claim is_loop == (result.outcome == :busy(:looped))
   claim if result.outcome is :busy(obstacle) | :divert(_, obstacle) {
     match obstacle {
       :looped => result.outcome is :busy(_)
@@ -344,10 +350,12 @@ pub fn Callee.decide(self, call: Call, now: Now, holidays: [Holiday]) -> Decisio
     :busy(:looped)
   } else if devices.is_empty() {
     @turn_away(call, why_no_devices(matched))
+  } else if devices.all(device => call.via.has(device)) {
+    :busy(:looped)
   } else if @longest_wait(call.caller, now.steady) is some(obstacle) {
     @turn_away(call, obstacle)
   } else {
-    :ring(devices)
+    :ring(devices.filter(device => not call.via.has(device)))
   }
 
   Decision { at: now.actual, matched, outcome }
