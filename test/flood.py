@@ -7,17 +7,24 @@ import os
 import resource
 import socket
 import subprocess
+import tempfile
 import threading
 import time
+from concurrent.futures import ThreadPoolExecutor
+from contextlib import contextmanager
 
 PORT = int(os.environ["PORT"])
 TOKENS = {user: os.urandom(16).hex() for user in ["admin", "ann", "bo"]}
-PER_SECOND, SECONDS = 200, 8
+ROOM = 448
 
-# What the flood sends on each connection, before a byte every 50 ms.
+# Each way to have a connection that isn't signed in. The stranger goes on sending after it.
 OPENINGS = {
     "a wrong token": "AUTH wrong\n",
     "an unknown command": f"AUTH {TOKENS['bo']}\nFOO\n",
+    "a long first line": "x" * 600,
+    "a long line": f"AUTH {TOKENS['bo']}\n" + "x" * 17_000,
+    "HTTP": "GET / HTTP/1.1\r\n",
+    "a first line that never ends": "AUTH ",
 }
 
 
@@ -51,45 +58,90 @@ def is_taken(connection, text):
     return True
 
 
-def flood(opening):
-    connections = []
-    began = time.monotonic()
-    for tick in range(SECONDS * 20):
-        time.sleep(max(began + tick / 20 - time.monotonic(), 0))
+def keep_sending(connections, stop, opening="", per_tick=0):
+    """Sends a byte on each connection every 50 ms, and opens that many more, until it's stopped."""
+    next_tick = time.monotonic()
+    while not stop.wait(next_tick - time.monotonic()):
+        next_tick += 0.05
         connections = [connection for connection in connections if is_taken(connection, "x")]
-        for _ in range(PER_SECOND // 20):
-            connection = connect("127.0.0.2")
-            connection.setblocking(False)
-            if is_taken(connection, opening):
-                connections.append(connection)
+        connections += open_many(per_tick, "127.0.0.2", opening)
     for connection in connections:
         connection.close()
 
 
-def sign_in_during(opening):
-    trunk = Client()
-    for request in [f"AUTH {TOKENS['admin']}", "ADD ann UTC", "FOLLOW ann day daily 00:00-24:00 desk mobile"]:
-        assert trunk.ask(request) == "OK", request
+def open_many(count, address, opening):
+    connections = []
+    for _ in range(count):
+        connection = connect(address)
+        connection.setblocking(False)
+        if is_taken(connection, opening):
+            connections.append(connection)
+    return connections
 
-    stranger = threading.Thread(target=flood, args=[opening], daemon=True)
-    stranger.start()
-    time.sleep(3)
-    phones, replies = [], []
-    for _ in range(40):
+
+@contextmanager
+def stranger(connections, **flood):
+    stop = threading.Event()
+    with ThreadPoolExecutor(1) as pool:
+        sending = pool.submit(keep_sending, connections, stop, **flood)
+        try:
+            yield
+        finally:
+            stop.set()
+        sending.result()
+
+
+def sign_in(user, count, pause=0):
+    phones = []
+    for number in range(1, count + 1):
         phones.append(Client())
-        replies.append(phones[-1].ask(f"AUTH {TOKENS['ann']}"))
-        time.sleep(0.1)
-    assert replies == ["OK"] * 40, f"only {replies.count('OK')} of 40 got in: {set(replies)}"
-    assert trunk.ask("CALL ann 1") == "RING desk mobile"
-    stranger.join()
+        reply = phones[-1].ask(f"AUTH {TOKENS[user]}")
+        assert reply == "OK", f"sign-in {number} of {count} got {reply}"
+        time.sleep(pause)
+    return phones
 
 
-most_files = resource.getrlimit(resource.RLIMIT_NOFILE)[1]
-resource.setrlimit(resource.RLIMIT_NOFILE, (most_files, most_files))
-for name, opening in OPENINGS.items():
-    print(name)
+def expect_refusal(opening, word, pause=0):
+    """An ordinary client may send its next requests before it reads the reply to its first."""
+    client = Client()
+    client.socket.sendall(opening.encode())
+    for _ in range(3):
+        time.sleep(pause)
+        client.socket.sendall(b"CALL ann 1\n" * 1000)
+    reply = client.replies.read().removeprefix("OK\n")
+    assert reply.startswith(f"ERR {word} ") and reply.count("\n") == 1, reply
+
+
+def flood_steadily(opening):
+    with stranger([], opening=opening, per_tick=10):
+        time.sleep(3)
+        _phones = sign_in("ann", 40, pause=0.1)
+        expect_refusal("AUTH wrong\n", "bad_token")
+        time.sleep(1)
+
+
+def fill_the_room_at_once(opening):
+    """The stranger is at the phones' own address, and ann still has to get her half of the room."""
+    with stranger(open_many(ROOM, "127.0.0.1", opening)):
+        time.sleep(0.5)
+        _phones = sign_in("ann", ROOM // 2)
+        expect_refusal(f"AUTH {TOKENS['ann']}\n", "full")
+
+
+def hold_half_and_ask_for_more():
+    _held = sign_in("bo", ROOM // 2)
+    flood_steadily(f"AUTH {TOKENS['bo']}\n")
+
+
+def refuse_slow_clients():
+    expect_refusal("AUTH wrong\n", "bad_token", pause=0.5)
+    expect_refusal(OPENINGS["a long line"], "too_long", pause=0.5)
+
+
+def on_new_server(name, check, *arguments):
+    print(f"{check.__name__}: {name}", flush=True)
     server = subprocess.Popen(
-        [os.environ["PROGRAM"], "--listen", f"127.0.0.1:{PORT}", "--data", name],
+        [os.environ["PROGRAM"], "--listen", f"127.0.0.1:{PORT}", "--data", tempfile.mkdtemp(dir=".")],
         env={**os.environ, "TOKENS": ",".join(f"{user}:{token}" for user, token in TOKENS.items())},
         stdout=subprocess.PIPE,
         stderr=open("log", "a"),
@@ -97,7 +149,21 @@ for name, opening in OPENINGS.items():
     )
     try:
         assert server.stdout.readline().startswith(b"listening on "), open("log").read()[-2000:]
-        sign_in_during(opening)
+        [trunk] = sign_in("admin", 1)
+        for request in ["ADD ann UTC", "FOLLOW ann day daily 00:00-24:00 desk mobile"]:
+            assert trunk.ask(request) == "OK", request
+        check(*arguments)
+        assert trunk.ask("CALL ann 1") == "RING desk mobile"
     finally:
         server.kill()
         server.wait()
+
+
+most_files = resource.getrlimit(resource.RLIMIT_NOFILE)[1]
+resource.setrlimit(resource.RLIMIT_NOFILE, (most_files, most_files))
+for name, opening in OPENINGS.items():
+    on_new_server(name, fill_the_room_at_once, opening)
+for name in ["a wrong token", "an unknown command"]:
+    on_new_server(name, flood_steadily, OPENINGS[name])
+on_new_server("a token that's over its share", hold_half_and_ask_for_more)
+on_new_server("a quiet server", refuse_slow_clients)
