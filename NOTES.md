@@ -19,7 +19,8 @@ None.
 10. A call to me is never diverted to one of my own devices, or back to its caller.
 11. No call that fits in a line gets an error because of how its caller is spelled, or because it has
     none.
-12. No one token can keep the others from signing in by holding signed-in connections.
+12. No one token can keep the others from signing in by holding signed-in connections, and nobody
+    can with connections that the server is closing, within the limits that README.md gives.
 13. A caller I've blocked never rings me or reaches my divert, and one I've hushed never rings me
     during do-not-disturb or a holiday.
 14. Among my latest 1,000 rings, no caller rings me more often in any window than my redial cap

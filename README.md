@@ -64,6 +64,19 @@ One token, even the administrator's, may hold at most half of the connections th
 room for, rounded up. Its next `AUTH` gets `ERR full`, and that connection is closed. A place comes
 back when a connection ends. With a limit of 1,024 open files there's room for 448, so a token gets 224.
 
+A connection that the server is closing stays open for up to 8 seconds while its client keeps sending,
+so that the client can read its `ERR` line. Only the latest to end may do so: as many as a quarter of
+the room that isn't signed in, and at least one. Older ones are cut off, so a flood of refused
+connections doesn't keep phones out, even at the flood's own address. The limits are:
+
+- In a flood, or on a server that's nearly full, a refused client that's still sending may be cut off
+  before it has read its `ERR` line.
+- That quarter is worked out as each connection ends. Sign-ins that need more than the other three
+  quarters may get `ERR full` in the meantime.
+- If a stranger fills the room with first lines that never end, newcomers take the places of those at
+  the busiest address. So a phone at the stranger's own address can get `ERR full` if it doesn't send
+  `AUTH` as soon as it connects.
+
 `CALL callee [caller [via…]]` asks about a call. `via` lists those who have already diverted or
 forwarded it, so after a divert, add that callee's name when you ask about the next one. The
 devices are chosen as for any call. Then those that are in `via` are left out, and the rest ring in
@@ -260,6 +273,7 @@ after a restart.
 - That the engine is given these rules, and each call the present time.
 - That the room is the server's real one, and that a connection keeps its place until it ends and
   then gives it back.
+- That connections which are being closed leave room for sign-ins, and still get their `ERR` line.
 - Checking tokens, the other limits on connections, and that the saved files are private.
 
 Generated tests also compare the whole server with a plain model through changes and restarts, both

@@ -101,6 +101,10 @@ def sign_in(user, count, pause=0):
     return phones
 
 
+def expect_still_in(phones):
+    assert all(phone.ask("CALENDARS") == "OK 0" for phone in phones)
+
+
 def expect_refusal(opening, word, pause=0):
     """An ordinary client may send its next requests before it reads the reply to its first."""
     client = Client()
@@ -115,22 +119,34 @@ def expect_refusal(opening, word, pause=0):
 def flood_steadily(opening):
     with stranger([], opening=opening, per_tick=10):
         time.sleep(3)
-        _phones = sign_in("ann", 40, pause=0.1)
+        phones = sign_in("ann", 40, pause=0.1)
         expect_refusal("AUTH wrong\n", "bad_token")
         time.sleep(1)
+    expect_still_in(phones)
 
 
 def fill_the_room_at_once(opening):
     """The stranger is at the phones' own address, and ann still has to get her half of the room."""
     with stranger(open_many(ROOM, "127.0.0.1", opening)):
         time.sleep(0.5)
-        _phones = sign_in("ann", ROOM // 2)
+        phones = sign_in("ann", ROOM // 2)
         expect_refusal(f"AUTH {TOKENS['ann']}\n", "full")
+    expect_still_in(phones)
 
 
 def hold_half_and_ask_for_more():
-    _held = sign_in("bo", ROOM // 2)
+    phones = sign_in("bo", ROOM // 2)
     flood_steadily(f"AUTH {TOKENS['bo']}\n")
+    expect_still_in(phones)
+
+
+def fill_what_is_left():
+    phones = sign_in("bo", ROOM // 2)
+    free = ROOM - len(phones) - 1  # The trunk has one.
+    with stranger(open_many(free, "127.0.0.1", "AUTH wrong\n")):
+        time.sleep(0.5)
+        phones += sign_in("ann", free - free // 4)
+    expect_still_in(phones)
 
 
 def refuse_slow_clients():
@@ -166,4 +182,5 @@ for name, opening in OPENINGS.items():
 for name in ["a wrong token", "an unknown command"]:
     on_new_server(name, flood_steadily, OPENINGS[name])
 on_new_server("a token that's over its share", hold_half_and_ask_for_more)
+on_new_server("a half-full server", fill_what_is_left)
 on_new_server("a quiet server", refuse_slow_clients)
