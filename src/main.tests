@@ -1257,6 +1257,29 @@ test "a callee blocks, hushes and allows callers by their patterns" {
   })
 }
 
+test "a caller is blocked by the name that the trunk sends, through a restart" {
+  with_ann_all_day(() => {
+    set_up("admin", ["CALLER ann Müller block"])
+    expect_last_setting("ann", 4, "CALLER ann M%C3%BCller block")
+    expect send("admin", "CALL ann Müller") == "BUSY blocked"
+    restart_server(each(Stop.all))
+    expect send("admin", "CALL ann Müller") == "BUSY blocked"
+    set_up("admin", ["CALLER ann Müller", "CALLER ann M%c3%bcller block"])
+    expect send("admin", "CALL ann Müller") == "RING desk mobile"
+    set_up("admin", ["CALLER ann Mü* block"])
+    expect send("admin", "CALL ann Müller") == "BUSY blocked"
+
+    set_up("admin", ["CALLER ann {"Ж".repeat(16)} block"])
+    for request in [
+      "CALLER ann {"Ж".repeat(16)}* block",
+      "CALLER ann {"Ж".repeat(16)}*",
+      "DIVERT ann Müller",
+    ] {
+      expect rejection("admin", request) == "bad_address"
+    }
+  })
+}
+
 test "a hushed caller is turned away on a holiday, and a blocked one at an hour with no rule" {
   with_ann(() => {
     sign_in("ann")
