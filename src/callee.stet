@@ -300,6 +300,11 @@ pub fn Callee.decide(self, call: Call, now: Now, holidays: [Holiday]) -> Decisio
   claim if treatment is :block { result.outcome is :busy(:blocked | :looped) }
   claim if is_hushed { result.outcome is not :ring(_) }
 
+  // A block of the caller's own word holds, whatever the other entries say.
+  claim if @screening.entries.has(Entry { pattern: call.caller, treatment: :block }) {
+    result.outcome is :busy(:blocked | :looped)
+  }
+
   // A call is never sent to where it has already been, so a loop of diverts ends.
   claim if result.outcome is :divert(target, _) {
     @divert == target

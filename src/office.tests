@@ -6,7 +6,7 @@ import ./local_time { Instant }
 import ./protocol
 import ./ring_cap
 
-fn run(edit office: Office, line: Str) -> Answer {
+fn run(edit office: Office, line: [u8]) -> Answer {
   match protocol.parse(line) {
     :command(command) => office.execute(command)
     :query(query) => office.answer(query)
@@ -458,7 +458,7 @@ fn Word.bytes(self) -> List<u8> {
   concat(["a".repeat(@padding), [u8(@first)], @rest.map(byte => u8(byte))])
 }
 
-fn model_caller(word: [u8]) -> List<u8> {
+fn model_escaped(word: [u8]) -> List<u8> {
   digits = "0123456789ABCDEF"
   var tidied = List<u8>()
   for byte in word {
@@ -469,9 +469,10 @@ fn model_caller(word: [u8]) -> List<u8> {
     }
   }
 
-  tidied.truncate(96)
   tidied
 }
+
+fn model_caller(word: [u8]) -> List<u8> { copy model_escaped(word).first_items(96) }
 
 fn expect_call_from(caller: [u8], via: [List<u8>]) {
   line = concat(["CALL ann ", caller, " ", via.join(" ")])
@@ -490,6 +491,42 @@ test "any words make a call, with the caller tidied and the valid ones as its vi
   via: [Word],
 ) {
   expect_call_from(caller.bytes(), via.map(word => word.bytes()))
+}
+
+// Blocks the word after a wildcard has allowed all that begin with it, and then removes the block.
+fn expect_blockable(word: [u8]) {
+  var office = always_at_her_desk()
+  pattern = model_escaped(word)
+  if pattern.size < 96 {
+    _ = run(edit office, concat(["CALLER ann ", pattern, "* allow"]))
+  }
+
+  call = concat(["CALL ann ", word])
+  (block, unblock) = (concat(["CALLER ann ", word, " block"]), concat(["CALLER ann ", word]))
+  if pattern.size > 96 {
+    for request in [block, unblock] { expect run(edit office, request) fails :bad_address }
+    return
+  }
+
+  expect run(edit office, block) is :done
+  expect protocol.answer_text(run(edit office, "SHOW ann")).bytes
+    .ends_with(concat(["\nCALLER ann ", pattern, " block\n"]))
+  expect protocol.answer_text(run(edit office, call)) == "BUSY blocked\n"
+  expect run(edit office, unblock) is :done
+  expect protocol.answer_text(run(edit office, call)) == "RING desk\n"
+}
+
+test "a caller is blocked by their own word, unless it's refused as too long" (caller: Word) {
+  expect_blockable(caller.bytes())
+}
+
+test "a word that ends in any byte blocks its caller, up to the longest pattern" {
+  for byte in 0..256 {
+    first = WordByte.of(u8(byte)) else continue
+    for padding in [0, 2, 93, 94, 95, 96] {
+      expect_blockable(Word { padding, first, rest: [] }.bytes())
+    }
+  }
 }
 
 test "every byte is tidied or kept, wherever the cut falls" {
