@@ -85,6 +85,7 @@ None.
 - The limits are 1,000 callees, 64 rules and 200 caller entries each, 10 different devices in a list,
   300 calendars of 1,000 dates, caps of 1 to 1,000 rings in 1 to 86,400 seconds, and 16 KB in a line.
 - A name is 1 to 32 of `a-z 0-9 - _ .`. An address is 1 to 96 visible ASCII characters, and is
-  compared exactly as it's written. A device, a divert or a pattern has to be one.
+  compared exactly as it's written. A device or a divert has to be one, and a pattern once it's
+  escaped.
 - A space, tab, carriage return or form feed ends a caller, as it does any word, and what follows is
   the `via`. Those four are the only white space, so a line with a no-break space isn't blank.

@@ -169,10 +169,14 @@ replaces the first, and `HERE ann` clears it, if there is one.
 - Loops, caller entries and both caps apply as they do to any call.
 
 ### Who may ring, and how often
-A callee may have 200 caller entries. A pattern is an address. If it ends in `*`, it matches each
-caller that begins with the rest, so `*` alone matches everyone. Otherwise it matches only that
-caller. It's compared with the tidied caller, and never with `via`. Of the entries that match, one
-without a final `*` wins, and else the longest.
+A callee may have 200 caller entries. A pattern's bytes are escaped as a caller's are, both to set an
+entry and to remove one, and `SHOW` lists the escaped form. So `CALLER ann Müller block` blocks
+`Müller`. A pattern is never cut: one that's then over 96 characters gets `ERR bad_address`. Escapes
+that you type yourself are compared exactly, so `M%C3%BCller` matches too, and `M%c3%bcller` doesn't.
+
+If a pattern ends in `*`, it matches each caller that begins with the rest, so `*` alone matches
+everyone. Otherwise it matches only that caller. It's compared with the tidied caller, and never with
+`via`. Of the entries that match, one without a final `*` wins, and else the longest.
 
 | Treatment | Meaning |
 |-|-|

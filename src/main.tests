@@ -1214,7 +1214,7 @@ fn block_odd_callers() {
   expect send("admin", "CALL ann 198") == "RING desk"
   set_up("admin", ["CALLER ann *98"])
   expect rejection("admin", "CALLER ann *98") == "no_rule"
-  expect rejection("admin", "CALLER ann Müller block") == "bad_address"
+  expect rejection("admin", "CALLER ann {"ü".repeat(17)} block") == "bad_address"
   expect rejection("admin", "CALLER ann 100 ban") == "bad_treatment"
   expect rejection("admin", "REDIAL ann 0 60") == "bad_cap"
   expect rejection("admin", "REDIAL ann 2") == "arguments"

@@ -23,8 +23,18 @@ pub fn tidy_address(word: [u8]) -> Address {
   }
 
   // allow(slow-guard): it looks at 96 bytes at most.
-  word.percent_encode(keep: visible).first_bytes(96)
+  escape(word).first_bytes(96)
 }
+
+// Spells a word as a caller's is spelled. It's none if that's too long, since cutting a pattern
+// would change whom it matches.
+pub fn escaped_address(word: [u8]) -> Address? {
+  claim if result is some(address) { not word.is_empty() and address == tidy_address(word) }
+
+  Address.of(escape(word))
+}
+
+fn escape(word: [u8]) -> Text { word.percent_encode(keep: visible) }
 
 fn is_name(text: Str) -> Bool {
   1 <= text.size <= 32 and text.bytes.all(c => c is 'a'..='z' | '0'..='9' | '-' | '_' | '.')

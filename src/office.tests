@@ -434,6 +434,9 @@ test "a byte that isn't ASCII spoils a callee or a setting, but the line is stil
   for request in valid_requests {
     last = if request.starts_with("CALL ") { "CALL ann".size } else { request.size }
     for at in request.cut(' ').0.size + 1..=last {
+      is_in_pattern =
+        request.starts_with("CALLER ") and "CALLER ann ".size <= at <= "CALLER ann 1*".size
+      if is_in_pattern { continue }  // It's escaped there, as the tests of callers check.
       damaged = concat([request.bytes[..at], [byte], request.bytes[at..]])
       _ = protocol.parse(damaged) catch reason {
         expect reason != :unknown

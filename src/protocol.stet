@@ -27,7 +27,8 @@ pub fn parse(line: [u8]) -> Request {
     succeeds and result is :call(call) and call.callee == name
   }
 
-  text = line.utf8_lossy()  // A bad byte just spoils its own word. Only a caller's bytes are kept.
+  // A bad byte just spoils its own word. A caller or a pattern is read from the line's own bytes.
+  text = line.utf8_lossy()
   words = text.words().list()
   match words[..] {
     ["CALL", callee] => :call(Call { callee: parse_name(callee), caller: "anonymous" })
@@ -53,8 +54,8 @@ pub fn parse(line: [u8]) -> Request {
       change(name, :set_redial(parse_cap(rings, seconds) else fail Rejection.bad_cap))
     ["DIVERT", name] => change(name, :set_divert(none))
     ["DIVERT", name, target] => change(name, :set_divert(parse_address(target)))
-    ["CALLER", name, pattern] => change(name, :drop_entry(parse_address(pattern)))
-    ["CALLER", name, pattern, treatment] => change(name, put_entry(pattern, treatment))
+    ["CALLER", name, _] => change(name, :drop_entry(parse_pattern(line, 2)))
+    ["CALLER", name, _, treatment] => change(name, put_entry(parse_pattern(line, 2), treatment))
     ["HERE", name] => change(name, :clear_here)
     ["HERE", name, until, _, ..] => change(name, set_here(until, words[3..]))
     ["HOLIDAYS", name, _, ..] =>
@@ -90,9 +91,9 @@ fn put_rule(name: Str, days: Str, hours: Str, take action: Action) -> Change {
   :put_rule(Rule { name: parse_name(name), period, action })
 }
 
-fn put_entry(pattern: Str, treatment: Str) -> Change {
+fn put_entry(take pattern: Address, treatment: Str) -> Change {
   :put_entry(Entry {
-    pattern: parse_address(pattern),
+    pattern,
     treatment: Treatment.from_name(treatment) else fail Rejection.bad_treatment,
   })
 }
@@ -105,7 +106,15 @@ fn set_here(until: Str, devices: [Str]) -> Change {
 }
 
 fn parse_caller(line: [u8], position: Size) -> Address {
-  names.tidy_address(line.words().get(position) else panic("the line has a word for its caller"))
+  names.tidy_address(word_at(line, position))
+}
+
+fn parse_pattern(line: [u8], position: Size) -> Address {
+  names.escaped_address(word_at(line, position)) else fail Rejection.bad_address
+}
+
+fn word_at(line: [u8], position: Size) -> [u8] {
+  line.words().get(position) else panic("the line has as many words as its text")
 }
 
 fn parse_devices(words: [Str]) -> Devices {
