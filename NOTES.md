@@ -1,7 +1,9 @@
 # Notes
 
 ## Open questions
-None.
+- **Should a block beat a longer wildcard when the caller's ID ends in `*`?** With `CALLER ann 98* block`
+  and `CALLER ann 98** allow`, the longest pattern would let the caller `98*` ring, against rule 22. So
+  the block wins, for that one caller. The cost is that they can't be let through while `98*` is blocked.
 
 ## Rules that must always hold
 1. I'm never rung more often in any window than my cap allows, even if the server restarts.
@@ -34,6 +36,7 @@ None.
     can be my divert.
 20. A `FOLLOW` never removes or changes a do-not-disturb rule, nor a `DND` a follow-me rule.
 21. A call never rings a device that's in its `via`.
+22. A caller whom I block by the word that the trunk sends is blocked, or else I get an error.
 
 ## Other rules
 - The protocol is a line protocol of its own over TCP, and not SIP. As with a redirect server, the

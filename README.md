@@ -176,7 +176,8 @@ that you type yourself are compared exactly, so `M%C3%BCller` matches too, and `
 
 If a pattern ends in `*`, it matches each caller that begins with the rest, so `*` alone matches
 everyone. Otherwise it matches only that caller. It's compared with the tidied caller, and never with
-`via`. Of the entries that match, one without a final `*` wins, and else the longest.
+`via`. Of the entries that match, one without a final `*` wins, and else the longest. But a block
+that's spelled just as the caller is always wins, even if it ends in `*`.
 
 | Treatment | Meaning |
 |-|-|
@@ -202,9 +203,9 @@ against both caps, and a call that rings nothing counts against neither. These s
 - **The redial cap.** The same holds for each caller and the redial cap, counting only the callee's
   latest 1,000 rings.
 - **Turning away.** A call that gets `BUSY` or `DIVERT` leaves everyone's settings and counts alone.
-- **Caller entries.** Of the entries that match a caller, the exact one applies, or else the longest. A
-  blocked caller gets `BUSY`, and so neither rings nor is diverted. A hushed one rings nothing during
-  do-not-disturb or a holiday.
+- **Caller entries.** A block that's spelled as the tidied caller is always applies. Otherwise, of the
+  entries that match, the exact one does, or else the longest. A blocked caller gets `BUSY`, and so
+  neither rings nor is diverted. A hushed one rings nothing during do-not-disturb or a holiday.
 - **Do-not-disturb.** When a do-not-disturb rule or one of the callee's holidays covers the local
   time, only their breakthrough devices ring, even with a `HERE`. A call that's under both caps, and
   isn't hushed, blocked or in a loop, rings all of them. If a `HERE` that hasn't run out names only
@@ -267,6 +268,7 @@ after a restart.
 - Which addresses count as a callee's own devices, for `ERR own_device` and for holding back a divert.
   It's proved that no call is diverted to anything that their schedule or `HERE` rings at any time.
 - That reading an odd caller never panics, what it's tidied to, and which words of a `via` are kept.
+- That `CALLER` takes any word that fits once it's escaped, and spells it as `CALL` does.
 - That an earlier build's settings load unchanged, and its rings count against `CAP` and no caller.
 - That a call that's turned away needs no write to the disk, unless it loses a race.
 - That while the log is stalled calls go on, and each line is either written later or counted.

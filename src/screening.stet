@@ -81,9 +81,17 @@ spec fn Entry.matches(self, caller: Address) -> Bool {
   }
 }
 
-// Of two entries that match, one without a final * wins, and else the longer.
-spec fn Entry.beats(self, other: Entry) -> Bool {
-  other.is_wildcard() and (not @is_wildcard() or @pattern.size > other.pattern.size)
+spec fn Entry.blocks_by_name(self, caller: Address) -> Bool {
+  @treatment is :block and @pattern == caller
+}
+
+// Of two entries that match, a block of the caller's own word wins, even if that ends in *. Else
+// one without a final * does, and else the longer.
+spec fn Entry.beats(self, other: Entry, caller: Address) -> Bool {
+  @blocks_by_name(caller)
+    or (not other.blocks_by_name(caller)
+      and other.is_wildcard()
+      and (not @is_wildcard() or @pattern.size > other.pattern.size))
 }
 
 // Returns the entry that applies to this caller, or none if no entry matches.
@@ -91,12 +99,13 @@ pub fn Screening.entry_for(self, caller: Address) -> read Entry? {
   claim (result is none) == not @entries.any(entry => entry.matches(caller))
   claim if result is some(winner) {
     @entries.has(winner) and winner.matches(caller) and every other in @entries {
-      if other.matches(caller) and other != winner { winner.beats(other) }
+      if other.matches(caller) and other != winner { winner.beats(other, caller) }
     }
   }
 
   var longest: read Entry? = none
   for entry in @entries {
+    if entry.treatment is :block and entry.pattern == caller { return entry }
     if entry.pattern.bytes.strip_suffix("*") is some(start) {
       is_longer = entry.pattern.size > (longest?.pattern.size else 0)
       if is_longer and caller.starts_with(start) { longest = entry }

@@ -22,9 +22,15 @@ test "only a final * is a wildcard" {
   expect winner(["*98", "1*8"], each("198", "*980", "*9")) is none
   expect winner(["*98", "1*8"], "*98") == "*98"
   expect winner(["**"], "98") is none
+}
 
-  // The first pattern is spelled as the caller is, but isn't an exact one.
-  expect winner(["98*", "98**"], "98*") == "98**"
+test "a wildcard that's spelled as the caller is only beats a longer one if it's a block" {
+  (treatment, expected) =
+    each((Treatment.allow, "98**"), (Treatment.hush, "98**"), (Treatment.block, "98*"))
+  var screening = blocking(each(["98*", "98**"], ["98**", "98*"]))
+  screening.put_entry(Entry { pattern: "98*", treatment })
+  expect screening.entry_for("98*")?.pattern == expected
+  expect screening.entry_for("98*1")?.pattern == "98**"
 }
 
 test "a replaced entry keeps its place, and a dropped one no longer matches" {
