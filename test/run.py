@@ -98,6 +98,11 @@ def send_the_longest_lines():
     assert Client().ask("CALL c1 100" + " x" * 8186) == f"RING {DEVICES}"
     assert Client().ask("CALL c1 " + "ü" * 8188) == f"RING {DEVICES}"
     assert Client().ask("CALL c1 100" + " ü" * 5456 + " c1") == "BUSY loop"
+    assert Client().ask("CALL c1".ljust(16384, " ")) == f"RING {DEVICES}"
+    assert Client().ask("CALL c1 100" + " x" * 7701 + f" {DEVICES}") == "BUSY loop"
+    assert Client().ask("CALL c1 100" + " x" * 7750 + f" {DEVICES[97:]}") == f"RING {DEVICES[:96]}"
+    assert Client().ask(" " * 16384 + "\r\n" * 1_000_000 + longest) == f"RING {DEVICES}"
+    assert Client().ask("CALLER c1 " + "ü" * 8184 + " block").startswith("ERR bad_address ")
     assert Client().ask(longest + " ").startswith("ERR too_long ")
 
 
@@ -107,6 +112,7 @@ def divert_the_largest_callee():
     client.set(f"FOLLOW c2 r63 daily 00:00-24:00 {DEVICES[:-96]}{last_device}")
     assert client.ask(f"DIVERT c2 {last_device}").startswith("ERR own_device ")
     client.set(f"DIVERT c2 {voicemail}")
+    assert client.ask("DND c2 r63 daily 00:00-24:00").startswith("ERR other_kind ")
     client.set("CAP c2 1 86400")
     assert client.ask("CALL c2 100").startswith("RING ")
     for _ in range(5000):
