@@ -1,9 +1,10 @@
 # Notes
 
 ## Open questions
-- **Should a block beat a longer wildcard when the caller's ID ends in `*`?** With `CALLER ann 98* block`
-  and `CALLER ann 98** allow`, the longest pattern would let the caller `98*` ring, against rule 22. So
-  the block wins, for that one caller. The cost is that they can't be let through while `98*` is blocked.
+- **Should a block beat a longer wildcard when the caller's ID ends in `*`?** With
+  `CALLER ann 98* block` and `CALLER ann 98** allow`, the longest pattern would let the caller `98*`
+  ring, against rule 22. So the block wins, for that one caller. The cost is that they can't be let
+  through while `98*` is blocked.
 
 ## Rules that must always hold
 1. I'm never rung more often in any window than my cap allows, even if the server restarts.

@@ -176,8 +176,8 @@ that you type yourself are compared exactly, so `M%C3%BCller` matches too, and `
 
 If a pattern ends in `*`, it matches each caller that begins with the rest, so `*` alone matches
 everyone. Otherwise it matches only that caller. It's compared with the tidied caller, and never with
-`via`. Of the entries that match, one without a final `*` wins, and else the longest. But a block
-that's spelled just as the caller is always wins, even if it ends in `*`.
+`via`. Of the entries that match, one without a final `*` wins, and else the longest. But if a block's
+pattern is the tidied caller itself, it always wins, even if it ends in `*`.
 
 | Treatment | Meaning |
 |-|-|
@@ -203,7 +203,7 @@ against both caps, and a call that rings nothing counts against neither. These s
 - **The redial cap.** The same holds for each caller and the redial cap, counting only the callee's
   latest 1,000 rings.
 - **Turning away.** A call that gets `BUSY` or `DIVERT` leaves everyone's settings and counts alone.
-- **Caller entries.** A block that's spelled as the tidied caller is always applies. Otherwise, of the
+- **Caller entries.** If a block's pattern is the tidied caller itself, it applies. Otherwise, of the
   entries that match, the exact one does, or else the longest. A blocked caller gets `BUSY`, and so
   neither rings nor is diverted. A hushed one rings nothing during do-not-disturb or a holiday.
 - **Do-not-disturb.** When a do-not-disturb rule or one of the callee's holidays covers the local
@@ -220,8 +220,8 @@ against both caps, and a call that rings nothing counts against neither. These s
 - **Following.** With no do-not-disturb, holiday or `HERE` in force, a call that's under both caps, and
   isn't blocked or in a loop, rings the devices of the last rule that covers the time, in their order.
 - **Forwarding.** A call never rings a device that's in its `via`. Wherever this list says which
-  devices ring, those are left out and the rest keep their order. If that leaves none, the reply
-  is `BUSY loop`, whatever the divert and the caps.
+  devices ring, those are left out and the rest keep their order. If devices were chosen and that
+  leaves none, the reply is `BUSY loop`, whatever the divert and the caps.
 - **Diverts.** A call is never diverted to its callee, one of their devices, its caller or anyone in
   its `via`. If the divert is none of those, a call that rings nothing goes there, unless it's blocked
   or in a loop. No change makes a callee's divert one of their devices.
