@@ -7,44 +7,14 @@ import server/scenarios {
   checkpoint, close, day, kill, move_clock, power_loss, send_sigterm, set_disk_fault, start, wait,
   write_bytes, write_file,
 }
+import ./scenes/helpers {
+  Stop, call_ann, expect_calls, expect_last_setting, expect_logged, is_capped, is_redial, real_time,
+  rejection, restart_at_once, restart_once_settled, rings_ann, send, set_clock, set_up, sign_in,
+  sign_in_as, start_again, stop_at_once, stop_once_settled, token, wait_until, with_ann,
+  with_ann_all_day, with_old_data, with_server,
+}
 
 with scenarios
-
-fn token(user: Str) -> Text { "a-secret-token-for-{user}" }
-
-// Starts the server, and opens a connection named "admin" that's signed in.
-fn with_server(scenario: fn()) {
-  tokens = ["admin", "trunk", "ann", "bo"].map(user => "{user}:{token(user)}").join(",")
-  scenarios.run(main, settings: ["--listen", "127.0.0.1:8090", "TOKENS={tokens}"], () => {
-    sign_in("admin")
-    scenario()
-  })
-}
-
-// Opens a new connection that has the user's name.
-fn sign_in(user: Str) { sign_in_as(user, user) }
-
-fn sign_in_as(connection: Str, user: Str) { expect send(connection, "AUTH {token(user)}") == "OK" }
-
-// Sends a request on the named connection, which stays open. Returns the reply, which is empty if
-// there wasn't one.
-fn send(connection: Str, request: Str) -> Text {
-  write_bytes(connection, "{request}\n", 10s).bytes().utf8_lossy().trim_end()
-}
-
-// Sends requests that have to succeed.
-fn set_up(connection: Str, requests: [Str]) {
-  for request in requests { expect send(connection, request) == "OK" }
-}
-
-// Returns the word that says why a request was rejected.
-fn rejection(connection: Str, request: Str) -> Text {
-  reply = send(connection, request)
-  match reply.words().list()[..] {
-    ["ERR", word, ..] => word
-    else => "not rejected: {reply}"
-  }
-}
 
 test "callees are added, listed and removed" {
   with_server(() => {
@@ -154,10 +124,8 @@ test "a change whose sync fails is answered as unsure" {
 test "whatever fails, a confirmed change is kept" {
   with_server(() => {
     reply = simulate(() => send("admin", "ADD ann UTC"))
-    power_loss()
-    start([])
-    sign_in_as("later", "admin")
-    listing = send("later", "CALLEES")
+    restart_at_once(:power_failure, "admin")
+    listing = send("admin", "CALLEES")
     expect listing == "OK 1\nann" or (listing == "OK 0" and reply != "OK")
   })
 }
@@ -274,26 +242,6 @@ test "when one token signs in many times at once, only its share get in" {
 
 // ## Calls
 
-// It's 10:00 in Berlin when a test begins.
-fn with_ann(scenario: fn()) {
-  with_server(() => {
-    set_up("admin", [
-      "ADD ann Europe/Berlin",
-      "FOLLOW ann work mon-fri 09:00-17:00 desk mobile",
-      "FOLLOW ann evening daily 17:00-22:00 mobile",
-    ])
-    sign_in("trunk")
-    scenario()
-  })
-}
-
-fn call_ann() -> Text { send("trunk", "CALL ann +15550100") }
-
-fn set_clock(date_and_time: Str) {
-  target = time.parse(date_and_time) else panic("not a time")
-  move_clock(target - Moment.from_ms(checkpoint().at))
-}
-
 test "calls follow a callee through the day, in their own zone" {
   with_ann(() => {
     expect call_ann() == "RING desk mobile"
@@ -314,13 +262,6 @@ test "a malformed rule is rejected, and the old one stays" {
     expect call_ann() == "RING desk mobile"
     set_up("admin", ["DROP ann work"])
     expect call_ann() == "BUSY unavailable"
-  })
-}
-
-fn with_ann_all_day(scenario: fn()) {
-  with_server(() => {
-    set_up("admin", ["ADD ann UTC", "FOLLOW ann day daily 00:00-24:00 desk mobile"])
-    scenario()
   })
 }
 
@@ -462,16 +403,6 @@ test "each decision is logged with its callee, rule and devices" {
       `callee="ann" caller="+15550100" user="trunk" rule="follow:work" devices="desk mobile"`
     )
   })
-}
-
-// Calls ann, and expects this reply and one line in the log.
-fn expect_logged(via: Str, rule: Str, devices: Str, reply: Str) {
-  since = checkpoint()
-  expect send("trunk", "CALL ann 100 {via}") == reply
-  [line] = since.log_lines()[..] else panic("there should be one line")
-  expect line.contains(
-    "callee=\"ann\" caller=\"100\" user=\"trunk\" rule=\"{rule}\" devices=\"{devices}\" reply=\"{reply}\""
-  )
 }
 
 test "a ring, a busy and a divert are each logged once, whatever the reason" {
@@ -670,10 +601,6 @@ test "a calendar is shared and can be replaced, but can't be removed while it's 
 
 // ## The cap
 
-const rings_ann = "RING desk mobile"
-
-fn is_capped(reply: Str) -> Bool { reply.starts_with("BUSY cap ") }
-
 test "a redialer is told how long to wait, and its tries don't make that longer" {
   with_ann(() => {
     set_up("admin", ["CAP ann 2 60"])
@@ -736,17 +663,10 @@ test "the cap outlasts a shutdown, a kill and a power failure" {
   with_ann(() => {
     set_up("admin", ["CAP ann 1 600"])
     expect call_ann() == rings_ann
-    match each(0..3) {
-      0 => send_sigterm()
-      1 => kill()
-      else => power_loss()
-    }
-
-    start([])
-    sign_in_as("later", "trunk")
-    expect is_capped(send("later", "CALL ann 100"))
+    restart_at_once(each(Stop.all), "trunk")
+    expect is_capped(send("trunk", "CALL ann 100"))
     wait(10m, jumps: 10)
-    expect send("later", "CALL ann 100") == rings_ann
+    expect send("trunk", "CALL ann 100") == rings_ann
   })
 }
 
@@ -754,10 +674,8 @@ test "whatever fails, a call that rang still counts" {
   with_ann(() => {
     set_up("admin", ["CAP ann 1 3600"])
     first = simulate(() => call_ann())
-    power_loss()
-    start([])
-    sign_in_as("later", "trunk")
-    second = send("later", "CALL ann 100")
+    restart_at_once(:power_failure, "trunk")
+    second = send("trunk", "CALL ann 100")
     expect is_capped(second) or (second == rings_ann and first != rings_ann)
   })
 }
@@ -768,10 +686,8 @@ test "whatever fails while trunks call at once, no more ring than the cap allows
     trunks = ["a", "b", "c"]
     for name in trunks { sign_in_as(name, "trunk") }
     var replies = simulate(() => tasks.map(trunks, name => send(name, "CALL ann 100")))
-    power_loss()
-    start([])
-    sign_in_as("later", "trunk")
-    for _ in 0..3 { replies.push(send("later", "CALL ann 100")) }
+    restart_at_once(:power_failure, "trunk")
+    for _ in 0..3 { replies.push(send("trunk", "CALL ann 100")) }
     expect replies.count(reply => reply == rings_ann) <= 2
     expect is_capped(replies[5])
   })
@@ -800,18 +716,16 @@ test "setting the date doesn't shorten or lengthen a wait" {
 test "a ring under a date far in the future counts for one window after a restart" {
   with_ann(() => {
     set_up("admin", ["CAP ann 1 60"])
-    send_sigterm()
+    stop_at_once(:shutdown)
     move_clock(day * 7000)
-    start([])
-    sign_in_as("future", "trunk")
-    expect send("future", "CALL ann 100") == rings_ann
-    send_sigterm()
+    start_again("trunk")
+    expect send("trunk", "CALL ann 100") == rings_ann
+    stop_at_once(:shutdown)
     move_clock(day * -7000)
-    start([])
-    sign_in_as("later", "trunk")
-    expect is_capped(send("later", "CALL ann 100"))
+    start_again("trunk")
+    expect is_capped(send("trunk", "CALL ann 100"))
     wait(60s)
-    expect send("later", "CALL ann 100") == rings_ann
+    expect send("trunk", "CALL ann 100") == rings_ann
   })
 }
 
@@ -820,13 +734,11 @@ test "a date that was set before a ring doesn't move its window after a restart"
     set_up("admin", ["CAP ann 1 60"])
     move_clock(day * 7 * each(1, -1))
     expect call_ann() == rings_ann
-    if each(true, false) { send_sigterm() } else { kill() }
-    start([])
-    sign_in_as("later", "trunk")
+    restart_at_once(each(Stop.shutdown, Stop.crash), "trunk")
     wait(50s)
-    expect is_capped(send("later", "CALL ann 100"))
+    expect is_capped(send("trunk", "CALL ann 100"))
     wait(10s)
-    expect send("later", "CALL ann 100") == rings_ann
+    expect send("trunk", "CALL ann 100") == rings_ann
   })
 }
 
@@ -835,10 +747,8 @@ test "a date that's set ahead after a ring doesn't free it at the next restart" 
     set_up("admin", ["CAP ann 1 3600"])
     expect call_ann() == rings_ann
     move_clock(2h)
-    send_sigterm()
-    start([])
-    sign_in_as("later", "trunk")
-    expect is_capped(send("later", "CALL ann 100"))
+    restart_at_once(:shutdown, "trunk")
+    expect is_capped(send("trunk", "CALL ann 100"))
   })
 }
 
@@ -848,10 +758,8 @@ test "a date that's set back after a ring doesn't bring it back at the next rest
     expect call_ann() == rings_ann
     move_clock(-30m)
     wait(20m)
-    kill()
-    start([])
-    sign_in_as("later", "trunk")
-    expect send("later", "CALL ann 100") == rings_ann
+    restart_at_once(:crash, "trunk")
+    expect send("trunk", "CALL ann 100") == rings_ann
   })
 }
 
@@ -859,15 +767,14 @@ test "a start under a date that's behind doesn't free a ring once the date is pu
   with_ann(() => {
     set_up("admin", ["CAP ann 1 3600"])
     expect call_ann() == rings_ann
-    send_sigterm()
+    stop_at_once(:shutdown)
     move_clock(day * -7)
     start([])
     wait(5s)
-    if each(true, false) { send_sigterm() }
+    if each(true, false) { stop_at_once(:shutdown) }
     move_clock(day * 7)
-    start([])
-    sign_in_as("later", "trunk")
-    expect is_capped(send("later", "CALL ann 100"))
+    start_again("trunk")
+    expect is_capped(send("trunk", "CALL ann 100"))
   })
 }
 
@@ -882,10 +789,8 @@ test "a new date that can't be saved at once is saved when the disk has room" {
     expect since.was_logged("the clock wasn't saved")
     set_disk_fault(:ok)
     wait(30s)
-    kill()
-    start([])
-    sign_in_as("later", "trunk")
-    expect is_capped(send("later", "CALL ann 100"))
+    restart_at_once(:crash, "trunk")
+    expect is_capped(send("trunk", "CALL ann 100"))
   })
 }
 
@@ -913,29 +818,16 @@ test "the time that the server is down counts toward a wait" {
   with_ann(() => {
     set_up("admin", ["CAP ann 1 60"])
     expect call_ann() == rings_ann
-    send_sigterm()
+    stop_at_once(:shutdown)
     wait(60s)
-    start([])
-    sign_in_as("later", "trunk")
-    expect send("later", "CALL ann 100") == rings_ann
+    start_again("trunk")
+    expect send("trunk", "CALL ann 100") == rings_ann
   })
 }
 
-type Stop = shutdown | crash | power_failure
 type Hours = Int where -50_000 <= it <= 50_000
 
 type ClockStep = call | pause | set_date(Hours, extra_seconds: i8) | restart(Stop, is_long: Bool)
-
-// The time that has really passed, whatever the date says.
-fn real_time() -> Duration { Duration.from_ms(checkpoint().since) }
-
-fn stop_server(how: Stop) {
-  if how is :shutdown { return send_sigterm() }
-
-  // NOTES.md gives the server a second to notice a new date, and it then has to save it.
-  wait(2s)
-  if how is :crash { kill() } else { power_loss() }
-}
 
 // A window is 1,000 seconds and a pause is 400, so no call comes near a window's edge.
 test "a cap goes by real time, however the running server's date is set between restarts" (
@@ -968,22 +860,13 @@ test "a cap goes by real time, however the running server's date is set between 
         :pause => wait(400s)
         :set_date(hours, extra_seconds) => move_clock(1h * hours + 1s * extra_seconds)
         :restart(how, is_long) => {
-          stop_server(how)
+          stop_once_settled(how)
           if is_long { wait(400s) }
-          close("admin")
-          start([])
-          sign_in("admin")
+          start_again("admin")
         }
       }
     }
   })
-}
-
-fn restart_server(how: Stop) {
-  stop_server(how)
-  close("admin")
-  start([])
-  sign_in("admin")
 }
 
 // The data folder of a build that didn't keep the callers of rings. It was given ADD dee UTC, these
@@ -994,20 +877,14 @@ const callerless_settings =
   "OK 3\nZONE dee UTC\nCAP dee 3 3600\nFOLLOW dee all daily 00:00-24:00 desk"
 
 test "rings that were saved without their callers count against the cap, and against no caller" {
-  with_server(() => {
-    send_sigterm()
-    close("admin")
-    for (name, contents) in callerless_data { write_file("data/{name}", contents) }
-    set_clock("2027-01-07T08:45:55Z")
-    start([])
-    sign_in("admin")
+  with_old_data(callerless_data, date: "2027-01-07T08:45:55Z", () => {
     expect send("admin", "SHOW dee") == callerless_settings
     set_up("admin", ["REDIAL dee 1 3600"])
     expect send("admin", "CALL dee 100") == "RING desk"
     expect send("admin", "CALL dee 200") == "BUSY cap 3000"
 
     // They're saved again beside the new ring.
-    restart_server(each(Stop.all))
+    restart_once_settled(each(Stop.all), "admin")
     expect is_capped(send("admin", "CALL dee 200"))
     expect is_redial(send("admin", "CALL dee 100"))
   })
@@ -1138,19 +1015,8 @@ test "a call isn't diverted to its own caller" {
 const overlapping_data: [(Str, [u8])] = embed "../test/overlapping-data/"
 const overlapping_settings = "OK 4\nZONE ann UTC\nCAP ann 1 3600\nDIVERT ann mobile\nFOLLOW ann all daily 00:00-24:00 desk mobile"
 
-fn with_overlapping_ann(scenario: fn()) {
-  with_server(() => {
-    send_sigterm()
-    close("admin")
-    for (name, contents) in overlapping_data { write_file("data/{name}", contents) }
-    start([])
-    sign_in("admin")
-    scenario()
-  })
-}
-
 test "a saved divert that's also a device is kept, but gets no calls until that ends" {
-  with_overlapping_ann(() => {
+  with_old_data(overlapping_data, () => {
     expect send("admin", "SHOW ann") == overlapping_settings
     expect send("admin", "CALL ann 100") == "RING desk mobile"
     expect send("admin", "CALL ann 100") == "BUSY cap 3600"
@@ -1162,7 +1028,7 @@ test "a saved divert that's also a device is kept, but gets no calls until that 
 }
 
 test "while a divert is also a device, only the changes that name it are refused" {
-  with_overlapping_ann(() => {
+  with_old_data(overlapping_data, () => {
     for request in [
       "DIVERT ann mobile",
       "FOLLOW ann all daily 00:00-24:00 mobile",
@@ -1183,10 +1049,6 @@ test "while a divert is also a device, only the changes that name it are refused
 }
 
 // ## Caller entries
-
-fn expect_calls(callee: Str, callers: [Str], reply: Str) {
-  for caller in callers { expect send("admin", "CALL {callee} {caller}") == reply }
-}
 
 // These helpers each go on from where the one before left the server.
 fn block_premium_numbers() {
@@ -1262,7 +1124,7 @@ test "a caller is blocked by the name that the trunk sends, through a restart" {
     set_up("admin", ["CALLER ann Müller block"])
     expect_last_setting("ann", 4, "CALLER ann M%C3%BCller block")
     expect send("admin", "CALL ann Müller") == "BUSY blocked"
-    restart_server(each(Stop.all))
+    restart_once_settled(each(Stop.all), "admin")
     expect send("admin", "CALL ann Müller") == "BUSY blocked"
     set_up("admin", ["CALLER ann Müller", "CALLER ann M%c3%bcller block"])
     expect send("admin", "CALL ann Müller") == "RING desk mobile"
@@ -1308,11 +1170,6 @@ test "a block that's set between a call's query and its command still holds" {
 
 // ## The redial cap
 
-fn is_redial(reply: Str) -> Bool { reply.starts_with("BUSY redial ") }
-
-// Waits until just over this long after `began`, so that a wait is rounded up to what's left.
-fn wait_until(began: Duration, elapsed: Duration) { wait(began + elapsed + 100ms - real_time()) }
-
 // A request that's sent by itself takes a tenth of a second, so these go in one write.
 fn expect_calls_together(callee: Str, callers: [Text], reply: Str) {
   requests = callers.map(caller => "CALL {callee} {caller}\n").join("")
@@ -1341,7 +1198,7 @@ fn redial_bo(began: Duration) {
 
 fn redial_bo_after_a_kill(began: Duration) {
   set_up("admin", ["REDIAL bo 2 3600", "DIVERT bo voicemail"])
-  restart_server(:crash)
+  restart_once_settled(:crash, "admin")
   wait_until(began, 700s)
   expect send("admin", "CALL bo 100") == "DIVERT voicemail redial 2900"
   expect send("admin", "CALL ann 100") == "RING desk"
@@ -1432,7 +1289,7 @@ test "a redial cap holds through a new date and a restart" {
     expect call_ann() == rings_ann
     move_clock(day * 7 * each(1, -1))
     expect call_ann() == "BUSY redial 600"
-    restart_server(each(Stop.all))
+    restart_once_settled(each(Stop.all), "admin")
     expect is_redial(send("admin", "CALL ann +15550100"))
     wait(10m, jumps: 10)
     expect send("admin", "CALL ann +15550100") == rings_ann
@@ -1469,21 +1326,14 @@ test "whatever fails while one caller is on several trunks, they ring no more th
     trunks = ["a", "b"]
     for name in trunks { sign_in_as(name, "trunk") }
     var replies = simulate(() => tasks.map(trunks, name => send(name, "CALL ann 100")))
-    power_loss()
-    start([])
-    sign_in_as("later", "trunk")
-    for _ in 0..2 { replies.push(send("later", "CALL ann 100")) }
+    restart_at_once(:power_failure, "trunk")
+    for _ in 0..2 { replies.push(send("trunk", "CALL ann 100")) }
     expect replies.count(reply => reply == rings_ann) <= 1
     expect is_redial(replies[3])
   })
 }
 
 // ## Ringing here until a given time
-
-fn expect_last_setting(callee: Str, count: Int, line: Str) {
-  lines = send("admin", "SHOW {callee}").lines().map(shown => "{shown}")
-  expect lines.first() == "OK {count}" and lines.last() == line
-}
 
 fn put_ann_in_room_12() {
   set_up("admin", [
@@ -1545,7 +1395,7 @@ test "loops, blocks and the cap hold under HERE, and through a kill, until it's 
     expect send("admin", "CALL bo 666") == "BUSY blocked"
     expect send("admin", "CALL bo 100 bo") == "BUSY loop"
 
-    restart_server(:crash)
+    restart_once_settled(:crash, "admin")
     wait_until(began, 10s)
     expect send("admin", "CALL bo 200") == "RING room7"
     expect send("admin", "CALL bo 300") == "DIVERT voicemail cap 590"
@@ -1634,10 +1484,10 @@ test "HERE keeps its instant through a new zone and a restart, and stays cleared
     how = each(Stop.all)
     put_ann_in_room_12()
     set_up("admin", ["ZONE ann Asia/Tokyo"])
-    restart_server(how)
+    restart_once_settled(how, "admin")
     expect_last_setting("ann", 4, "HERE ann 2027-03-01T14:00:00.000Z room12 mobile")
     set_up("admin", ["HERE ann"])
-    restart_server(how)
+    restart_once_settled(how, "admin")
     expect_last_setting("ann", 3, "FOLLOW ann work mon,tue,wed,thu,fri 09:00-17:00 desk")
   })
 }
@@ -1674,19 +1524,13 @@ const hereless_settings =
   "OK 4\nZONE dee UTC\nCAP dee 10 60\nFOLLOW dee all daily 00:00-24:00 desk\nREDIAL dee 1 3600"
 
 test "data from before HERE opens with its settings and counts, and takes a HERE" {
-  with_server(() => {
-    send_sigterm()
-    close("admin")
-    for (name, contents) in hereless_data { write_file("data/{name}", contents) }
-    set_clock("2027-01-07T09:12:37.1Z")
-    start([])
-    sign_in("admin")
+  with_old_data(hereless_data, date: "2027-01-07T09:12:37.1Z", () => {
     expect send("admin", "SHOW dee") == hereless_settings
     set_up("admin", ["HERE dee 2099-01-01T00:00 annex"])
     expect send("admin", "CALL dee 200") == "RING annex"
     expect send("admin", "CALL dee 100") == "BUSY redial 3000"
 
-    restart_server(each(Stop.all))
+    restart_once_settled(each(Stop.all), "admin")
     expect send("admin", "CALL dee 300") == "RING annex"
     expect is_redial(send("admin", "CALL dee 100"))
   })
@@ -1709,9 +1553,7 @@ test "a callee's settings are shown as the commands that make them, and outlast 
     expect send("admin", "SHOW ann") == "OK 2\nZONE ann UTC\nCAP ann 10 60"
     set_up("admin", settings)
 
-    // After a shutdown the server loads a snapshot, and after a kill it replays its log.
-    if each(true, false) { send_sigterm() } else { kill() }
-    start([])
+    restart_at_once(each(Stop.shutdown, Stop.crash), "admin")
     sign_in("ann")
     expect send("ann", "SHOW ann") == "OK 7\n{settings.join("\n")}"
     expect send("ann", "CALENDAR de") == "OK 2\n12-25\n2027-03-29"
@@ -2069,12 +1911,8 @@ fn act(edit model: Model, action: Action) {
       wait(100s, jumps: 2)
       model.pauses += 1
     }
-    :restart(is_clean) => {
-      if is_clean { send_sigterm() } else { power_loss() }
-      close("admin")
-      start([])
-      sign_in("admin")
-    }
+    :restart(is_clean) =>
+      restart_at_once(if is_clean { :shutdown } else { :power_failure }, "admin")
   }
 }
 
