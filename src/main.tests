@@ -1050,72 +1050,121 @@ test "while a divert is also a device, only the changes that name it are refused
 
 // ## Caller entries
 
-// These helpers each go on from where the one before left the server.
-fn block_premium_numbers() {
-  set_up("admin", [
-    "ADD ann UTC",
-    "FOLLOW ann all daily 00:00-24:00 desk",
-    "DIVERT ann voicemail",
-    "CAP ann 100 60",
-    "CALLER ann +1900555* allow",
-    "CALLER ann +1900* block",
-    "CALLER ann +19005550 block",
-  ])
-  since = checkpoint()
-  expect_calls("ann", ["+1900", "+19001", "+19005550"], "BUSY blocked")
-  expect since.was_logged(
-    `caller="+19001" user="admin" rule="block:+1900*" devices="" reply="BUSY blocked"`
-  )
-  expect_calls("ann", ["+190", "+19005551", "+190055501", "100 +19001"], "RING desk")
-  expect send("admin", "CALL ann +19001 ann") == "BUSY loop"
-}
-
-fn block_odd_callers() {
-  set_up("admin", ["CALLER ann M%C3%BC* block", "CALLER ann *98 block"])
-  expect_calls("ann", ["Müller", "*98"], "BUSY blocked")
-  expect send("admin", "CALL ann 198") == "RING desk"
-  set_up("admin", ["CALLER ann *98"])
-  expect rejection("admin", "CALLER ann *98") == "no_rule"
-  expect rejection("admin", "CALLER ann {"ü".repeat(17)} block") == "bad_address"
-  expect rejection("admin", "CALLER ann 100 ban") == "bad_treatment"
-  expect rejection("admin", "REDIAL ann 0 60") == "bad_cap"
-  expect rejection("admin", "REDIAL ann 2") == "arguments"
-  sign_in("bo")
-  expect rejection("bo", "CALLER ann 100 block") == "forbidden"
-  expect rejection("bo", "REDIAL ann 1 60") == "forbidden"
-}
-
-fn hush_all_but_mum() {
-  set_up("admin", [
-    "BREAKTHROUGH ann pager",
-    "DND ann night daily 00:00-24:00",
-    "CALLER ann * hush",
-    "CALLER ann mum allow",
-  ])
-  expect send("admin", "CALL ann 100") == "DIVERT voicemail dnd"
-  expect_calls("ann", ["mum", "+19005551"], "RING pager")
-  expect send("admin", "CALL ann +19001") == "BUSY blocked"
-  for (caller, route) in [
-    ("100", "dnd:night"),
-    ("mum", "dnd:night pager"),
-    ("", "dnd:night pager"),
-    ("+19001", "block:+1900*"),
-    ("Müller", "block:M%C3%BC*"),
-  ] {
-    expect send("admin", "PREVIEW ann 2027-03-01T10:00 {caller}")
-      == "OK 2027-03-01T10:00:00.000Z {route}"
-  }
-
-  expect rejection("admin", "PREVIEW ann 2027-03-01T10:00 100 bo") == "arguments"
-  set_up("admin", ["DROP ann night"])
-  expect send("admin", "CALL ann 100") == "RING desk"
-}
-
-test "a callee blocks, hushes and allows callers by their patterns" {
+// Ann blocks the numbers that begin with +1900. She allows those with +1900555, except +19005550.
+fn with_premium_numbers_blocked(scenario: fn()) {
   with_server(() => {
-    block_premium_numbers()
-    block_odd_callers()
-    hush_all_but_mum()
+    set_up("admin", [
+      "ADD ann UTC",
+      "FOLLOW ann all daily 00:00-24:00 desk",
+      "DIVERT ann voicemail",
+      "CAP ann 100 60",
+      "CALLER ann +1900555* allow",
+      "CALLER ann +1900* block",
+      "CALLER ann +19005550 block",
+    ])
+    scenario()
+  })
+}
+
+test "a caller is blocked or allowed by their exact entry, or else by the longest that matches" {
+  with_premium_numbers_blocked(() => {
+    since = checkpoint()
+    expect_calls("ann", ["+1900", "+19001", "+19005550"], "BUSY blocked")
+    expect since.was_logged(
+      `caller="+19001" user="admin" rule="block:+1900*" devices="" reply="BUSY blocked"`
+    )
+    expect_calls("ann", ["+190", "+19005551", "+190055501", "100 +19001"], "RING desk")
+    expect send("admin", "CALL ann +19001 ann") == "BUSY loop"
+  })
+}
+
+test "a pattern may have escapes or begin with *, and can only be removed once" {
+  with_premium_numbers_blocked(() => {
+    set_up("admin", ["CALLER ann M%C3%BC* block", "CALLER ann *98 block"])
+    expect_calls("ann", ["Müller", "*98"], "BUSY blocked")
+    expect send("admin", "CALL ann 198") == "RING desk"
+    set_up("admin", ["CALLER ann *98"])
+    expect rejection("admin", "CALLER ann *98") == "no_rule"
+  })
+}
+
+test "a malformed entry is rejected, and changes nothing" {
+  with_premium_numbers_blocked(() => {
+    shown = send("admin", "SHOW ann")
+    expect rejection("admin", "CALLER ann {"ü".repeat(17)} block") == "bad_address"
+    expect rejection("admin", "CALLER ann 100 ban") == "bad_treatment"
+    expect send("admin", "SHOW ann") == shown
+  })
+}
+
+test "during do-not-disturb, a hush turns away all but those who are allowed" {
+  with_premium_numbers_blocked(() => {
+    set_up("admin", [
+      "CALLER ann M%C3%BC* block",
+      "BREAKTHROUGH ann pager",
+      "DND ann night daily 00:00-24:00",
+      "CALLER ann * hush",
+      "CALLER ann mum allow",
+    ])
+    expect send("admin", "CALL ann 100") == "DIVERT voicemail dnd"
+    expect_calls("ann", ["mum", "+19005551"], "RING pager")
+    expect send("admin", "CALL ann +19001") == "BUSY blocked"
+    for (caller, route) in [
+      ("100", "dnd:night"),
+      ("mum", "dnd:night pager"),
+      ("", "dnd:night pager"),
+      ("+19001", "block:+1900*"),
+      ("Müller", "block:M%C3%BC*"),
+    ] {
+      expect send("admin", "PREVIEW ann 2027-03-01T10:00 {caller}")
+        == "OK 2027-03-01T10:00:00.000Z {route}"
+    }
+
+    expect rejection("admin", "PREVIEW ann 2027-03-01T10:00 100 bo") == "arguments"
+    set_up("admin", ["DROP ann night"])
+    expect send("admin", "CALL ann 100") == "RING desk"
+  })
+}
+
+test "entries outlast a kill, and are shown in order, with a replaced one in its old place" {
+  with_premium_numbers_blocked(() => {
+    set_up("admin", [
+      "CALLER ann M%C3%BC* block",
+      "CALLER ann *98 block",
+      "CALLER ann *98",
+      "BREAKTHROUGH ann pager",
+      "DND ann night daily 00:00-24:00",
+      "CALLER ann * hush",
+      "CALLER ann mum allow",
+      "DROP ann night",
+    ])
+    restart_once_settled(:crash, "admin")
+    expect send("admin", "CALL ann 100") == "RING desk"
+    set_up("admin", ["REDIAL ann 3 600", "CALLER ann +1900* hush"])
+    expect send("admin", "SHOW ann").lines() == [
+      "OK 12",
+      "ZONE ann UTC",
+      "CAP ann 100 60",
+      "DIVERT ann voicemail",
+      "BREAKTHROUGH ann pager",
+      "FOLLOW ann all daily 00:00-24:00 desk",
+      "REDIAL ann 3 600",
+      "CALLER ann +1900555* allow",
+      "CALLER ann +1900* hush",
+      "CALLER ann +19005550 block",
+      "CALLER ann M%C3%BC* block",
+      "CALLER ann * hush",
+      "CALLER ann mum allow",
+    ]
+  })
+}
+
+test "a callee who has 200 entries can replace one, but can't add another" {
+  set_time_limit(120s)
+  with_ann_all_day(() => {
+    for i in 0..200 { set_up("admin", ["CALLER ann {i} block"]) }
+    expect rejection("admin", "CALLER ann extra block") == "too_many"
+    set_up("admin", ["CALLER ann 5 hush"])
   })
 }
 
@@ -1176,88 +1225,66 @@ fn expect_calls_together(callee: Str, callers: [Text], reply: Str) {
   expect write_bytes("admin", requests, 10s).bytes() == "{reply}\n".repeat(callers.size)
 }
 
-fn redial_bo(began: Duration) {
-  expect send("admin", "CALL bo 100") == "RING mobile"
-  wait_until(began, 10s)
-  expect send("admin", "CALL bo 100") == "RING mobile"
-  set_up("admin", ["REDIAL bo 2 3600"])
-  wait_until(began, 20s)
-  expect_calls_together("bo", List.filled_by(50, _ => "100"), "BUSY redial 3580")
-  wait_until(began, 30s)
-  expect send("admin", "CALL bo 200") == "RING mobile"
-  wait_until(began, 40s)
-  expect send("admin", "CALL bo 300") == "RING mobile"
-  wait_until(began, 50s)
-  expect send("admin", "CALL bo 400") == "BUSY cap 550"
-  expect send("admin", "CALL bo 100") == "BUSY redial 3550"
-  for request in ["REDIAL bo 2 100", "REDIAL bo 2 600"] {
-    set_up("admin", [request])
-    expect send("admin", "CALL bo 100") == "BUSY cap 550"
-  }
-}
-
-fn redial_bo_after_a_kill(began: Duration) {
-  set_up("admin", ["REDIAL bo 2 3600", "DIVERT bo voicemail"])
-  restart_once_settled(:crash, "admin")
-  wait_until(began, 700s)
-  expect send("admin", "CALL bo 100") == "DIVERT voicemail redial 2900"
-  expect send("admin", "CALL ann 100") == "RING desk"
-  wait_until(began, 3600s + 100ms)
-  expect send("admin", "CALL bo 100") == "RING mobile"
-  expect send("admin", "CALL bo 100") == "DIVERT voicemail redial 10"
-  set_up("admin", ["REDIAL bo"])
-  expect send("admin", "CALL bo 100") == "RING mobile"
-}
-
-fn show_and_fill_the_entries() {
-  set_up("admin", ["REDIAL ann 3 600", "CALLER ann +1900* hush"])
-  expect send("admin", "SHOW ann").lines() == [
-    "OK 12",
-    "ZONE ann UTC",
-    "CAP ann 100 60",
-    "DIVERT ann voicemail",
-    "BREAKTHROUGH ann pager",
-    "FOLLOW ann all daily 00:00-24:00 desk",
-    "REDIAL ann 3 600",
-    "CALLER ann +1900555* allow",
-    "CALLER ann +1900* hush",
-    "CALLER ann +19005550 block",
-    "CALLER ann M%C3%BC* block",
-    "CALLER ann * hush",
-    "CALLER ann mum allow",
-  ]
-  for i in 0..194 { set_up("admin", ["CALLER ann {i} block"]) }
-  expect rejection("admin", "CALLER ann extra block") == "too_many"
-  set_up("admin", ["CALLER ann mum hush"])
-}
-
-fn push_a_ring_out_of_the_latest(began: Duration) {
-  set_up("admin", [
-    "ADD cy UTC",
-    "FOLLOW cy all daily 00:00-24:00 home",
-    "CAP cy 1000 1",
-    "REDIAL cy 1 86400",
-  ])
-  wait_until(began, 4000s)
-  expect send("admin", "CALL cy 100") == "RING home"
-  expect_calls_together("cy", List.filled_by(999, i => "other-{i}"), "RING home")
-  wait_until(began, 4020s + 100ms)
-  expect send("admin", "CALL cy 100") == "BUSY redial 86380"
-  expect_calls("cy", ["one-more", "100"], "RING home")
-}
-
 test "each caller has a count of their own, beside the cap and through a kill" {
   set_time_limit(120s)
-  with_server(() => {
-    block_premium_numbers()
-    block_odd_callers()
-    hush_all_but_mum()
+  with_ann_all_day(() => {
     set_up("admin", ["ADD bo UTC", "FOLLOW bo all daily 00:00-24:00 mobile", "CAP bo 4 600"])
+
+    // A new redial cap counts the two rings from before it, and none of the tries that it refuses.
     began = real_time()
-    redial_bo(began)
-    redial_bo_after_a_kill(began)
-    show_and_fill_the_entries()
-    push_a_ring_out_of_the_latest(began)
+    expect send("admin", "CALL bo 100") == "RING mobile"
+    wait_until(began, 10s)
+    expect send("admin", "CALL bo 100") == "RING mobile"
+    set_up("admin", ["REDIAL bo 2 3600"])
+    wait_until(began, 20s)
+    expect_calls_together("bo", List.filled_by(50, _ => "100"), "BUSY redial 3580")
+
+    // Other callers fill the cap. The reason is then the longer wait, and the cap on a tie.
+    wait_until(began, 30s)
+    expect send("admin", "CALL bo 200") == "RING mobile"
+    wait_until(began, 40s)
+    expect send("admin", "CALL bo 300") == "RING mobile"
+    wait_until(began, 50s)
+    expect send("admin", "CALL bo 400") == "BUSY cap 550"
+    expect send("admin", "CALL bo 100") == "BUSY redial 3550"
+    for request in ["REDIAL bo 2 100", "REDIAL bo 2 600"] {
+      set_up("admin", [request])
+      expect send("admin", "CALL bo 100") == "BUSY cap 550"
+    }
+
+    // The count outlasts a kill, and is only for calls to bo.
+    set_up("admin", ["REDIAL bo 2 3600", "DIVERT bo voicemail"])
+    restart_once_settled(:crash, "admin")
+    wait_until(began, 700s)
+    expect send("admin", "CALL bo 100") == "DIVERT voicemail redial 2900"
+    expect send("admin", "CALL ann 100") == rings_ann
+
+    // The first ring leaves the window ten seconds before the second.
+    wait_until(began, 3600s + 100ms)
+    expect send("admin", "CALL bo 100") == "RING mobile"
+    expect send("admin", "CALL bo 100") == "DIVERT voicemail redial 10"
+    set_up("admin", ["REDIAL bo"])
+    expect send("admin", "CALL bo 100") == "RING mobile"
+  })
+}
+
+test "a ring stops counting against its caller once 1,000 others have followed it" {
+  set_time_limit(120s)
+  with_ann_all_day(() => {
+    set_up("admin", ["CAP ann 1000 1", "REDIAL ann 1 86400"])
+    began = real_time()
+    expect send("admin", "CALL ann 100") == rings_ann
+    expect_calls_together("ann", List.filled_by(999, i => "other-{i}"), rings_ann)
+    wait_until(began, 20s)
+    expect send("admin", "CALL ann 100") == "BUSY redial 86380"
+    expect_calls("ann", ["one-more", "100"], rings_ann)
+  })
+}
+
+test "a malformed redial cap is rejected" {
+  with_ann(() => {
+    expect rejection("admin", "REDIAL ann 0 60") == "bad_cap"
+    expect rejection("admin", "REDIAL ann 2") == "arguments"
   })
 }
 
@@ -1618,6 +1645,16 @@ test "nobody but the administrator sees another's schedule" {
     for request in ["SHOW ann", "PREVIEW ann 2027-03-01T10:00"] {
       expect rejection("bo", request) == "forbidden"
     }
+  })
+}
+
+test "a colleague can't set another's caller entries or redial cap" {
+  with_ann(() => {
+    shown = send("admin", "SHOW ann")
+    sign_in("bo")
+    expect rejection("bo", "CALLER ann 100 block") == "forbidden"
+    expect rejection("bo", "REDIAL ann 1 60") == "forbidden"
+    expect send("admin", "SHOW ann") == shown
   })
 }
 
