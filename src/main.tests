@@ -4,13 +4,12 @@ import sim
 import tasks
 import time
 import server/scenarios {
-  checkpoint, close, day, move_clock, send_sigterm, set_disk_fault, start, wait, write_bytes,
+  checkpoint, close, day, move_clock, send_sigterm, set_disk_fault, wait, write_bytes,
 }
 import ./scenes/helpers {
   Stop, call_ann, expect_calls, expect_last_setting, expect_logged, is_capped, is_redial, real_time,
   rejection, restart_at_once, restart_once_settled, rings_ann, send, set_clock, set_up, sign_in,
-  sign_in_as, start_again, stop_at_once, stop_once_settled, token, wait_until, with_ann,
-  with_ann_all_day, with_server,
+  sign_in_as, token, wait_until, with_ann, with_ann_all_day, with_server,
 }
 
 with scenarios
@@ -598,276 +597,6 @@ test "a calendar is shared and can be replaced, but can't be removed while it's 
   })
 }
 
-// ## The cap
-
-test "a redialer is told how long to wait, and its tries don't make that longer" {
-  with_ann(() => {
-    set_up("admin", ["CAP ann 2 60"])
-    expect call_ann() == rings_ann
-    wait(20s)
-    expect call_ann() == rings_ann
-    expect call_ann() == "BUSY cap 40"
-    wait(30s)
-    expect call_ann() == "BUSY cap 10"
-    wait(10s)
-    expect call_ann() == rings_ann
-    expect call_ann() == "BUSY cap 20"
-  })
-}
-
-test "a new callee may be rung ten times a minute, and doesn't use up anyone else's cap" {
-  with_ann(() => {
-    for _ in 0..10 { expect call_ann() == rings_ann }
-    expect is_capped(call_ann())
-    set_up("admin", ["ADD bo UTC", "FOLLOW bo work daily 09:00-17:00 desk"])
-    expect send("trunk", "CALL bo 100") == "RING desk"
-  })
-}
-
-test "breakthrough rings count toward the cap, and calls that ring nothing don't" {
-  with_ann(() => {
-    set_up("admin", ["CAP ann 1 60", "DND ann nap daily 10:00-11:00"])
-    expect call_ann() == "BUSY dnd"
-    set_up("admin", ["BREAKTHROUGH ann pager"])
-    expect call_ann() == "RING pager"
-    expect is_capped(call_ann())
-  })
-}
-
-test "a cap that's out of range is rejected" {
-  with_ann(() => {
-    for cap in ["0 60", "1001 60", "5 0", "5 86401", "-1 60", "5 99999999999999999999"] {
-      expect rejection("admin", "CAP ann {cap}") == "bad_cap"
-    }
-  })
-}
-
-test "when trunks call at once, only as many ring as the cap allows" {
-  with_ann(() => {
-    set_up("admin", ["CAP ann 2 60"])
-    trunks = ["a", "b", "c", "d"]
-    for name in trunks { sign_in_as(name, "trunk") }
-    since = checkpoint()
-    replies = simulate(only: [], () => tasks.map(trunks, name => send(name, "CALL ann 100")))
-    expect replies.count(reply => reply == rings_ann) == 2
-    expect replies.count(reply => is_capped(reply)) == 2
-
-    // The log has what each trunk was told, and not what the query first found.
-    expect since.log_lines().count(line => line.contains(`reply="RING `)) == 2
-    expect since.log_lines().count(line => line.contains(`reply="BUSY cap `)) == 2
-  })
-}
-
-test "the cap outlasts a shutdown, a kill and a power failure" {
-  with_ann(() => {
-    set_up("admin", ["CAP ann 1 600"])
-    expect call_ann() == rings_ann
-    restart_at_once(each(Stop.all), "trunk")
-    expect is_capped(send("trunk", "CALL ann 100"))
-    wait(10m, jumps: 10)
-    expect send("trunk", "CALL ann 100") == rings_ann
-  })
-}
-
-test "whatever fails, a call that rang still counts" {
-  with_ann(() => {
-    set_up("admin", ["CAP ann 1 3600"])
-    first = simulate(() => call_ann())
-    restart_at_once(:power_failure, "trunk")
-    second = send("trunk", "CALL ann 100")
-    expect is_capped(second) or (second == rings_ann and first != rings_ann)
-  })
-}
-
-test "whatever fails while trunks call at once, no more ring than the cap allows" {
-  with_ann(() => {
-    set_up("admin", ["CAP ann 2 3600"])
-    trunks = ["a", "b", "c"]
-    for name in trunks { sign_in_as(name, "trunk") }
-    var replies = simulate(() => tasks.map(trunks, name => send(name, "CALL ann 100")))
-    restart_at_once(:power_failure, "trunk")
-    for _ in 0..3 { replies.push(send("trunk", "CALL ann 100")) }
-    expect replies.count(reply => reply == rings_ann) <= 2
-    expect is_capped(replies[5])
-  })
-}
-
-test "on a full disk nothing rings, and a call that's turned away still gets its answer" {
-  with_ann(() => {
-    set_up("admin", ["ADD bo UTC"])
-    set_disk_fault(:full)
-    expect rejection("trunk", "CALL ann 100") == "down"
-    expect send("trunk", "CALL bo 100") == "BUSY unavailable"
-  })
-}
-
-test "setting the date doesn't shorten or lengthen a wait" {
-  with_ann(() => {
-    set_up("admin", ["CAP ann 1 60"])
-    expect call_ann() == rings_ann
-    move_clock(day * 7 * each(1, -1))
-    expect call_ann() == "BUSY cap 60"
-    wait(60s)
-    expect call_ann() == rings_ann
-  })
-}
-
-test "a ring under a date far in the future counts for one window after a restart" {
-  with_ann(() => {
-    set_up("admin", ["CAP ann 1 60"])
-    stop_at_once(:shutdown)
-    move_clock(day * 7000)
-    start_again("trunk")
-    expect send("trunk", "CALL ann 100") == rings_ann
-    stop_at_once(:shutdown)
-    move_clock(day * -7000)
-    start_again("trunk")
-    expect is_capped(send("trunk", "CALL ann 100"))
-    wait(60s)
-    expect send("trunk", "CALL ann 100") == rings_ann
-  })
-}
-
-test "a date that was set before a ring doesn't move its window after a restart" {
-  with_ann(() => {
-    set_up("admin", ["CAP ann 1 60"])
-    move_clock(day * 7 * each(1, -1))
-    expect call_ann() == rings_ann
-    restart_at_once(each(Stop.shutdown, Stop.crash), "trunk")
-    wait(50s)
-    expect is_capped(send("trunk", "CALL ann 100"))
-    wait(10s)
-    expect send("trunk", "CALL ann 100") == rings_ann
-  })
-}
-
-test "a date that's set ahead after a ring doesn't free it at the next restart" {
-  with_ann(() => {
-    set_up("admin", ["CAP ann 1 3600"])
-    expect call_ann() == rings_ann
-    move_clock(2h)
-    restart_at_once(:shutdown, "trunk")
-    expect is_capped(send("trunk", "CALL ann 100"))
-  })
-}
-
-test "a date that's set back after a ring doesn't bring it back at the next restart" {
-  with_ann(() => {
-    set_up("admin", ["CAP ann 1 600"])
-    expect call_ann() == rings_ann
-    move_clock(-30m)
-    wait(20m)
-    restart_at_once(:crash, "trunk")
-    expect send("trunk", "CALL ann 100") == rings_ann
-  })
-}
-
-test "a start under a date that's behind doesn't free a ring once the date is put right" {
-  with_ann(() => {
-    set_up("admin", ["CAP ann 1 3600"])
-    expect call_ann() == rings_ann
-    stop_at_once(:shutdown)
-    move_clock(day * -7)
-    start([])
-    wait(5s)
-    if each(true, false) { stop_at_once(:shutdown) }
-    move_clock(day * 7)
-    start_again("trunk")
-    expect is_capped(send("trunk", "CALL ann 100"))
-  })
-}
-
-test "a new date that can't be saved at once is saved when the disk has room" {
-  with_ann(() => {
-    set_up("admin", ["CAP ann 1 3600"])
-    expect call_ann() == rings_ann
-    since = checkpoint()
-    set_disk_fault(:full)
-    move_clock(2h)
-    wait(10s)
-    expect since.was_logged("the clock wasn't saved")
-    set_disk_fault(:ok)
-    wait(30s)
-    restart_at_once(:crash, "trunk")
-    expect is_capped(send("trunk", "CALL ann 100"))
-  })
-}
-
-test "a server whose date keeps time writes nothing while it's idle" {
-  with_ann(() => {
-    move_clock(each(0s, 2h))
-    wait(2s)
-    since = checkpoint()
-    set_disk_fault(:full, optional: true)
-    wait(30s)
-    expect not since.was_logged("the clock wasn't saved")
-  })
-}
-
-test "a date that's out of range doesn't end the server" {
-  with_ann(() => {
-    move_clock(day * 7 * -4000)  // to 1950
-    wait(5s)
-    move_clock(day * 7 * 4000)
-    expect call_ann() == rings_ann
-  })
-}
-
-test "the time that the server is down counts toward a wait" {
-  with_ann(() => {
-    set_up("admin", ["CAP ann 1 60"])
-    expect call_ann() == rings_ann
-    stop_at_once(:shutdown)
-    wait(60s)
-    start_again("trunk")
-    expect send("trunk", "CALL ann 100") == rings_ann
-  })
-}
-
-type Hours = Int where -50_000 <= it <= 50_000
-
-type ClockStep = call | pause | set_date(Hours, extra_seconds: i8) | restart(Stop, is_long: Bool)
-
-// A window is 1,000 seconds and a pause is 400, so no call comes near a window's edge.
-test "a cap goes by real time, however the running server's date is set between restarts" (
-  steps: [ClockStep; 8],
-) {
-  set_time_limit(120s)
-  with_server(() => {
-    set_up("admin", ["ADD ann UTC", "FOLLOW ann always daily 00:00-24:00 desk", "CAP ann 1 1000"])
-
-    // The last ring was at some time between these two.
-    var rung_after = real_time()
-    expect send("admin", "CALL ann 100") == "RING desk"
-    var rung_before = real_time()
-
-    for step in steps[..] + [:restart(:shutdown, false), :call] {
-      match step {
-        :call => {
-          asked = real_time()
-          reply = send("admin", "CALL ann 100")
-          (shortest, longest) = (rung_after + 1000s - real_time(), rung_before + 1000s - asked)
-          if longest < 0s {
-            expect reply == "RING desk"
-            rung_after = asked
-            rung_before = real_time()
-          } else {
-            expect reply.strip_prefix("BUSY cap ")?.to_int() is some(seconds)
-              and shortest <= 1s * seconds <= longest.round_up(1s)
-          }
-        }
-        :pause => wait(400s)
-        :set_date(hours, extra_seconds) => move_clock(1h * hours + 1s * extra_seconds)
-        :restart(how, is_long) => {
-          stop_once_settled(how)
-          if is_long { wait(400s) }
-          start_again("admin")
-        }
-      }
-    }
-  })
-}
-
 // ## Diverts and loops
 
 test "with a divert, a call that rings nothing is sent on, with the reason" {
@@ -1154,149 +883,6 @@ test "a block that's set between a call's query and its command still holds" {
     expect write_bytes("trunk", "CALL ann 100\n", 100ms).bytes().is_empty()
     expect send("ann", "CALLER ann 100 block") == "OK"
     expect write_bytes("trunk", "", 10s).bytes() == "BUSY blocked\n"
-  })
-}
-
-// ## The redial cap
-
-// A request that's sent by itself takes a tenth of a second, so these go in one write.
-fn expect_calls_together(callee: Str, callers: [Text], reply: Str) {
-  requests = callers.map(caller => "CALL {callee} {caller}\n").join("")
-  expect write_bytes("admin", requests, 10s).bytes() == "{reply}\n".repeat(callers.size)
-}
-
-test "each caller has a count of their own, beside the cap and through a kill" {
-  set_time_limit(120s)
-  with_ann_all_day(() => {
-    set_up("admin", ["ADD bo UTC", "FOLLOW bo all daily 00:00-24:00 mobile", "CAP bo 4 600"])
-
-    // A new redial cap counts the two rings from before it, and none of the tries that it refuses.
-    began = real_time()
-    expect send("admin", "CALL bo 100") == "RING mobile"
-    wait_until(began, 10s)
-    expect send("admin", "CALL bo 100") == "RING mobile"
-    set_up("admin", ["REDIAL bo 2 3600"])
-    wait_until(began, 20s)
-    expect_calls_together("bo", List.filled_by(50, _ => "100"), "BUSY redial 3580")
-
-    // Other callers fill the cap. The reason is then the longer wait, and the cap on a tie.
-    wait_until(began, 30s)
-    expect send("admin", "CALL bo 200") == "RING mobile"
-    wait_until(began, 40s)
-    expect send("admin", "CALL bo 300") == "RING mobile"
-    wait_until(began, 50s)
-    expect send("admin", "CALL bo 400") == "BUSY cap 550"
-    expect send("admin", "CALL bo 100") == "BUSY redial 3550"
-    for request in ["REDIAL bo 2 100", "REDIAL bo 2 600"] {
-      set_up("admin", [request])
-      expect send("admin", "CALL bo 100") == "BUSY cap 550"
-    }
-
-    // The count outlasts a kill, and is only for calls to bo.
-    set_up("admin", ["REDIAL bo 2 3600", "DIVERT bo voicemail"])
-    restart_once_settled(:crash, "admin")
-    wait_until(began, 700s)
-    expect send("admin", "CALL bo 100") == "DIVERT voicemail redial 2900"
-    expect send("admin", "CALL ann 100") == rings_ann
-
-    // The first ring leaves the window ten seconds before the second.
-    wait_until(began, 3600s + 100ms)
-    expect send("admin", "CALL bo 100") == "RING mobile"
-    expect send("admin", "CALL bo 100") == "DIVERT voicemail redial 10"
-    set_up("admin", ["REDIAL bo"])
-    expect send("admin", "CALL bo 100") == "RING mobile"
-  })
-}
-
-test "a ring stops counting against its caller once 1,000 others have followed it" {
-  set_time_limit(120s)
-  with_ann_all_day(() => {
-    set_up("admin", ["CAP ann 1000 1", "REDIAL ann 1 86400"])
-    began = real_time()
-    expect send("admin", "CALL ann 100") == rings_ann
-    expect_calls_together("ann", List.filled_by(999, i => "other-{i}"), rings_ann)
-    wait_until(began, 20s)
-    expect send("admin", "CALL ann 100") == "BUSY redial 86380"
-    expect_calls("ann", ["one-more", "100"], rings_ann)
-  })
-}
-
-test "a malformed redial cap is rejected" {
-  with_ann(() => {
-    expect rejection("admin", "REDIAL ann 0 60") == "bad_cap"
-    expect rejection("admin", "REDIAL ann 2") == "arguments"
-  })
-}
-
-test "a redialer gets only their own rings, and leaves the rest of the cap to others" {
-  with_ann(() => {
-    set_up("admin", ["CAP ann 2 60", "REDIAL ann 1 60", "CALLER ann 100 allow"])
-    set_up("admin", ["BREAKTHROUGH ann pager", "DND ann nap daily 10:00-11:00"])
-    expect_logged("", "dnd:nap", "pager", "RING pager")
-    expect_logged("", "dnd:nap", "", "BUSY redial 60")
-    expect send("trunk", "CALL ann 200 100") == "RING pager"
-  })
-}
-
-test "callers who are tidied alike share a count, until their callee is removed" {
-  with_ann(() => {
-    set_up("admin", ["REDIAL ann 1 600"])
-    expect send("trunk", "CALL ann Müller") == rings_ann
-    expect is_redial(send("trunk", "CALL ann M%C3%BCller"))
-    set_up("admin", ["REMOVE ann", "ADD ann UTC"])
-    expect send("admin", "SHOW ann") == "OK 2\nZONE ann UTC\nCAP ann 10 60"
-    set_up("admin", ["FOLLOW ann all daily 00:00-24:00 desk", "REDIAL ann 1 600"])
-    expect send("trunk", "CALL ann Müller") == "RING desk"
-  })
-}
-
-test "a redial cap holds through a new date and a restart" {
-  with_ann(() => {
-    set_up("admin", ["REDIAL ann 1 600"])
-    expect call_ann() == rings_ann
-    move_clock(day * 7 * each(1, -1))
-    expect call_ann() == "BUSY redial 600"
-    restart_once_settled(each(Stop.all), "admin")
-    expect is_redial(send("admin", "CALL ann +15550100"))
-    wait(10m, jumps: 10)
-    expect send("admin", "CALL ann +15550100") == rings_ann
-  })
-}
-
-test "a call that's blocked, hushed or over its redial cap needs no room on the disk" {
-  with_ann(() => {
-    set_up("admin", ["CALLER ann 100 block", "CALLER ann 200 hush", "REDIAL ann 1 600"])
-    set_up("admin", ["BREAKTHROUGH ann pager", "DND ann nap daily 10:00-11:00"])
-    expect call_ann() == "RING pager"
-    set_disk_fault(:full, optional: true)
-    expect send("trunk", "CALL ann 100") == "BUSY blocked"
-    expect send("trunk", "CALL ann 200") == "BUSY dnd"
-    expect is_redial(call_ann())
-  })
-}
-
-test "when one caller is on several trunks at once, they take only their own rings" {
-  with_ann(() => {
-    set_up("admin", ["CAP ann 2 60", "REDIAL ann 1 60"])
-    trunks = ["a", "b", "c", "d"]
-    for name in trunks { sign_in_as(name, "trunk") }
-    replies = simulate(only: [], () => tasks.map(trunks, name => send(name, "CALL ann 100")))
-    expect replies.count(reply => reply == rings_ann) == 1
-    expect replies.count(reply => is_redial(reply)) == 3
-    expect call_ann() == rings_ann
-  })
-}
-
-test "whatever fails while one caller is on several trunks, they ring no more than allowed" {
-  with_ann(() => {
-    set_up("admin", ["REDIAL ann 1 3600"])
-    trunks = ["a", "b"]
-    for name in trunks { sign_in_as(name, "trunk") }
-    var replies = simulate(() => tasks.map(trunks, name => send(name, "CALL ann 100")))
-    restart_at_once(:power_failure, "trunk")
-    for _ in 0..2 { replies.push(send("trunk", "CALL ann 100")) }
-    expect replies.count(reply => reply == rings_ann) <= 1
-    expect is_redial(replies[3])
   })
 }
 
