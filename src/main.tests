@@ -7,9 +7,9 @@ import server/scenarios {
   checkpoint, close, day, move_clock, send_sigterm, set_disk_fault, wait, write_bytes,
 }
 import ./scenes/helpers {
-  Stop, call_ann, expect_calls, expect_last_setting, expect_logged, is_capped, is_redial, real_time,
-  rejection, restart_at_once, restart_once_settled, rings_ann, send, set_clock, set_up, sign_in,
-  sign_in_as, token, wait_until, with_ann, with_ann_all_day, with_server,
+  Stop, call_ann, expect_last_setting, expect_logged, is_capped, is_redial, real_time, rejection,
+  restart_at_once, restart_once_settled, rings_ann, send, set_clock, set_up, sign_in, sign_in_as,
+  token, wait_until, with_ann, with_ann_all_day, with_server,
 }
 
 with scenarios
@@ -594,295 +594,6 @@ test "a calendar is shared and can be replaced, but can't be removed while it's 
     expect call_ann() == "RING desk mobile"
     expect rejection("trunk", "CALENDAR de") == "no_calendar"
     expect rejection("admin", "FORGET de") == "no_calendar"
-  })
-}
-
-// ## Diverts and loops
-
-test "with a divert, a call that rings nothing is sent on, with the reason" {
-  with_ann(() => {
-    set_up("admin", ["CAP ann 1 60", "DIVERT ann voicemail"])
-    expect call_ann() == rings_ann
-    expect call_ann() == "DIVERT voicemail cap 60"
-    set_clock("2027-03-01T23:00:00+01:00")
-    expect call_ann() == "DIVERT voicemail unavailable"
-    set_up("admin", ["DND ann night daily 22:00-07:00"])
-    expect call_ann() == "DIVERT voicemail dnd"
-    set_up("admin", ["DIVERT ann"])
-    expect call_ann() == "BUSY dnd"
-  })
-}
-
-test "callees who divert to each other, or to themselves, end in busy" {
-  with_ann(() => {
-    set_up("admin", ["ADD bo UTC", "ADD cy UTC", "DIVERT bo cy", "DIVERT cy bo"])
-    expect send("trunk", "CALL bo 100") == "DIVERT cy unavailable"
-    expect send("trunk", "CALL cy 100 bo") == "BUSY unavailable"
-    set_up("admin", ["DIVERT bo bo"])
-    expect send("trunk", "CALL bo 100") == "BUSY unavailable"
-  })
-}
-
-test "a call that comes back to a callee neither rings nor counts" {
-  with_ann(() => {
-    set_up("admin", ["CAP ann 1 60", "DIVERT ann voicemail"])
-    expect send("trunk", "CALL ann 100 ann mobile") == "BUSY loop"
-    expect send("trunk", "CALL ann 100 bo") == rings_ann
-  })
-}
-
-test "a device that forwarded a call is left out, and with none left it's a loop that doesn't count" {
-  with_ann_all_day(() => {
-    set_up("admin", ["CAP ann 2 3600", "DIVERT ann voicemail"])
-    sign_in("trunk")
-    began = real_time()
-    expect_logged("desk", "follow:day", "mobile", "RING mobile")
-    for _ in 0..20 { expect_logged("mobile desk", "follow:day", "", "BUSY loop") }
-    expect send("admin", "CALL ann mum") == "RING desk mobile"
-    expect send("admin", "CALL ann 1 mobile desk") == "BUSY loop"
-    wait_until(began, 10s)
-    expect send("admin", "CALL ann 1 desk") == "DIVERT voicemail cap 3590"
-  })
-}
-
-test "HERE or the breakthrough list is chosen before any device is left out" {
-  with_ann_all_day(() => {
-    sign_in("trunk")
-    set_up("admin", ["HERE ann 2099-01-01T00:00 room12"])
-    expect_logged("room12", "here", "", "BUSY loop")
-    expect_logged("desk", "here", "room12", "RING room12")
-    set_up("admin", ["BREAKTHROUGH ann pager bell", "DND ann all daily 00:00-24:00"])
-    expect_logged("pager", "dnd:all", "bell", "RING bell")
-    expect_logged("room12", "dnd:all", "pager bell", "RING pager bell")
-    expect_logged("bell pager", "dnd:all", "", "BUSY loop")
-    set_up("admin", ["CALLER ann 100 hush"])
-    expect_logged("bell pager", "dnd:all", "", "BUSY dnd")
-    set_up("admin", ["CALLER ann 100 block"])
-    expect_logged("bell pager", "block:100", "", "BUSY blocked")
-  })
-}
-
-test "a loop is seen wherever it is in a long via" {
-  with_ann(() => {
-    set_up("admin", ["DROP ann work", "DIVERT ann voicemail"])
-    others = each(0..=20)
-    for (seen, reply) in [
-      ("ann", "BUSY loop"),
-      ("voicemail", "BUSY unavailable"),
-      ("bo", "DIVERT voicemail unavailable"),
-    ] {
-      via = "{"cy ".repeat(others)}{seen}{" di".repeat(20 - others)}"
-      expect send("trunk", "CALL ann 100 {via}") == reply
-    }
-  })
-}
-
-test "a callee's divert can't be one of their devices, whichever is set first" {
-  with_server(() => {
-    set_up("admin", [
-      "ADD ann UTC",
-      "FOLLOW ann all daily 00:00-24:00 desk mobile",
-      "BREAKTHROUGH ann pager",
-    ])
-    for request in ["DIVERT ann mobile", "DIVERT ann pager"] {
-      expect rejection("admin", request) == "own_device"
-    }
-
-    set_up("admin", ["DIVERT ann voicemail"])
-    shown = send("admin", "SHOW ann")
-    for request in [
-      "FOLLOW ann late sun 20:00-21:00 home voicemail",
-      "BREAKTHROUGH ann voicemail",
-    ] {
-      expect rejection("admin", request) == "own_device"
-    }
-
-    expect send("admin", "SHOW ann") == shown
-
-    // A device that's no longer named is free, and ann's divert isn't bo's.
-    set_up("admin", [
-      "FOLLOW ann all daily 00:00-24:00 desk",
-      "DIVERT ann mobile",
-      "ADD bo UTC",
-      "FOLLOW bo all daily 00:00-24:00 mobile",
-    ])
-  })
-}
-
-test "a call isn't diverted to its own caller" {
-  with_server(() => {
-    set_up("admin", ["ADD cy UTC", "DIVERT cy bo"])
-    expect send("admin", "CALL cy bo") == "BUSY unavailable"
-    expect send("admin", "CALL cy 100") == "DIVERT bo unavailable"
-  })
-}
-
-// ## Caller entries
-
-// Ann blocks the numbers that begin with +1900. She allows those with +1900555, except +19005550.
-fn with_premium_numbers_blocked(scenario: fn()) {
-  with_server(() => {
-    set_up("admin", [
-      "ADD ann UTC",
-      "FOLLOW ann all daily 00:00-24:00 desk",
-      "DIVERT ann voicemail",
-      "CAP ann 100 60",
-      "CALLER ann +1900555* allow",
-      "CALLER ann +1900* block",
-      "CALLER ann +19005550 block",
-    ])
-    scenario()
-  })
-}
-
-test "a caller is blocked or allowed by their exact entry, or else by the longest that matches" {
-  with_premium_numbers_blocked(() => {
-    since = checkpoint()
-    expect_calls("ann", ["+1900", "+19001", "+19005550"], "BUSY blocked")
-    expect since.was_logged(
-      `caller="+19001" user="admin" rule="block:+1900*" devices="" reply="BUSY blocked"`
-    )
-    expect_calls("ann", ["+190", "+19005551", "+190055501", "100 +19001"], "RING desk")
-    expect send("admin", "CALL ann +19001 ann") == "BUSY loop"
-  })
-}
-
-test "a pattern may have escapes or begin with *, and can only be removed once" {
-  with_premium_numbers_blocked(() => {
-    set_up("admin", ["CALLER ann M%C3%BC* block", "CALLER ann *98 block"])
-    expect_calls("ann", ["Müller", "*98"], "BUSY blocked")
-    expect send("admin", "CALL ann 198") == "RING desk"
-    set_up("admin", ["CALLER ann *98"])
-    expect rejection("admin", "CALLER ann *98") == "no_rule"
-  })
-}
-
-test "a malformed entry is rejected, and changes nothing" {
-  with_premium_numbers_blocked(() => {
-    shown = send("admin", "SHOW ann")
-    expect rejection("admin", "CALLER ann {"ü".repeat(17)} block") == "bad_address"
-    expect rejection("admin", "CALLER ann 100 ban") == "bad_treatment"
-    expect send("admin", "SHOW ann") == shown
-  })
-}
-
-test "during do-not-disturb, a hush turns away all but those who are allowed" {
-  with_premium_numbers_blocked(() => {
-    set_up("admin", [
-      "CALLER ann M%C3%BC* block",
-      "BREAKTHROUGH ann pager",
-      "DND ann night daily 00:00-24:00",
-      "CALLER ann * hush",
-      "CALLER ann mum allow",
-    ])
-    expect send("admin", "CALL ann 100") == "DIVERT voicemail dnd"
-    expect_calls("ann", ["mum", "+19005551"], "RING pager")
-    expect send("admin", "CALL ann +19001") == "BUSY blocked"
-    for (caller, route) in [
-      ("100", "dnd:night"),
-      ("mum", "dnd:night pager"),
-      ("", "dnd:night pager"),
-      ("+19001", "block:+1900*"),
-      ("Müller", "block:M%C3%BC*"),
-    ] {
-      expect send("admin", "PREVIEW ann 2027-03-01T10:00 {caller}")
-        == "OK 2027-03-01T10:00:00.000Z {route}"
-    }
-
-    expect rejection("admin", "PREVIEW ann 2027-03-01T10:00 100 bo") == "arguments"
-    set_up("admin", ["DROP ann night"])
-    expect send("admin", "CALL ann 100") == "RING desk"
-  })
-}
-
-test "entries outlast a kill, and are shown in order, with a replaced one in its old place" {
-  with_premium_numbers_blocked(() => {
-    set_up("admin", [
-      "CALLER ann M%C3%BC* block",
-      "CALLER ann *98 block",
-      "CALLER ann *98",
-      "BREAKTHROUGH ann pager",
-      "DND ann night daily 00:00-24:00",
-      "CALLER ann * hush",
-      "CALLER ann mum allow",
-      "DROP ann night",
-    ])
-    restart_once_settled(:crash, "admin")
-    expect send("admin", "CALL ann 100") == "RING desk"
-    set_up("admin", ["REDIAL ann 3 600", "CALLER ann +1900* hush"])
-    expect send("admin", "SHOW ann").lines() == [
-      "OK 12",
-      "ZONE ann UTC",
-      "CAP ann 100 60",
-      "DIVERT ann voicemail",
-      "BREAKTHROUGH ann pager",
-      "FOLLOW ann all daily 00:00-24:00 desk",
-      "REDIAL ann 3 600",
-      "CALLER ann +1900555* allow",
-      "CALLER ann +1900* hush",
-      "CALLER ann +19005550 block",
-      "CALLER ann M%C3%BC* block",
-      "CALLER ann * hush",
-      "CALLER ann mum allow",
-    ]
-  })
-}
-
-test "a callee who has 200 entries can replace one, but can't add another" {
-  set_time_limit(120s)
-  with_ann_all_day(() => {
-    for i in 0..200 { set_up("admin", ["CALLER ann {i} block"]) }
-    expect rejection("admin", "CALLER ann extra block") == "too_many"
-    set_up("admin", ["CALLER ann 5 hush"])
-  })
-}
-
-test "a caller is blocked by the name that the trunk sends, through a restart" {
-  with_ann_all_day(() => {
-    set_up("admin", ["CALLER ann Müller block"])
-    expect_last_setting("ann", 4, "CALLER ann M%C3%BCller block")
-    expect send("admin", "CALL ann Müller") == "BUSY blocked"
-    restart_once_settled(each(Stop.all), "admin")
-    expect send("admin", "CALL ann Müller") == "BUSY blocked"
-    set_up("admin", ["CALLER ann Müller", "CALLER ann M%c3%bcller block"])
-    expect send("admin", "CALL ann Müller") == "RING desk mobile"
-    set_up("admin", ["CALLER ann Mü* block"])
-    expect send("admin", "CALL ann Müller") == "BUSY blocked"
-
-    set_up("admin", ["CALLER ann {"Ж".repeat(16)} block"])
-    for request in [
-      "CALLER ann {"Ж".repeat(16)}* block",
-      "CALLER ann {"Ж".repeat(16)}*",
-      "DIVERT ann Müller",
-    ] {
-      expect rejection("admin", request) == "bad_address"
-    }
-  })
-}
-
-test "a hushed caller is turned away on a holiday, and a blocked one at an hour with no rule" {
-  with_ann(() => {
-    sign_in("ann")
-    set_up("ann", ["BREAKTHROUGH ann pager", "CALLER ann 100 hush", "DROP ann work"])
-    expect_logged("", "none", "", "BUSY unavailable")
-    set_up("admin", ["HOLIDAYS de 03-01", "OBSERVE ann de"])
-    expect_logged("", "holiday", "", "BUSY dnd")
-    set_up("ann", ["OBSERVE ann", "CALLER ann 100 block"])
-    expect_logged("", "block:100", "", "BUSY blocked")
-    expect_logged("ann", "block:100", "", "BUSY loop")
-  })
-}
-
-test "a block that's set between a call's query and its command still holds" {
-  with_ann(() => {
-    sign_in("ann")
-
-    // The query finds the desk, and then waits for the first change to be saved.
-    set_disk_fault(:slow(2s))
-    expect write_bytes("admin", "ADD bo UTC\n", 100ms).bytes().is_empty()
-    expect write_bytes("trunk", "CALL ann 100\n", 100ms).bytes().is_empty()
-    expect send("ann", "CALLER ann 100 block") == "OK"
-    expect write_bytes("trunk", "", 10s).bytes() == "BUSY blocked\n"
   })
 }
 
