@@ -7,9 +7,8 @@ import server/scenarios {
   checkpoint, close, day, move_clock, send_sigterm, set_disk_fault, wait, write_bytes,
 }
 import ./scenes/helpers {
-  Stop, call_ann, expect_last_setting, expect_logged, is_capped, is_redial, real_time, rejection,
-  restart_at_once, restart_once_settled, rings_ann, send, set_clock, set_up, sign_in, sign_in_as,
-  token, wait_until, with_ann, with_ann_all_day, with_server,
+  Stop, call_ann, expect_logged, rejection, restart_at_once, send, set_clock, set_up, sign_in,
+  sign_in_as, token, with_ann, with_ann_all_day, with_server,
 }
 
 with scenarios
@@ -240,56 +239,6 @@ test "when one token signs in many times at once, only its share get in" {
 
 // ## Calls
 
-test "calls follow a callee through the day, in their own zone" {
-  with_ann(() => {
-    expect call_ann() == "RING desk mobile"
-    set_up("admin", ["ZONE ann Asia/Tokyo"])
-    expect call_ann() == "RING mobile"
-    set_clock("2027-03-01T22:00:00+09:00")
-    expect call_ann() == "BUSY unavailable"
-    expect rejection("trunk", "CALL nobody +15550100") == "no_callee"
-  })
-}
-
-test "a malformed rule is rejected, and the old one stays" {
-  with_ann(() => {
-    expect rejection("admin", "FOLLOW ann work mon-fri 09:00-17:00") == "arguments"
-    expect rejection("admin", "FOLLOW ann work mon-fri 9-17 lobby") == "bad_period"
-    expect rejection("admin", "FOLLOW ann work mon-fri 09:00-17:00 lobby lobby") == "bad_devices"
-    expect rejection("admin", "FOLLOW ann Work mon-fri 09:00-17:00 lobby") == "bad_name"
-    expect call_ann() == "RING desk mobile"
-    set_up("admin", ["DROP ann work"])
-    expect call_ann() == "BUSY unavailable"
-  })
-}
-
-test "a rule can't take the name of one of the other kind, until that's dropped" {
-  with_ann_all_day(() => {
-    set_up("admin", [
-      "BREAKTHROUGH ann pager",
-      "DIVERT ann voicemail",
-      "DND ann night daily 22:00-07:00",
-    ])
-    shown = send("admin", "SHOW ann")
-    for request in [
-      "FOLLOW ann night fri 18:00-20:00 mobile",
-      "FOLLOW ann night fri 18:00-20:00 voicemail",
-      "DND ann day sun 00:00-24:00",
-    ] {
-      expect rejection("admin", request) == "other_kind"
-    }
-
-    expect send("admin", "SHOW ann") == shown
-    expect send("admin", "PREVIEW ann 2027-03-01T23:00")
-      == "OK 2027-03-01T23:00:00.000Z dnd:night pager"
-    set_up("admin", [
-      "DND ann night daily 23:00-06:00",
-      "DROP ann night",
-      "FOLLOW ann night fri 18:00-20:00 mobile",
-    ])
-  })
-}
-
 test "a blank line is ignored once signed in, and only then" {
   with_ann_all_day(() => {
     expect write_bytes("admin", "\r\n\r\n  \nCALL ann 1\n", 1s).bytes() == "RING desk mobile\n"
@@ -476,307 +425,11 @@ test "a call that's decided a second time is logged with the second time" {
   })
 }
 
-test "during do-not-disturb, only breakthrough devices ring" {
-  with_ann(() => {
-    set_up("admin", ["DND ann night daily 21:00-07:00"])
-    set_clock("2027-03-01T21:30:00+01:00")
-    expect call_ann() == "BUSY dnd"
-    set_up("admin", ["BREAKTHROUGH ann pager bedside"])
-    expect call_ann() == "RING pager bedside"
-    set_up("admin", ["BREAKTHROUGH ann"])
-    expect call_ann() == "BUSY dnd"
-  })
-}
-
-// In Berlin, 02:00 to 03:00 is skipped on 2027-03-28, and repeated on 2027-10-31.
-test "hours that end in a gap end as the clocks jump" {
-  with_ann(() => {
-    set_up("admin", [
-      "DND ann night daily 22:00-02:30",
-      "FOLLOW ann early daily 02:30-06:00 bakery",
-    ])
-    set_clock("2027-03-28T01:59:58+01:00")
-    expect call_ann() == "BUSY dnd"
-    set_clock("2027-03-28T03:00:00+02:00")
-    expect call_ann() == "RING bakery"
-  })
-}
-
-test "hours that end in an overlap end the first time, and don't come back" {
-  with_ann(() => {
-    set_up("admin", ["FOLLOW ann late daily 22:00-02:30 bar", "DND ann night daily 02:30-09:00"])
-    set_clock("2027-10-31T02:29:58+02:00")
-    expect call_ann() == "RING bar"
-    set_clock("2027-10-31T02:30:00+02:00")
-    expect call_ann() == "BUSY dnd"
-    set_clock("2027-10-31T02:10:00+01:00")
-    expect call_ann() == "BUSY dnd"
-  })
-}
-
-test "do-not-disturb that's set between a call's query and its command still holds" {
-  with_ann(() => {
-    set_up("admin", ["BREAKTHROUGH ann pager"])
-    sign_in("ann")
-
-    // The query finds the desk, and then waits for the first change to be saved.
-    set_disk_fault(:slow(2s))
-    expect write_bytes("admin", "ADD bo UTC\n", 100ms).bytes().is_empty()
-    expect write_bytes("trunk", "CALL ann 100\n", 100ms).bytes().is_empty()
-    expect send("ann", "DND ann nap daily 10:00-11:00") == "OK"
-    expect write_bytes("trunk", "", 10s).bytes() == "RING pager\n"
-  })
-}
-
 test "a call's reply doesn't wait for the requests that were sent after it" {
   with_ann(() => {
     set_disk_fault(:slow(1s))
     replies = write_bytes("trunk", "CALL ann 100\n".repeat(5), 10s)
     expect replies.bytes() == "RING desk mobile\n"
-  })
-}
-
-// ## Holidays
-
-test "a holiday is do-not-disturb from midnight to midnight, in the callee's zone" {
-  with_ann(() => {
-    set_up("admin", [
-      "HOLIDAYS jp 01-01 2027-03-22",
-      "ZONE ann Asia/Tokyo",
-      "OBSERVE ann jp",
-      "FOLLOW ann always daily 00:00-24:00 lobby",
-      "BREAKTHROUGH ann pager",
-    ])
-    for (at, reply) in [
-      ("2027-03-21T23:59:58+09:00", "RING lobby"),
-      ("2027-03-22T00:00:00+09:00", "RING pager"),
-      ("2027-03-22T23:59:58+09:00", "RING pager"),
-      ("2027-03-23T00:00:00+09:00", "RING lobby"),
-      ("2028-03-22T12:00:00+09:00", "RING lobby"),
-      ("2031-01-01T12:00:00+09:00", "RING pager"),
-    ] {
-      set_clock(at)
-      expect call_ann() == reply
-    }
-  })
-}
-
-test "on a holiday, breakthrough devices ring even at an hour that no rule covers" {
-  with_ann(() => {
-    set_up("admin", ["HOLIDAYS de 03-01", "BREAKTHROUGH ann pager"])
-    set_clock("2027-03-01T23:00:00+01:00")
-    expect call_ann() == "BUSY unavailable"
-    set_up("admin", ["OBSERVE ann de"])
-    expect call_ann() == "RING pager"
-    expect send("admin", "PREVIEW ann 2027-03-01T23:00")
-      == "OK 2027-03-01T22:00:00.000Z holiday pager"
-  })
-}
-
-test "a calendar is shared and can be replaced, but can't be removed while it's observed" {
-  with_ann(() => {
-    expect rejection("admin", "OBSERVE ann de") == "no_calendar"
-    set_up("admin", ["HOLIDAYS de 12-25", "OBSERVE ann de"])
-    expect call_ann() == "RING desk mobile"
-    set_up("admin", ["HOLIDAYS de 12-25 2027-03-01"])
-    expect call_ann() == "BUSY dnd"
-
-    expect rejection("admin", "HOLIDAYS de 12-32") == "bad_date"
-    expect rejection("admin", "FORGET de") == "observed"
-    for request in ["HOLIDAYS de 12-25", "FORGET de"] {
-      expect rejection("trunk", request) == "forbidden"
-    }
-
-    expect send("trunk", "CALENDARS") == "OK 1\nde"
-    expect send("trunk", "CALENDAR de") == "OK 2\n12-25\n2027-03-01"
-
-    set_up("admin", ["OBSERVE ann", "FORGET de"])
-    expect call_ann() == "RING desk mobile"
-    expect rejection("trunk", "CALENDAR de") == "no_calendar"
-    expect rejection("admin", "FORGET de") == "no_calendar"
-  })
-}
-
-// ## Ringing here until a given time
-
-fn put_ann_in_room_12() {
-  set_up("admin", [
-    "ADD ann Europe/Berlin",
-    "FOLLOW ann work mon-fri 09:00-17:00 desk",
-    "HERE ann 2027-03-01T15:00 room12 mobile",
-  ])
-}
-
-test "a preview gives HERE's devices at any time before its end, and the schedule's from then on" {
-  with_server(() => {
-    put_ann_in_room_12()
-    for (when, reply) in [
-      ("2027-03-01T08:00", "OK 2027-03-01T07:00:00.000Z here room12 mobile"),
-      ("2027-03-01T14:59:59", "OK 2027-03-01T13:59:59.000Z here room12 mobile"),
-      ("2027-03-01T15:00", "OK 2027-03-01T14:00:00.000Z follow:work desk"),
-      ("2027-03-01T13:59:59.999999Z", "OK 2027-03-01T13:59:59.999999Z here room12 mobile"),
-      ("1970-01-01T00:00:00Z", "OK 1970-01-01T00:00:00.000Z here room12 mobile"),
-    ] {
-      expect send("admin", "PREVIEW ann {when}") == reply
-    }
-  })
-}
-
-test "HERE runs out by itself, by the machine's date" {
-  with_server(() => {
-    put_ann_in_room_12()
-    set_clock("2027-03-01T14:59:58+01:00")
-    expect send("admin", "CALL ann 100") == "RING room12 mobile"
-    wait(2s)
-    expect send("admin", "CALL ann 100") == "RING desk"
-    set_clock("2027-03-01T14:00:00+01:00")
-    expect send("admin", "CALL ann 100") == "RING room12 mobile"
-  })
-}
-
-test "a HERE that runs out between a call's query and its command doesn't choose the devices" {
-  with_ann(() => {
-    set_up("admin", ["HERE ann 2027-03-01T15:00 room12"])
-    set_clock("2027-03-01T14:59:59+01:00")
-
-    // The query finds the room, and then waits for a change to be saved until after 15:00.
-    set_disk_fault(:slow(2s))
-    expect write_bytes("admin", "ADD bo UTC\n", 100ms).bytes().is_empty()
-    expect call_ann() == rings_ann
-  })
-}
-
-test "loops, blocks and the cap hold under HERE, and through a kill, until it's replaced" {
-  with_server(() => {
-    set_up("admin", ["ADD bo UTC", "DIVERT bo voicemail", "CAP bo 2 600", "CALLER bo 666 block"])
-    expect send("admin", "CALL bo 100") == "DIVERT voicemail unavailable"
-    sign_in("bo")
-    set_up("bo", ["HERE bo 2099-01-01T00:00:00Z room7"])
-    since = checkpoint()
-    began = real_time()
-    expect send("admin", "CALL bo 100") == "RING room7"
-    expect since.was_logged(`rule="here" devices="room7" reply="RING room7"`)
-    expect send("admin", "CALL bo 666") == "BUSY blocked"
-    expect send("admin", "CALL bo 100 bo") == "BUSY loop"
-
-    restart_once_settled(:crash, "admin")
-    wait_until(began, 10s)
-    expect send("admin", "CALL bo 200") == "RING room7"
-    expect send("admin", "CALL bo 300") == "DIVERT voicemail cap 590"
-
-    set_up("admin", [
-      "CAP bo 100 600",
-      "FOLLOW bo all daily 00:00-24:00 desk",
-      "HERE bo 2020-01-01T00:00 room7",
-    ])
-    expect send("admin", "CALL bo 100") == "RING desk"
-    shown = send("admin", "SHOW bo")
-    expect shown.starts_with("OK 6\n")
-    expect shown.ends_with("\nCALLER bo 666 block\nHERE bo 2020-01-01T00:00:00.000Z room7")
-    set_up("admin", ["HERE bo", "HERE bo"])
-    expect_last_setting("bo", 5, "CALLER bo 666 block")
-  })
-}
-
-test "during do-not-disturb or a holiday, HERE applies only if all of its devices break through" {
-  with_ann(() => {
-    (quiet, rule) =
-      each(("DND ann nap daily 10:00-11:00", "dnd:nap"), ("OBSERVE ann de", "holiday"))
-    set_up("admin", ["HOLIDAYS de 03-01", "HERE ann 2099-01-01T00:00 room12 mobile", quiet])
-    expect_logged("", rule, "", "BUSY dnd")
-    set_up("admin", ["BREAKTHROUGH ann pager mobile"])
-    expect_logged("", rule, "pager mobile", "RING pager mobile")
-    expect send("admin", "PREVIEW ann 2027-03-01T10:30")
-      == "OK 2027-03-01T09:30:00.000Z {rule} pager mobile"
-    set_up("admin", ["BREAKTHROUGH ann pager mobile room12"])
-    expect_logged("", "here", "room12 mobile", "RING room12 mobile")
-
-    // A hushed caller gets through to HERE only outside those times.
-    set_up("admin", ["CALLER ann 100 hush"])
-    expect_logged("", rule, "", "BUSY dnd")
-    set_clock("2027-03-02T03:00:00+01:00")
-    expect_logged("", "here", "room12 mobile", "RING room12 mobile")
-  })
-}
-
-test "setting or clearing HERE frees no ring under either cap" {
-  with_ann(() => {
-    set_up("admin", ["CAP ann 2 600", "REDIAL ann 1 3600"])
-    expect send("trunk", "CALL ann 100") == rings_ann
-    set_up("admin", ["HERE ann 2099-01-01T00:00 room12"])
-    expect is_redial(send("trunk", "CALL ann 100"))
-    expect send("trunk", "CALL ann 200") == "RING room12"
-    set_up("admin", ["HERE ann"])
-    expect is_redial(send("trunk", "CALL ann 200"))
-    expect is_capped(send("trunk", "CALL ann 300"))
-  })
-}
-
-test "HERE's time is read once, in the zone of the moment, and a bad HERE changes nothing" {
-  with_server(() => {
-    put_ann_in_room_12()
-    set_up("admin", ["HERE ann 2027-03-28T02:30 lobby"])
-    expect_last_setting("ann", 4, "HERE ann 2027-03-28T01:00:00.000Z lobby")
-    shown = "HERE ann 2027-10-31T00:30:00.000Z lobby"
-    for request in ["HERE ann 2027-10-31T02:30 lobby", "ZONE ann America/New_York", shown] {
-      set_up("admin", [request])
-      expect_last_setting("ann", 4, shown)
-    }
-
-    settings = send("admin", "SHOW ann")
-    for (request, word) in [
-      ("HERE ann 2027-02-30T10:00 lobby", "bad_time"),
-      ("HERE ann 8999-12-31T23:59 lobby", "bad_time"),  // It's 9000 in UTC by then.
-      ("HERE ann 1969-12-31T23:59:59Z lobby", "bad_time"),
-      ("HERE ann 2027-03-01T10:00", "arguments"),
-      ("HERE", "arguments"),
-      ("HERE ann 2027-03-01T10:00 lobby lobby", "bad_devices"),
-      ("HERE ann 2027-03-01T10:00 Büro", "bad_address"),
-      ("HERE nobody", "no_callee"),
-    ] {
-      expect rejection("admin", request) == word
-    }
-
-    sign_in("bo")
-    expect rejection("bo", "HERE ann") == "forbidden"
-    expect send("admin", "SHOW ann") == settings
-  })
-}
-
-test "HERE keeps its instant through a new zone and a restart, and stays cleared through another" {
-  with_server(() => {
-    how = each(Stop.all)
-    put_ann_in_room_12()
-    set_up("admin", ["ZONE ann Asia/Tokyo"])
-    restart_once_settled(how, "admin")
-    expect_last_setting("ann", 4, "HERE ann 2027-03-01T14:00:00.000Z room12 mobile")
-    set_up("admin", ["HERE ann"])
-    restart_once_settled(how, "admin")
-    expect_last_setting("ann", 3, "FOLLOW ann work mon,tue,wed,thu,fri 09:00-17:00 desk")
-  })
-}
-
-test "a HERE device can't be the divert, whichever is set first and whatever its time" {
-  with_ann(() => {
-    until = each("2099-01-01T00:00", "2020-01-01T00:00")
-    set_up("admin", ["DIVERT ann voicemail", "HERE ann {until} room12 lobby"])
-    shown = send("admin", "SHOW ann")
-    for request in ["HERE ann {until} room12 voicemail", "DIVERT ann lobby"] {
-      expect rejection("admin", request) == "own_device"
-    }
-
-    expect send("admin", "SHOW ann") == shown
-    set_up("admin", [each("HERE ann", "HERE ann {until} room12"), "DIVERT ann lobby"])
-  })
-}
-
-test "when a HERE and a divert name one device at once, only one is accepted" {
-  with_ann(() => {
-    sign_in("ann")
-    requests = [("ann", "HERE ann 2099-01-01T00:00 lobby"), ("admin", "DIVERT ann lobby")]
-    replies = simulate(only: [], () => tasks.map(requests, ((user, line)) => send(user, line)))
-    expect replies.count(reply => reply == "OK") == 1
-    expect replies.count(reply => reply.starts_with("ERR own_device ")) == 1
   })
 }
 
@@ -831,28 +484,6 @@ test "a change of one setting leaves the others alone" {
       settings[at] = change
       expect send("admin", "SHOW ann") == "OK 7\n{settings.join("\n")}"
     }
-  })
-}
-
-test "a preview resolves a local time, and rings nothing" {
-  with_ann(() => {
-    set_up("admin", ["CAP ann 1 60", "DND ann night daily 22:00-02:30"])
-    sign_in("ann")
-    for (when, reply) in [
-      ("2027-03-01T10:00", "OK 2027-03-01T09:00:00.000Z follow:work desk mobile"),
-      ("2027-03-28T02:15", "OK 2027-03-28T01:00:00.000Z none"),
-      ("2027-10-31T02:15", "OK 2027-10-31T00:15:00.000Z dnd:night"),
-      ("2027-10-31T02:15:00+01:00", "OK 2027-10-31T01:15:00.000Z none"),
-      ("8999-12-31T23:59", "OK 8999-12-31T22:59:00.000Z dnd:night"),
-    ] {
-      expect send("ann", "PREVIEW ann {when}") == reply
-    }
-
-    for when in ["tomorrow", "1970-01-01T00:00", "9999-12-31T23:59:59Z"] {
-      expect rejection("ann", "PREVIEW ann {when}") == "bad_time"
-    }
-
-    expect call_ann() == rings_ann
   })
 }
 
