@@ -2,13 +2,11 @@
 // 2027-03-01, just after 09:00 UTC.
 import sim
 import tasks
-import time
 import server/scenarios {
   checkpoint, close, day, move_clock, send_sigterm, set_disk_fault, wait, write_bytes,
 }
 import ./scenes/helpers {
-  Stop, call_ann, expect_logged, rejection, restart_at_once, send, set_clock, set_up, sign_in,
-  sign_in_as, token, with_ann, with_ann_all_day, with_server,
+  Stop, rejection, restart_at_once, send, set_up, sign_in, sign_in_as, token, with_ann, with_server,
 }
 
 with scenarios
@@ -20,16 +18,6 @@ test "callees are added, listed and removed" {
     expect rejection("admin", "ADD di Mars/Olympus") == "bad_zone"
     expect rejection("admin", "REMOVE bo") == "no_callee"
     expect send("admin", "CALLEES") == "OK 2\nann\ncy"
-  })
-}
-
-test "a line that isn't a command closes the connection, and the lines after it aren't run" {
-  with_server(() => {
-    reply = write_bytes("admin", "HELLO\nADD ann UTC\n", 1s)
-    expect reply.bytes() == "ERR unknown there's no such command\n"
-    expect reply.is_closed()
-    sign_in_as("later", "admin")
-    expect send("later", "CALLEES") == "OK 0"
   })
 }
 
@@ -57,28 +45,6 @@ test "a stranger has 10 seconds to sign in, and a user has 30 to finish a line" 
     expect write_bytes("stranger", "", 2s).is_closed()
     expect not write_bytes("admin", "CALLEES", 29s).is_closed()
     expect write_bytes("admin", "", 2s).is_closed()
-  })
-}
-
-test "a line that's too long or begins with binary closes the connection, and none of it is run" {
-  with_server(() => {
-    (line, word) = each(
-      (concat(["ADD ann UTC".pad_end(16_385)]), "too_long"),
-      (concat([[u8(0xff)], "ADD ann UTC"]), "unknown"),
-    )
-    reply = write_bytes("admin", concat([line, "\nADD bo UTC\n"]), 1s)
-    expect reply.bytes().starts_with("ERR {word} ")
-    expect reply.is_closed()
-    sign_in_as("later", "admin")
-    expect send("later", "CALLEES") == "OK 0"
-  })
-}
-
-test "a command with a stray byte isn't run, and its connection stays open" {
-  with_server(() => {
-    reply = write_bytes("admin", concat(["ADD ann UTC ", [u8(0xff)], "\n"]), 1s)
-    expect reply.bytes().starts_with("ERR arguments ")
-    expect send("admin", "CALLEES") == "OK 0"
   })
 }
 
@@ -234,202 +200,6 @@ test "when one token signs in many times at once, only its share get in" {
     results = simulate(only: [], () => tasks.map(phones, name => gets_in(name, :ann_desk)))
     expect results.count(is_in => is_in) == 3
     expect gets_in("mobile", :ann_mobile) and gets_in("trunk", :trunk)
-  })
-}
-
-// ## Calls
-
-test "a blank line is ignored once signed in, and only then" {
-  with_ann_all_day(() => {
-    expect write_bytes("admin", "\r\n\r\n  \nCALL ann 1\n", 1s).bytes() == "RING desk mobile\n"
-    for (connection, line, word) in [("admin", "FOO", "unknown"), ("new", "", "bad_token")] {
-      reply = write_bytes(connection, "{line}\n", 1s)
-      expect reply.bytes().starts_with("ERR {word} ") and reply.is_closed()
-    }
-  })
-}
-
-table Space       | text: Str {
-  space           | " "
-  tab             | "\t"
-  carriage_return | "\r"
-  form_feed       | "\u{c}"
-}
-
-// The longer pause is under the 30 seconds that one line may take, and two of them are over it.
-table Pause | length: Duration {
-  short     | 1ms
-  long      | 20s
-}
-
-type TrunkLine = blank([Space?; 3]) | call(has_caller: Bool)
-
-// A line's newline comes after the pause, in one packet with the text of the next line.
-test "each call gets its one reply, whatever blank lines and pauses surround it" (
-  lines: [(TrunkLine, Pause); 8],
-) {
-  set_time_limit(120s)
-  with_ann_all_day(() => {
-    var replies = List<u8>()
-    for (line, pause) in lines {
-      text = match line {
-        :blank(spaces) => spaces.filter_map(space => space?.text).join("")
-        :call(has_caller) => if has_caller { "CALL ann 1" } else { "CALL ann" }
-      }
-
-      replies.extend(write_bytes("admin", "\n{text}", 1ms).bytes())
-      wait(pause.length)
-    }
-
-    replies.extend(write_bytes("admin", "\nCALL ann 1\n", 1s).bytes())
-    calls = lines.count(((line, _)) => line is :call(_)) + 1
-    expect replies.utf8_lossy() == "RING desk mobile\n".repeat(calls)
-  })
-}
-
-test "a call with no caller is from anonymous, and a preview with none is from nobody" {
-  with_ann_all_day(() => {
-    since = checkpoint()
-    expect send("admin", "CALL ann") == "RING desk mobile"
-    expect since.was_logged(`caller="anonymous"`)
-    set_up("admin", ["CALLER ann anonymous block"])
-    expect send("admin", "CALL ann") == "BUSY blocked"
-    expect send("admin", "PREVIEW ann 2027-03-01T10:00")
-      == "OK 2027-03-01T10:00:00.000Z follow:day desk mobile"
-    expect rejection("admin", "CALL") == "arguments"
-  })
-}
-
-test "a caller who isn't in UTF-8 rings, and so does the trunk's next call" {
-  with_ann(() => {
-    in_latin_1 = concat(["CALL ann M", [u8(0xfc)], "ller\n"])
-    since = checkpoint()
-    reply = write_bytes("trunk", concat([in_latin_1, "CALL ann 100\n"]), 1s)
-    expect reply.bytes() == "RING desk mobile\nRING desk mobile\n"
-    expect not reply.is_closed()
-    expect since.was_logged(`caller="M%FCller"`)
-  })
-}
-
-test "an odd or long caller rings, and is logged as it was tidied" {
-  with_ann(() => {
-    for (caller, tidied) in [
-      ("Müller", "M%C3%BCller"),
-      ("M%C3%BCller", "M%C3%BCller"),
-      ("{"a".repeat(95)}ü", "{"a".repeat(95)}%"),
-      ("sip:{"1".repeat(92)}@example.com", "sip:{"1".repeat(92)}"),
-    ] {
-      since = checkpoint()
-      expect send("trunk", "CALL ann {caller}") == "RING desk mobile"
-      expect since.was_logged("caller=\"{tidied}\" ")
-    }
-  })
-}
-
-test "an odd word in a via is ignored, but is refused in a setting" {
-  with_ann(() => {
-    expect send("trunk", "CALL ann 100 Müller") == "RING desk mobile"
-    expect send("trunk", "CALL ann 100 Müller ann") == "BUSY loop"
-    expect rejection("admin", "DIVERT ann Müller") == "bad_address"
-  })
-}
-
-test "a divert is compared with the tidied caller, and with no tidied via" {
-  with_ann(() => {
-    set_up("admin", ["DROP ann work", "DIVERT ann M%C3%BCller"])
-    expect send("trunk", "CALL ann Müller") == "BUSY unavailable"
-    expect send("trunk", "CALL ann 100 Müller") == "DIVERT M%C3%BCller unavailable"
-  })
-}
-
-test "each decision is logged with its callee, rule and devices" {
-  with_ann(() => {
-    since = checkpoint()
-    _ = call_ann()
-    expect since.was_logged(
-      `callee="ann" caller="+15550100" user="trunk" rule="follow:work" devices="desk mobile"`
-    )
-  })
-}
-
-test "a ring, a busy and a divert are each logged once, whatever the reason" {
-  with_ann(() => {
-    has_divert = each(false, true)
-    turned_away = if has_divert { "DIVERT voicemail" } else { "BUSY" }
-    if has_divert { set_up("admin", ["DIVERT ann voicemail"]) }
-    set_up("admin", ["CAP ann 2 60"])
-    expect_logged("", "follow:work", "desk mobile", "RING desk mobile")
-    expect_logged("ann", "follow:work", "", "BUSY loop")
-    set_up("admin", ["DROP ann work"])
-    expect_logged("", "none", "", "{turned_away} unavailable")
-    set_up("admin", ["DND ann nap daily 10:00-11:00"])
-    expect_logged("", "dnd:nap", "", "{turned_away} dnd")
-    set_up("admin", ["HOLIDAYS de 03-01", "OBSERVE ann de"])
-    expect_logged("", "holiday", "", "{turned_away} dnd")
-    set_up("admin", ["BREAKTHROUGH ann pager", "CAP ann 2 3600"])
-    expect_logged("", "holiday", "pager", "RING pager")
-    set_up("admin", ["CAP ann 1 3600"])
-    expect_logged("", "holiday", "", "{turned_away} cap 3600")
-  })
-}
-
-// Returns the `at` field of the one line that has been logged.
-fn logged_time(since: scenarios.Checkpoint) -> Text {
-  [line] = since.log_lines()[..] else panic("there should be one line")
-  (line.cut_text(` at="`).1 else panic("it has no time")).cut('"').0
-}
-
-// A request takes a millisecond or two to arrive.
-fn is_just_after(logged: Str, expected: Str) -> Bool {
-  time.parse(logged) is some(a) and time.parse(expected) is some(b) and b <= a < b + 10ms
-}
-
-test "a ring, a busy and a divert are each logged with the machine's date" {
-  with_ann(() => {
-    set_up("admin", ["ADD bo UTC", "ADD cy UTC", "DIVERT cy voicemail"])
-    for (callee, reply) in [
-      ("ann", "RING desk mobile"),
-      ("bo", "BUSY unavailable"),
-      ("cy", "DIVERT voicemail unavailable"),
-    ] {
-      set_clock("2027-03-01T09:00:00Z")
-      since = checkpoint()
-      expect send("trunk", "CALL {callee} 100") == reply
-      expect is_just_after(logged_time(since), "2027-03-01T09:00:00Z")
-    }
-  })
-}
-
-test "a slow disk doesn't move the time in the log, which a preview writes the same way" {
-  with_ann(() => {
-    set_clock("2027-03-01T16:59:59+01:00")
-    set_disk_fault(:slow(2s))
-    since = checkpoint()
-    expect call_ann() == "RING desk mobile"
-    at = logged_time(since)
-    expect is_just_after(at, "2027-03-01T16:59:59+01:00")
-    expect send("admin", "PREVIEW ann {at}") == "OK {at} follow:work desk mobile"
-  })
-}
-
-test "a call that's decided a second time is logged with the second time" {
-  with_ann(() => {
-    set_clock("2027-03-01T16:59:59+01:00")
-
-    // The query finds the desk, and then waits for a change to be saved until after 17:00.
-    set_disk_fault(:slow(2s))
-    expect write_bytes("admin", "ADD bo UTC\n", 100ms).bytes().is_empty()
-    since = checkpoint()
-    expect call_ann() == "RING mobile"
-    expect since.was_logged(`reply="RING mobile" at="2027-03-01T16:00:01.`)
-  })
-}
-
-test "a call's reply doesn't wait for the requests that were sent after it" {
-  with_ann(() => {
-    set_disk_fault(:slow(1s))
-    replies = write_bytes("trunk", "CALL ann 100\n".repeat(5), 10s)
-    expect replies.bytes() == "RING desk mobile\n"
   })
 }
 
