@@ -1,6 +1,6 @@
 // Who may see and change what.
 import server/scenarios
-import ./helpers { rejection, send, set_up, sign_in, with_ann, with_server }
+import ./helpers { rejection, send, set_up, sign_in, with_ann, with_ann_all_day, with_server }
 
 with scenarios
 
@@ -67,5 +67,16 @@ test "a refusal is the same whether or not the other callee exists" {
           == "ERR forbidden this token doesn't allow that"
       }
     }
+  })
+}
+
+test "a removed callee's token still works, and is for the next callee of that name" {
+  with_ann_all_day(() => {
+    sign_in("ann")
+    set_up("admin", ["REMOVE ann"])
+    expect rejection("ann", "SHOW ann") == "no_callee"
+    set_up("admin", ["ADD ann Asia/Tokyo"])
+    expect send("ann", "SHOW ann") == "OK 2\nZONE ann Asia/Tokyo\nCAP ann 10 60"
+    set_up("ann", ["DIVERT ann voicemail"])
   })
 }

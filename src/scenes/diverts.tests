@@ -53,6 +53,14 @@ test "a device that forwarded a call is left out, and with none left it's a loop
   })
 }
 
+test "a device is only left out if the via spells it exactly, and not for being the caller" {
+  with_ann_all_day(() => {
+    expect send("admin", "CALL ann desk") == "RING desk mobile"
+    expect send("admin", "CALL ann 1 Desk") == "RING desk mobile"
+    expect send("admin", "CALL ann 1 desk desk") == "RING mobile"
+  })
+}
+
 test "HERE or the breakthrough list is chosen before any device is left out" {
   with_ann_all_day(() => {
     sign_in("trunk")

@@ -45,6 +45,14 @@ test "a pattern may have escapes or begin with *, and can only be removed once" 
   })
 }
 
+test "a block of the caller's own word beats a longer wildcard, even if it ends in *" {
+  with_ann_all_day(() => {
+    set_up("admin", ["CALLER ann 98** allow", "CALLER ann 98* block"])
+    expect_calls("ann", ["98*", "981"], "BUSY blocked")
+    expect send("admin", "CALL ann 98*1") == "RING desk mobile"
+  })
+}
+
 test "a malformed entry is rejected, and changes nothing" {
   with_premium_numbers_blocked(() => {
     shown = send("admin", "SHOW ann")

@@ -1,6 +1,8 @@
 // How lines are read, whatever they hold.
 import server/scenarios { checkpoint, set_disk_fault, wait, write_bytes }
-import ./helpers { rejection, send, set_up, sign_in_as, with_ann, with_ann_all_day, with_server }
+import ./helpers {
+  rejection, rings_ann, send, set_up, sign_in_as, with_ann, with_ann_all_day, with_server,
+}
 
 with scenarios
 
@@ -91,6 +93,57 @@ test "a call's reply doesn't wait for the requests that were sent after it" {
     set_disk_fault(:slow(1s))
     replies = write_bytes("trunk", "CALL ann 100\n".repeat(5), 10s)
     expect replies.bytes() == "RING desk mobile\n"
+  })
+}
+
+test "words are split at any white space, and at nothing else" {
+  with_ann_all_day(() => {
+    (first, gap) = each((" ", "\t"), ("\t", "   "), ("\r\u{c} ", " \t "))
+    for (request, reply) in [
+      ("CALL ann Müller desk", "RING mobile"),
+      ("CALLER ann Müller block", "OK"),
+      ("PREVIEW ann 2027-03-01T10:00 Müller", "OK 2027-03-01T10:00:00.000Z block:M%C3%BCller"),
+    ] {
+      expect send("admin", "{first}{request.replace(" ", gap)}") == reply
+    }
+
+    no_break_space = write_bytes("admin", "\u{a0}\n", 1s)
+    expect no_break_space.bytes().starts_with("ERR unknown ") and no_break_space.is_closed()
+  })
+}
+
+// ## Errors
+
+test "a command with the wrong number of words keeps its connection, and one in lower case doesn't" {
+  with_ann_all_day(() => {
+    for request in [
+      "CALLEES x", "CALENDARS x", "ADD", "REMOVE", "ZONE", "CALL", "FOLLOW", "DROP", "DND",
+      "BREAKTHROUGH", "OBSERVE", "HOLIDAYS", "FORGET", "CALENDAR", "CAP", "DIVERT", "CALLER",
+      "REDIAL", "HERE", "SHOW", "PREVIEW",
+    ] {
+      expect rejection("admin", request) == "arguments"
+    }
+
+    expect send("admin", "CALL ann 1") == rings_ann
+    reply = write_bytes("admin", "call ann 1\n", 1s)
+    expect reply.bytes().starts_with("ERR unknown ") and reply.is_closed()
+  })
+}
+
+test "a request with several faults always gets the same one of their errors" {
+  with_ann_all_day(() => {
+    set_up("admin", ["DIVERT ann voicemail"])
+    for (request, word) in [
+      ("FOLLOW Ann Day daily 9-17 desk desk", "bad_devices"),
+      ("FOLLOW Ann Day daily 9-17 desk", "bad_period"),
+      ("HERE Ann never desk desk", "bad_time"),
+      ("HERE ann 1969-12-31T23:59:59Z voicemail", "bad_time"),
+      ("CALLER Ann 1 ban", "bad_treatment"),
+      ("OBSERVE nobody nowhere", "no_calendar"),
+      ("DND nobody day daily 09:00-17:00", "no_callee"),
+    ] {
+      expect rejection("admin", request) == word
+    }
   })
 }
 

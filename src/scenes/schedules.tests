@@ -100,6 +100,15 @@ test "hours that end in a gap end as the clocks jump" {
   })
 }
 
+test "hours that lie wholly inside a gap don't happen that day" {
+  with_ann_all_day(() => {
+    set_up("admin", ["ZONE ann Europe/Berlin", "DND ann nap sun 02:10-02:50"])
+    expect send("admin", "PREVIEW ann 2027-03-28T02:30")
+      == "OK 2027-03-28T01:00:00.000Z follow:day desk mobile"
+    expect send("admin", "PREVIEW ann 2027-04-04T02:30") == "OK 2027-04-04T00:30:00.000Z dnd:nap"
+  })
+}
+
 test "hours that end in an overlap end the first time, and don't come back" {
   with_ann(() => {
     set_up("admin", ["FOLLOW ann late daily 22:00-02:30 bar", "DND ann night daily 02:30-09:00"])
@@ -168,6 +177,19 @@ test "on a holiday, breakthrough devices ring even at an hour that no rule cover
     expect call_ann() == "RING pager"
     expect send("admin", "PREVIEW ann 2027-03-01T23:00")
       == "OK 2027-03-01T22:00:00.000Z holiday pager"
+  })
+}
+
+test "a yearly holiday on 02-29 falls only in leap years" {
+  with_ann_all_day(() => {
+    set_up("admin", ["HOLIDAYS leap 02-29", "OBSERVE ann leap"])
+    for (date, route) in [
+      ("2028-02-29", "holiday"),
+      ("2027-02-28", "follow:day desk mobile"),
+      ("2027-03-01", "follow:day desk mobile"),
+    ] {
+      expect send("admin", "PREVIEW ann {date}T12:00") == "OK {date}T12:00:00.000Z {route}"
+    }
   })
 }
 
