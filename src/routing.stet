@@ -1,0 +1,252 @@
+// What happens when a callee is called.
+part of callee
+
+// `via` lists those who have already diverted or forwarded this call.
+pub data Call { callee: Name, caller: Address, via: List<Address> = [] }
+
+// Why a call rings nothing.
+pub type Obstacle =
+  | unavailable
+  | do_not_disturb
+  | capped(wait: Duration)
+  | redialed(wait: Duration)
+  | looped
+  | blocked
+
+pub type Outcome = ring(Devices) | busy(Obstacle) | divert(Address, Obstacle)
+
+// `at` is the instant at which the schedule was read.
+pub data Decision { at: Instant, matched: Match, outcome: Outcome }
+
+pub data Preview { at: Instant, route: Route }
+
+// The route for a caller whom no entry turns away. HERE takes the schedule's place until its time,
+// unless that would ring something that isn't a breakthrough device during do-not-disturb.
+spec fn Callee.open_route(self, now: Instant, holidays: [Holiday]) -> Route {
+  wall = local_time.reached(@zone(), now)
+  if @here is some(here) and now < here.until {
+    would_disturb = @schedule.is_quiet(wall, holidays)
+      and any device in here.devices { not @schedule.breakthrough.has(device) }
+    if not would_disturb { return Route { matched: :here, devices: here.devices } }
+  }
+
+  @schedule.route(wall, holidays)
+}
+
+// Gives the route from HERE or the schedule, as the caller's entry changes it. With no caller, no
+// entry applies.
+fn Callee.route(self, now: Instant, caller: Address?, holidays: [Holiday]) -> Route {
+  spec wall = local_time.reached(@zone(), now)
+  claim if caller is some(who) and @screening.entry_for(who) is some(entry) {
+    match entry.treatment {
+      :hush if @schedule.is_quiet(wall, holidays) =>
+        result.matched == @schedule.route(wall, holidays).matched and result.devices.is_empty()
+      :allow | :hush => result == @open_route(now, holidays)
+      :block => result.matched == :block(entry.pattern) and result.devices.is_empty()
+    }
+  } else {
+    result == @open_route(now, holidays)
+  }
+
+  scheduled = @schedule.route(local_time.reached(@zone(), now), holidays)
+  is_quiet = scheduled.matched is :do_not_disturb(_) | :holiday
+  if caller is some(who) and @screening.entry_for(who) is some(entry) {
+    match entry.treatment {
+      :hush if is_quiet => return Route { ..scheduled, devices: [] }
+      :allow | :hush => {}
+      :block => return Route { matched: :block(entry.pattern), devices: [] }
+    }
+  }
+
+  here = @here else return scheduled
+  if now >= here.until { return scheduled }
+  if is_quiet and not here.devices.all(device => @schedule.breakthrough.has(device)) {
+    return scheduled
+  }
+
+  Route { matched: :here, devices: here.devices }
+}
+
+// Says what would ring at any time, for one caller if there is one. The caps play no part.
+pub fn Callee.preview(self, when: When, caller: Address?, holidays: [Holiday]) -> Preview {
+  // It resolves a time by the rule for gaps and overlaps, and routes it as a call would be routed.
+  claim if succeeds {
+    result.route == @route(result.at, caller, holidays) and match when {
+      :exact(instant) => result.at == instant
+      :local(wall) => result.at == local_time.resolve(@zone(), wall)
+    }
+  }
+
+  at = @instant_of(when) else fail Rejection.bad_time
+  Preview { at, route: @route(at, caller, holidays) }
+}
+
+// Says what a call would get, without counting it.
+pub fn Callee.decide(self, call: Call, now: Now, holidays: [Holiday]) -> Decision {
+  // A call rings exactly when HERE or the schedule has devices for it, its caller's entry lets it
+  // through, both caps have room and it isn't a loop.
+  spec wall = local_time.reached(@zone(), now.actual)
+  spec scheduled = @open_route(now.actual, holidays).devices
+  spec treatment = @screening.treatment_of(call.caller)
+  spec is_hushed = treatment is :hush and @schedule.is_quiet(wall, holidays)
+  spec is_wanted = not scheduled.is_empty() and treatment is not :block and not is_hushed
+  spec is_loop =
+    call.via.has(call.callee) or (is_wanted and scheduled.all(device => call.via.has(device)))
+  claim (result.outcome is :ring(_))
+    == (is_wanted
+      and not @rings.is_full(@cap, now.steady.micros())
+      and not @has_redialed(call.caller, now.steady.micros())
+      and not is_loop)
+  claim if result.outcome is :ring(rung) {
+    rung == scheduled.filter(device => not call.via.has(device))
+  }
+
+  // No phone is rung for a call that it forwarded, whatever chose the devices.
+  claim if result.outcome is :ring(rung) {
+    not rung.is_empty() and every device in rung { not call.via.has(device) }
+  }
+
+  // Nothing but a breakthrough device disturbs the callee.
+  claim if result.outcome is :ring(rung) and @schedule.is_quiet(wall, holidays) {
+    every device in rung { @schedule.breakthrough.has(device) }
+  }
+
+  // With no HERE, or once its time has come, only the schedule chooses the devices.
+  claim if not (@here is some(here) and now.actual < here.until) {
+    result.matched is not :here
+      and if result.outcome is :ring(rung) {
+        rung == @schedule.route(wall, holidays).devices.filter(device => not call.via.has(device))
+      }
+  }
+
+  // A blocked caller reaches nothing, and a hushed one doesn't even reach a breakthrough device.
+  claim if treatment is :block { result.outcome is :busy(:blocked | :looped) }
+  claim if is_hushed { result.outcome is not :ring(_) }
+
+  // A block of the caller's own word holds, whatever the other entries say.
+  claim if @screening.entries.has(Entry { pattern: call.caller, treatment: :block }) {
+    result.outcome is :busy(:blocked | :looped)
+  }
+
+  // A call is never sent to where it has already been, so a loop of diverts ends.
+  claim if result.outcome is :divert(target, _) {
+    @divert == target
+      and target != call.callee
+      and target != call.caller
+      and not call.via.has(target)
+  }
+
+  // A divert is no way round do-not-disturb or the cap. It reaches none of the callee's devices,
+  // and so nothing that their schedule or their HERE rings at any time.
+  claim if result.outcome is :divert(target, _) {
+    not @has_device(target)
+      and every time: WallTime { not @schedule.route(time, holidays).devices.has(target) }
+      and if @here is some(here) { not here.devices.has(target) }
+  }
+
+  // Any other call that rings nothing is diverted, if there's somewhere new to send it.
+  claim if result.outcome is :busy(_) and @divert is some(target) {
+    target == call.callee
+      or target == call.caller
+      or @has_device(target)
+      or call.via.has(target)
+      or is_loop
+      or treatment is :block
+  }
+
+  // The time and the rule that are logged, the reason that's given and the wait are the true ones.
+  claim result.at == now.actual
+  claim result.matched == @route(now.actual, call.caller, holidays).matched
+  claim is_loop == (result.outcome == :busy(:looped))
+  claim if result.outcome is :busy(obstacle) | :divert(_, obstacle) {
+    match obstacle {
+      :looped => result.outcome is :busy(_)
+      :blocked => treatment is :block
+      :do_not_disturb => not is_wanted and @schedule.is_quiet(wall, holidays)
+      :unavailable => scheduled.is_empty() and not @schedule.is_quiet(wall, holidays)
+      :capped(wait) => is_wanted
+        and @rings.wait(@cap, now.steady) == wait
+        and if @redial_wait(call.caller, now.steady) is some(other) { other <= wait }
+      :redialed(wait) => is_wanted
+        and @redial_wait(call.caller, now.steady) == wait
+        and if @rings.wait(@cap, now.steady) is some(other) { other < wait }
+    }
+  }
+
+  Route { matched, devices } = @route(now.actual, call.caller, holidays)
+  outcome: Outcome = if call.via.has(call.callee) {
+    :busy(:looped)
+  } else if devices.is_empty() {
+    @turn_away(call, why_no_devices(matched))
+  } else if devices.all(device => call.via.has(device)) {
+    :busy(:looped)
+  } else if @longest_wait(call.caller, now.steady) is some(obstacle) {
+    @turn_away(call, obstacle)
+  } else {
+    :ring(devices.filter(device => not call.via.has(device)))
+  }
+
+  Decision { at: now.actual, matched, outcome }
+}
+
+// Whether this caller has had all the rings that the redial cap allows in the window before `now`.
+spec fn Callee.has_redialed(self, caller: Address, now: Int) -> Bool {
+  @redial is some(cap) and @rings.count_by(caller, now - cap.seconds * 1_000_000) >= cap.rings
+}
+
+fn Callee.redial_wait(self, caller: Address, now: Instant) -> Duration? {
+  claim (result is not none) == @has_redialed(caller, now.micros())
+
+  // The wait is long enough, and no shorter one is.
+  claim if result is some(delay) {
+    ends = now.micros() + delay.micros()
+    @has_redialed(caller, ends - 1) and not @has_redialed(caller, ends)
+  }
+
+  cap = try @redial
+  @rings.made_by(caller).wait(cap, now)
+}
+
+// Returns the cap that holds this caller up for longer, or none if both have room.
+fn Callee.longest_wait(self, caller: Address, now: Instant) -> Obstacle? {
+  match (@rings.wait(@cap, now), @redial_wait(caller, now)) {
+    (some(wait), some(own)) if own <= wait => :capped(wait)
+    (_, some(own)) => :redialed(own)
+    (some(wait), none) => :capped(wait)
+    (none, none) => none
+  }
+}
+
+fn Callee.turn_away(self, call: Call, obstacle: Obstacle) -> Outcome {
+  if obstacle is :blocked { return :busy(obstacle) }
+  target = @divert else return :busy(obstacle)
+  has_been_there = target == call.callee or target == call.caller or call.via.has(target)
+  if has_been_there or @has_device(target) { return :busy(obstacle) }
+  :divert(target, obstacle)
+}
+
+pub spec fn Callee.has_settings_of(self, other: Callee) -> Bool {
+  self == Callee { ..other, rings: @rings }
+}
+
+// Decides a call, and counts it if it rings.
+pub fn Callee.take_call(edit self, call: Call, now: Now, holidays: [Holiday]) -> Decision {
+  claim result == (old self).decide(call, now, holidays)
+  claim if result.outcome is :ring(_) {
+    @rings.has_recorded(old @rings, call.caller, now.steady) and @has_settings_of(old self)
+  } else {
+    self == old self
+  }
+
+  decision = @decide(call, now, holidays)
+  if decision.outcome is :ring(_) { @rings.record(call.caller, now.steady) }
+  decision
+}
+
+fn why_no_devices(matched: Match) -> Obstacle {
+  match matched {
+    :do_not_disturb(_) | :holiday => :do_not_disturb
+    :follow(_) | :here | :no_rule => :unavailable
+    :block(_) => :blocked
+  }
+}
