@@ -81,36 +81,37 @@ pub fn Callee.apply(edit self, change: Change) {
   // No setting makes either cap forget a ring.
   claim @rings == old @rings
 
-  // Any other error comes before own_device.
-  if change is :put_rule(rule) { @schedule.check_can_put(rule) }
-  if change is :set_here(when, _) and @instant_of(when) is none { fail Rejection.bad_time }
-  if @would_overlap(change) { fail Rejection.own_device }
+  // Each arm checks for own_device last, since any other error comes before it.
   match change {
     :set_zone(name) => @zone_name = name
-    :put_rule(rule) => @schedule.put_rule(rule)
+    :put_rule(rule) => {
+      @schedule.check_can_put(rule)
+      if rule.action is :follow(devices) { @check_none_is_divert(devices) }
+      @schedule.put_rule(rule)
+    }
     :drop_rule(name) => @schedule.drop_rule(name)
-    :set_breakthrough(devices) => @schedule.breakthrough = devices
+    :set_breakthrough(devices) => {
+      @check_none_is_divert(devices)
+      @schedule.breakthrough = devices
+    }
     :observe(name) => @calendar = name
     :set_cap(cap) => @cap = cap
-    :set_divert(target) => @divert = target
+    :set_divert(target) => {
+      if target is some(address) and @has_device(address) { fail Rejection.own_device }
+      @divert = target
+    }
     :put_entry(entry) => @screening.put_entry(entry)
     :drop_entry(pattern) => @screening.drop_entry(pattern)
     :set_redial(cap) => @redial = cap
-    :set_here(when, devices) => @here = Here {
-      until: @instant_of(when) else fail Rejection.bad_time,
-      devices,
+    :set_here(when, devices) => {
+      until = @instant_of(when) else fail Rejection.bad_time
+      @check_none_is_divert(devices)
+      @here = Here { until, devices }
     }
     :clear_here => @here = none
   }
 }
 
-// Whether the change names a device as the divert, or the divert as a device.
-fn Callee.would_overlap(self, change: Change) -> Bool {
-  match change {
-    :set_divert(some(target)) => @has_device(target)
-    :put_rule(Rule { action: :follow(devices), .. }) | :set_breakthrough(devices) =>
-      @divert is some(target) and devices.has(target)
-    :set_here(_, devices) => @divert is some(target) and devices.has(target)
-    else => false
-  }
+fn Callee.check_none_is_divert(self, devices: [Address]) {
+  if @divert is some(target) and devices.has(target) { fail Rejection.own_device }
 }

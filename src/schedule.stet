@@ -70,6 +70,8 @@ pub spec fn Schedule.has_dropped(self, before: Schedule, name: Str) -> Bool {
 }
 
 pub fn Schedule.check_can_put(self, rule: Rule) {
+  claim succeeds == @can_put(rule)
+
   if @rules.first_where(other => other.name == rule.name) is some(namesake) {
     if (namesake.action is :follow(_)) != (rule.action is :follow(_)) { fail Rejection.other_kind }
   } else if @rules.size >= max_rules {
@@ -77,12 +79,11 @@ pub fn Schedule.check_can_put(self, rule: Rule) {
   }
 }
 
-// A rule that replaces one of the same name keeps its place.
+// A rule that replaces one of the same name keeps its place. Call check_can_put first.
 pub fn Schedule.put_rule(edit self, take rule: Rule) {
-  claim succeeds == (old self).can_put(old rule)
-  claim if succeeds { @has_put(old self, old rule) }
+  proved require @can_put(rule)
+  claim @has_put(old self, old rule)
 
-  @check_can_put(rule)
   if @rules.find_where(other => other.name == rule.name) is some(at) {
     @rules[at] = rule
   } else {

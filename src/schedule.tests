@@ -39,11 +39,15 @@ test "a replaced rule keeps its place, and a dropped one no longer matches" {
 test "a full schedule takes no new rule, but can still replace one" {
   var schedule = Schedule.new()
   for i in 0..max_rules {
-    schedule.put_rule(follow("r{i}", "daily", "09:00-10:00", ["desk"]))
+    rule = follow("r{i}", "daily", "09:00-10:00", ["desk"])
+    expect schedule.check_can_put(rule) succeeds
+    schedule.put_rule(rule)
   }
 
-  expect schedule.put_rule(follow("extra", "daily", "09:00-10:00", ["desk"])) fails :too_many
-  schedule.put_rule(follow("r0", "daily", "10:00-11:00", ["mobile"]))
+  expect schedule.check_can_put(follow("extra", "daily", "09:00-10:00", ["desk"])) fails :too_many
+  replacement = follow("r0", "daily", "10:00-11:00", ["mobile"])
+  expect schedule.check_can_put(replacement) succeeds
+  schedule.put_rule(replacement)
   expect schedule.route(monday("10:30"), []).devices == ["mobile"]
 }
 
