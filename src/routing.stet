@@ -173,6 +173,10 @@ pub fn Callee.decide(self, call: Call, now: Now, holidays: [Holiday]) -> Decisio
     }
   }
 
+  // Every call is decided, so the claims that call this needn't assume that it returns.
+  claim terminates
+  claim never panics
+
   Route { matched, devices } = @route(now.actual, call.caller, holidays)
   outcome: Outcome = if call.via.has(call.callee) {
     :busy(:looped)
@@ -183,10 +187,17 @@ pub fn Callee.decide(self, call: Call, now: Now, holidays: [Holiday]) -> Decisio
   } else if @longest_wait(call.caller, now.steady) is some(obstacle) {
     @turn_away(call, obstacle)
   } else {
-    :ring(devices.filter(device => not call.via.has(device)))
+    :ring(call.without_via(devices))
   }
 
   Decision { at: now.actual, matched, outcome }
+}
+
+fn Call.without_via(self, devices: Devices) -> Devices {
+  // What's left is still a valid list. The prover doesn't find that in the middle of `decide`.
+  claim never panics
+
+  devices.filter(device => not @via.has(device))
 }
 
 // Whether this caller has had all the rings that the redial cap allows in the window before `now`.
