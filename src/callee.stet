@@ -1,5 +1,5 @@
 // One callee's settings and rings. changes.stet edits the settings, and routing.stet decides calls.
-part changes, routing
+part call_rules, changes, routing
 
 import bytes { Bytes }
 import tzdata
@@ -10,7 +10,7 @@ import ./names { Address, Name, ZoneName }
 import ./rejection { Rejection }
 import ./ring_cap { Cap, RingLog }
 import ./schedule { Devices, Match, Route, Rule, Schedule }
-import ./screening { Entry, Screening }
+import ./screening { Entry, Screening, Treatment }
 import ./steady_clock { Now }
 
 const default_cap = Cap { rings: 10, seconds: 60 }

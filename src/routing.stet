@@ -81,97 +81,43 @@ pub fn Callee.preview(self, when: When, caller: Address?, holidays: [Holiday]) -
   Preview { at, route: @route(at, caller, holidays) }
 }
 
-// Says what a call would get, without counting it.
+// What the claims on a call go by, apart from the caps.
+spec data CallFacts {
+  wall: WallTime,
+  is_quiet: Bool,        // It's do-not-disturb or a holiday.
+  offered: [Address],    // the devices from HERE or the schedule, before any entry applies
+  treatment: Treatment,  // from the caller's entry
+  is_hushed: Bool,       // The caller is hushed, and it's quiet.
+  is_wanted: Bool,       // Some devices are offered, and the caller's entry lets the call through.
+  is_loop: Bool,
+}
+
+spec fn Callee.facts_of(self, call: Call, now: Now, holidays: [Holiday]) -> CallFacts {
+  wall = local_time.reached(@zone(), now.actual)
+  is_quiet = @schedule.is_quiet(wall, holidays)
+  offered = @open_route(now.actual, holidays).devices
+  treatment = @screening.treatment_of(call.caller)
+  is_hushed = treatment is :hush and is_quiet
+  is_wanted = not offered.is_empty() and treatment is not :block and not is_hushed
+  is_loop = call.via.has(call.callee) or (is_wanted and offered.all(device => call.via.has(device)))
+  CallFacts { wall, is_quiet, offered, treatment, is_hushed, is_wanted, is_loop }
+}
+
+// The claims' own version of `Call.without_via`, so that one slip can't change both.
+spec fn not_yet_tried(devices: [Address], call: Call) -> [Address] {
+  devices.filter(device => not call.via.has(device))
+}
+
+// Says what a call would get, without counting it. call_rules.stet proves what users rely on.
 pub fn Callee.decide(self, call: Call, now: Now, holidays: [Holiday]) -> Decision {
-  // A call rings exactly when HERE or the schedule has devices for it, its caller's entry lets it
-  // through, both caps have room and it isn't a loop.
-  spec wall = local_time.reached(@zone(), now.actual)
-  spec scheduled = @open_route(now.actual, holidays).devices
-  spec treatment = @screening.treatment_of(call.caller)
-  spec is_hushed = treatment is :hush and @schedule.is_quiet(wall, holidays)
-  spec is_wanted = not scheduled.is_empty() and treatment is not :block and not is_hushed
-  spec is_loop =
-    call.via.has(call.callee) or (is_wanted and scheduled.all(device => call.via.has(device)))
+  // A call rings exactly when it's wanted, both caps have room and it isn't a loop.
+  spec facts = @facts_of(call, now, holidays)
   claim (result.outcome is :ring(_))
-    == (is_wanted
+    == (facts.is_wanted
       and not @rings.is_full(@cap, now.steady.micros())
       and not @has_redialed(call.caller, now.steady.micros())
-      and not is_loop)
-  claim if result.outcome is :ring(rung) {
-    rung == scheduled.filter(device => not call.via.has(device))
-  }
-
-  // No phone is rung for a call that it forwarded, whatever chose the devices.
-  claim if result.outcome is :ring(rung) {
-    not rung.is_empty() and every device in rung { not call.via.has(device) }
-  }
-
-  // Nothing but a breakthrough device disturbs the callee.
-  claim if result.outcome is :ring(rung) and @schedule.is_quiet(wall, holidays) {
-    every device in rung { @schedule.breakthrough.has(device) }
-  }
-
-  // With no HERE, or once its time has come, only the schedule chooses the devices.
-  claim if not (@here is some(here) and now.actual < here.until) {
-    result.matched is not :here
-      and if result.outcome is :ring(rung) {
-        rung == @schedule.route(wall, holidays).devices.filter(device => not call.via.has(device))
-      }
-  }
-
-  // A blocked caller reaches nothing, and a hushed one doesn't even reach a breakthrough device.
-  claim if treatment is :block { result.outcome is :busy(:blocked | :looped) }
-  claim if is_hushed { result.outcome is not :ring(_) }
-
-  // A block of the caller's own word holds, whatever the other entries say.
-  claim if @screening.entries.has(Entry { pattern: call.caller, treatment: :block }) {
-    result.outcome is :busy(:blocked | :looped)
-  }
-
-  // A call is never sent to where it has already been, so a loop of diverts ends.
-  claim if result.outcome is :divert(target, _) {
-    @divert == target
-      and target != call.callee
-      and target != call.caller
-      and not call.via.has(target)
-  }
-
-  // A divert is no way round do-not-disturb or the cap. It reaches none of the callee's devices,
-  // and so nothing that their schedule or their HERE rings at any time.
-  claim if result.outcome is :divert(target, _) {
-    not @has_device(target)
-      and every time: WallTime { not @schedule.route(time, holidays).devices.has(target) }
-      and if @here is some(here) { not here.devices.has(target) }
-  }
-
-  // Any other call that rings nothing is diverted, if there's somewhere new to send it.
-  claim if result.outcome is :busy(_) and @divert is some(target) {
-    target == call.callee
-      or target == call.caller
-      or @has_device(target)
-      or call.via.has(target)
-      or is_loop
-      or treatment is :block
-  }
-
-  // The time and the rule that are logged, the reason that's given and the wait are the true ones.
-  claim result.at == now.actual
-  claim result.matched == @route(now.actual, call.caller, holidays).matched
-  claim is_loop == (result.outcome == :busy(:looped))
-  claim if result.outcome is :busy(obstacle) | :divert(_, obstacle) {
-    match obstacle {
-      :looped => result.outcome is :busy(_)
-      :blocked => treatment is :block
-      :do_not_disturb => not is_wanted and @schedule.is_quiet(wall, holidays)
-      :unavailable => scheduled.is_empty() and not @schedule.is_quiet(wall, holidays)
-      :capped(wait) => is_wanted
-        and @rings.wait(@cap, now.steady) == wait
-        and if @redial_wait(call.caller, now.steady) is some(other) { other <= wait }
-      :redialed(wait) => is_wanted
-        and @redial_wait(call.caller, now.steady) == wait
-        and if @rings.wait(@cap, now.steady) is some(other) { other < wait }
-    }
-  }
+      and not facts.is_loop)
+  claim if result.outcome is :ring(rung) { rung == not_yet_tried(facts.offered, call) }
 
   // Every call is decided, so the claims that call this needn't assume that it returns.
   claim terminates
