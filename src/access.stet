@@ -1,5 +1,5 @@
 // Who may ask for what. A user is the name that a token has in TOKENS.
-import ./protocol { Request }
+import ./requests { Request }
 
 const administrator = "admin"
 

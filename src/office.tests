@@ -3,11 +3,12 @@ import time
 import tzdata
 import zone
 import ./local_time { Instant }
-import ./protocol
+import ./replies
+import ./requests
 import ./ring_cap
 
 fn run(edit office: Office, line: [u8]) -> Answer {
-  match protocol.parse(line) {
+  match requests.parse(line) {
     :command(command) => office.execute(command)
     :query(query) => office.answer(query)
     :call(call) => office.execute(:take_call(call, now_at(Moment.from_seconds(1_800_000_000))))
@@ -239,7 +240,7 @@ fn call_from(edit office: Office, caller: Address, elapsed: Duration) -> Text {
   foreseen = office.look_up(:decide(call, now))
   answer = office.execute(:take_call(call, now))
   expect foreseen == :found(answer)
-  protocol.answer_text(answer)
+  replies.answer_text(answer)
 }
 
 type Adjustment =
@@ -422,7 +423,7 @@ test "a request with any byte changed is answered or rejected, and never panics"
     var damaged = copy request.bytes
     damaged[Int(place) % damaged.size] = byte
     var scratch = copy office
-    _ = protocol.answer_text(run(edit scratch, damaged.utf8_lossy())) catch _ { "rejected" }
+    _ = replies.answer_text(run(edit scratch, damaged.utf8_lossy())) catch _ { "rejected" }
   }
 }
 
@@ -438,7 +439,7 @@ test "a byte that isn't ASCII spoils a callee or a setting, but the line is stil
         request.starts_with("CALLER ") and "CALLER ann ".size <= at <= "CALLER ann 1*".size
       if is_in_pattern { continue }  // It's escaped there, as the tests of callers check.
       damaged = concat([request.bytes[..at], [byte], request.bytes[at..]])
-      _ = protocol.parse(damaged) catch reason {
+      _ = requests.parse(damaged) catch reason {
         expect reason != :unknown
         continue
       }
@@ -479,10 +480,10 @@ fn model_caller(word: [u8]) -> List<u8> { copy model_escaped(word).first_items(9
 
 fn expect_call_from(caller: [u8], via: [List<u8>]) {
   line = concat(["CALL ann ", caller, " ", via.join(" ")])
-  :call(call) = protocol.parse(line) else panic("not a call")
+  :call(call) = requests.parse(line) else panic("not a call")
   expect call.callee == "ann"
   expect call.caller.bytes == model_caller(caller)
-  expect protocol.parse(concat(["PREVIEW ann 2027-03-01T10:00 ", caller]))
+  expect requests.parse(concat(["PREVIEW ann 2027-03-01T10:00 ", caller]))
       is :query(:preview(_, _, previewed))
     and previewed == call.caller
   expect call.via.map(address => copy address.bytes)
@@ -512,11 +513,11 @@ fn expect_blockable(word: [u8]) {
   }
 
   expect run(edit office, block) is :done
-  expect protocol.answer_text(run(edit office, "SHOW ann")).bytes
+  expect replies.answer_text(run(edit office, "SHOW ann")).bytes
     .ends_with(concat(["\nCALLER ann ", pattern, " block\n"]))
-  expect protocol.answer_text(run(edit office, call)) == "BUSY blocked\n"
+  expect replies.answer_text(run(edit office, call)) == "BUSY blocked\n"
   expect run(edit office, unblock) is :done
-  expect protocol.answer_text(run(edit office, call)) == "RING desk\n"
+  expect replies.answer_text(run(edit office, call)) == "RING desk\n"
 }
 
 test "a caller is blocked by their own word, unless it's refused as too long" (caller: Word) {

@@ -10,9 +10,10 @@ import server/state_machine
 import ./access
 import ./callee { Call, Decision }
 import ./office { Answer, Command, Finding, Office, Query }
-import ./protocol
 import ./quota { Places }
 import ./rejection { Rejection }
+import ./replies
+import ./requests
 import ./steady_clock { SteadyClock }
 
 const max_line_size = 16 << 10
@@ -45,21 +46,21 @@ pub fn handle_connection(
   }
 
   _session = Session { socket: connection.socket }
-  Identity { user, token } = sign_in(edit connection, tokens)
-    else return connection.send(protocol.rejection_text(:bad_token))
+  Identity { user, token } =
+    sign_in(edit connection, tokens) else return connection.send(replies.rejection_text(:bad_token))
 
-  _place = Places.reserve(token) else return connection.send(protocol.rejection_text(:full))
+  _place = Places.reserve(token) else return connection.send(replies.rejection_text(:full))
 
   connection.send("OK\n")
   loop {
     connection.mark_idle()  // A shutdown doesn't wait for a connection that is between requests.
     line = connection.read_line(max_line_size)
     if line.trim().is_empty() { continue }  // a keepalive
-    reply = protocol.answer_text(respond(user, line, clock)) catch e {
+    reply = replies.answer_text(respond(user, line, clock)) catch e {
       match e {
         // The client may be speaking another protocol, so its later lines mustn't run as commands.
-        Rejection(:unknown) => return connection.send(protocol.rejection_text(:unknown))
-        Rejection(reason) => protocol.rejection_text(reason)
+        Rejection(:unknown) => return connection.send(replies.rejection_text(:unknown))
+        Rejection(reason) => replies.rejection_text(reason)
         error.Error(failure) => report_failure(failure)
       }
     }
@@ -90,7 +91,7 @@ fn sign_in(edit connection: listener.Connection, tokens: config.Tokens) -> Ident
 
   connection.idle_timeout = sign_in_timeout
   connection.mark_idle()
-  token = try protocol.parse_sign_in(connection.read_line(max_sign_in_size))
+  token = try requests.parse_sign_in(connection.read_line(max_sign_in_size))
   :valid(user) = auth_throttle.verify_token_text(connection.socket, token, tokens) else return none
 
   // A trunk stays connected however rarely it has a call. TCP keepalive drops a dead one.
@@ -118,7 +119,7 @@ fn respond(user: Str, line: [u8], clock: SteadyClock) -> Answer {
 
   // The answer is the one that the engine gave for this request, and a call's comes by route_call.
   claim if succeeds {
-    any protocol.parse returned parsed {
+    any requests.parse returned parsed {
       match parsed {
         :call(call) => any route_call(_, routed, _) returned decision {
           routed == call and result == :decided(decision)
@@ -133,7 +134,7 @@ fn respond(user: Str, line: [u8], clock: SteadyClock) -> Answer {
     }
   }
 
-  request = protocol.parse(line)
+  request = requests.parse(line)
   if not access.is_allowed(user, request) { fail Rejection.forbidden }
   match request {
     :call(call) => :decided(route_call(user, call, clock))
@@ -199,9 +200,9 @@ fn log_decision(user: Str, call: Call, decision: Decision) {
     ("callee", "{call.callee}"),
     ("caller", "{call.caller}"),
     ("user", "{user}"),
-    ("rule", "{protocol.match_text(decision.matched)}"),
+    ("rule", "{replies.match_text(decision.matched)}"),
     ("devices", "{devices}"),
-    ("reply", "{protocol.outcome_text(decision.outcome)}"),
+    ("reply", "{replies.outcome_text(decision.outcome)}"),
     ("at", "{time.format(decision.at)}"),
   ])
 }
@@ -209,14 +210,14 @@ fn log_decision(user: Str, call: Call, decision: Decision) {
 // Logs that the engine couldn't carry out a request, and returns the reply.
 fn report_failure(failure: error.Error) -> Text {
   logging.error("a request failed", [("reason", "{failure}")])
-  protocol.rejection_text(if failure.had_no_effect() { :down } else { :unsure })
+  replies.rejection_text(if failure.had_no_effect() { :down } else { :unsure })
 }
 
 // The listener calls this whenever a connection ends, unless handle_connection returned normally.
 pub fn send_goodbye(socket: net.Conn, reason: listener.EndReason) {
   match reason {
-    :full => _ = Net.write(socket, protocol.rejection_text(:full))
-    :too_long => _ = Net.write(socket, protocol.rejection_text(:too_long))
+    :full => _ = Net.write(socket, replies.rejection_text(:full))
+    :too_long => _ = Net.write(socket, replies.rejection_text(:too_long))
     :draining | :idle | :stopped(_) | :closed | :aborted => {}
   }
 }
