@@ -13,8 +13,8 @@ pub type ZoneName = Text where tzdata.load(it) is not none
 
 const visible = ascii_set_where(c => c is '!'..='~')
 
-// Makes an address of any word, by escaping its other bytes and then cutting it short.
-pub fn tidy_address(word: [u8]) -> Address {
+// Makes a caller of any word, by escaping the bytes that aren't visible and then cutting it short.
+pub fn tidy_caller(word: [u8]) -> Address {
   require not word.is_empty()
 
   // A valid address stays as it is.
@@ -26,10 +26,10 @@ pub fn tidy_address(word: [u8]) -> Address {
   escape(word).first_bytes(96)
 }
 
-// Spells a word as a caller's is spelled. It's none if that's too long, since cutting a pattern
+// Spells a pattern as a caller is spelled. It's none if that's too long, since cutting a pattern
 // would change whom it matches.
-pub fn escaped_address(word: [u8]) -> Address? {
-  claim if result is some(address) { not word.is_empty() and address == tidy_address(word) }
+pub fn escape_pattern(word: [u8]) -> Address? {
+  claim if result is some(address) { not word.is_empty() and address == tidy_caller(word) }
 
   Address.of(escape(word))
 }
