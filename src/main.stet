@@ -9,6 +9,7 @@ import system
 import server/config
 import server/listener
 import server/state_machine
+import ./closing { Closing, ClosingQueue }
 import ./office
 import ./quota { Places, Quota }
 import ./saved_clock
@@ -32,7 +33,9 @@ fn serve(address: net.Address, tokens: config.Tokens, limits: listener.Options) 
     address.port,
     limits,
     port => Console.line("listening on {address.line_with_port(port)}"),
-    connection => talk.handle_connection(edit connection, tokens, clock),
+    connection => closing.serve_then_cut_off_oldest(connection.socket, () => {
+      talk.handle_connection(edit connection, tokens, clock)
+    }),
     talk.send_goodbye,
     background: () => saved_clock.watch_date(clock),
   )
@@ -46,7 +49,7 @@ fn run(limits: listener.Options) {
   tokens = config.tokens_from_env("TOKENS")
   folder: Path = options.data?.path() else "data"
   room = Size.of(limits.effective_max_connections()) else panic("a count of connections is a Size")
-  with Engine = state_machine.new(), Places = Quota.new(room) {
+  with Engine = state_machine.new(), Places = Quota.new(room), Closing = ClosingQueue.new() {
     state_machine.run(
       Engine,
       folder,

@@ -1,20 +1,13 @@
 // Limits each token to half of the server's connections, so that none can lock the others out.
-// It goes by the token and not by its name, which several tokens may share. It also limits the
-// connections that are being closed, which count against no token.
-import net
+// It goes by the token and not by its name, which several tokens may share.
 
-pub shared port Places = Quota { reserve, release, begin_closing }
+pub shared port Places = Quota { reserve, release, free_room }
 
 // One signed-in connection's place. It's given back however that connection's task ends.
 pub unique type Place { token: Text, id: Int } cleanup Places.release(token, id)
 
 // A cleanup may run twice, so this keeps each place's id and not just a count.
-pub type Quota {
-  room: Size,
-  held: Map<Text, Set<Int>> = Map(),
-  next_id: Int = 0,
-  closing: Deque<net.ConnId> = Deque(),  // the latest to end, of which most have closed already
-}
+pub type Quota { room: Size, held: Map<Text, Set<Int>> = Map(), next_id: Int = 0 }
   // No token holds more than half of the room, rounded up.
   claim every _, ids in @held { 2 * ids.size <= @room + 1 }
   claim every _, ids in @held {
@@ -46,12 +39,5 @@ fn Quota.release(edit self, token: Text, id: Int) {
   if edit @held.get(token) is some(ids) { ids.swap_remove(id) }
 }
 
-// Notes that this connection is being closed, and returns the older ones that have to go at once.
-// Those that are left get a quarter of the room that no token holds, or one place if that's more.
-fn Quota.begin_closing(edit self, socket: net.ConnId) -> List<net.ConnId> {
-  free = @room - @held.map((_, ids) => i128(ids.size)).sum()
-  var overdue = List<net.ConnId>()
-  while @closing.size >= free / 4 and @closing.pop_front() is some(oldest) { overdue.push(oldest) }
-  @closing.push_back(socket)
-  overdue
-}
+// The room that no token holds.
+fn Quota.free_room(self) -> i128 { @room - @held.map((_, ids) => i128(ids.size)).sum() }

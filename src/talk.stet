@@ -45,10 +45,10 @@ pub fn handle_connection(
     }
   }
 
-  _session = Session { socket: connection.socket }
   Identity { user, token } =
     sign_in(edit connection, tokens) else return connection.send(replies.rejection_text(:bad_token))
 
+  // The token holds this place until the function ends.
   _place = Places.reserve(token) else return connection.send(replies.rejection_text(:full))
 
   connection.send("OK\n")
@@ -68,15 +68,6 @@ pub fn handle_connection(
     connection.send(reply)
     connection.flush()  // so that it isn't held back while later requests wait for the disk
   }
-}
-
-unique type Session { socket: net.ConnId } cleanup begin_closing(socket)
-
-// Once a session ends, the listener reads on until the client stops sending, so that its last reply
-// isn't lost to a reset. That takes up a place for as long as 8 seconds, so only the latest may.
-fn begin_closing(socket: net.ConnId) {
-  if listener.is_draining() { return }  // Nobody needs a place, and they all end together.
-  for oldest in Places.begin_closing(socket) { Net.close(oldest) }
 }
 
 data Identity { user: Text, token: Text }
