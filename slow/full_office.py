@@ -5,37 +5,24 @@ It takes about two minutes, so the gate doesn't run it:
 
     stet build && PROGRAM=tmp/main PORT=5070 python3 slow/full_office.py
 """
-import os
-import socket
 import subprocess
+import sys
 import tempfile
 from concurrent.futures import ThreadPoolExecutor
+from contextlib import closing
+from pathlib import Path
 
-PORT = int(os.environ["PORT"])
-TOKEN = os.urandom(16).hex()
+sys.path.insert(0, str(Path(__file__).resolve().parent.parent / "test"))
+from harness import Client, running_server, stop_cleanly
+
 CALLEES, RULES, ENTRIES, RINGS = 1000, 64, 200, 1000
 DEVICES = " ".join(f"{i}".ljust(96, "x") for i in range(10))
 ROOMS = DEVICES.replace("x", "z")
 
 
-def start_server(data):
-    server = subprocess.Popen(
-        [os.environ["PROGRAM"], "--listen", f"127.0.0.1:{PORT}", "--data", data],
-        env={**os.environ, "TOKENS": f"admin:{TOKEN}"},
-        stdout=subprocess.PIPE,
-        stderr=subprocess.DEVNULL,
-    )
-    assert server.stdout.readline().startswith(b"listening on ")
-    return server
-
-
 def ask_all(requests):
-    with socket.create_connection(("127.0.0.1", PORT), timeout=120) as client, client.makefile("r") as lines:
-        replies = []
-        for request in [f"AUTH {TOKEN}", *requests]:
-            client.sendall(f"{request}\n".encode())
-            replies.append(lines.readline().rstrip("\n"))
-        return replies[1:]
+    with closing(Client(timeout=120)) as client:
+        return [client.ask(request) for request in requests]
 
 
 def fill_callee(i):
@@ -57,21 +44,14 @@ def check_that_nothing_was_lost():
 
 
 with tempfile.TemporaryDirectory() as folder:
-    data = f"{folder}/data"
-    server = start_server(data)
-    try:
-        with ThreadPoolExecutor(100) as pool:
-            list(pool.map(fill_callee, range(CALLEES)))
-
+    options = {"data": f"{folder}/data", "stderr": subprocess.DEVNULL}  # The log would take 2 GB.
+    with running_server(**options) as server, ThreadPoolExecutor(100) as pool:
+        list(pool.map(fill_callee, range(CALLEES)))
         server.kill()
-        server.wait()
-        server = start_server(data)
-        check_that_nothing_was_lost()
 
-        server.terminate()
-        assert server.wait(60) == 0, "the server didn't stop cleanly"
-        server = start_server(data)
+    with running_server(**options) as server:
         check_that_nothing_was_lost()
-    finally:
-        server.kill()
-        server.wait()
+        stop_cleanly(server)
+
+    with running_server(**options):
+        check_that_nothing_was_lost()

@@ -1,21 +1,13 @@
 #!/usr/bin/env python3
-"""Floods the built server with connections that it refuses, and that won't go. Phones have to get in.
-
-The test runner starts this in an empty folder, and sets PROGRAM and PORT.
-"""
-import os
+"""Floods the built server with connections that it refuses, and that won't go. Phones have to get in."""
 import resource
-import socket
-import subprocess
 import tempfile
 import threading
 import time
 from concurrent.futures import ThreadPoolExecutor
 from contextlib import contextmanager
 
-PORT = int(os.environ["PORT"])
-TOKENS = {user: os.urandom(16).hex() for user in ["admin", "ann", "bo"]}
-ROOM = 448
+from harness import ROOM, TOKENS, Client, allow_few_files, connect, running_server
 
 # Each way to have a connection that isn't signed in. The stranger goes on sending after it.
 OPENINGS = {
@@ -26,25 +18,6 @@ OPENINGS = {
     "HTTP": "GET / HTTP/1.1\r\n",
     "a first line that never ends": "AUTH ",
 }
-
-
-def allow_few_files():
-    """Leaves the server room for 448 connections."""
-    resource.setrlimit(resource.RLIMIT_NOFILE, (1024, 1024))
-
-
-def connect(address):
-    return socket.create_connection(("127.0.0.1", PORT), timeout=60, source_address=(address, 0))
-
-
-class Client:
-    def __init__(self):
-        self.socket = connect("127.0.0.1")
-        self.replies = self.socket.makefile("r")
-
-    def ask(self, request):
-        self.socket.sendall(f"{request}\n".encode())
-        return self.replies.readline().rstrip("\n")
 
 
 def is_taken(connection, text):
@@ -94,7 +67,7 @@ def stranger(connections, **flood):
 def sign_in(user, count, pause=0):
     phones = []
     for number in range(1, count + 1):
-        phones.append(Client())
+        phones.append(Client(user=None))
         reply = phones[-1].ask(f"AUTH {TOKENS[user]}")
         assert reply == "OK", f"sign-in {number} of {count} got {reply}"
         time.sleep(pause)
@@ -107,7 +80,7 @@ def expect_still_in(phones):
 
 def expect_refusal(opening, word, pause=0):
     """An ordinary client may send its next requests before it reads the reply to its first."""
-    client = Client()
+    client = Client(user=None)
     client.socket.sendall(opening.encode())
     for _ in range(3):
         time.sleep(pause)
@@ -156,23 +129,11 @@ def refuse_slow_clients():
 
 def on_new_server(name, check, *arguments):
     print(f"{check.__name__}: {name}", flush=True)
-    server = subprocess.Popen(
-        [os.environ["PROGRAM"], "--listen", f"127.0.0.1:{PORT}", "--data", tempfile.mkdtemp(dir=".")],
-        env={**os.environ, "TOKENS": ",".join(f"{user}:{token}" for user, token in TOKENS.items())},
-        stdout=subprocess.PIPE,
-        stderr=open("log", "a"),
-        preexec_fn=allow_few_files,
-    )
-    try:
-        assert server.stdout.readline().startswith(b"listening on "), open("log").read()[-2000:]
-        [trunk] = sign_in("admin", 1)
-        for request in ["ADD ann UTC", "FOLLOW ann day daily 00:00-24:00 desk mobile"]:
-            assert trunk.ask(request) == "OK", request
+    with running_server(data=tempfile.mkdtemp(dir="."), preexec_fn=allow_few_files):
+        trunk = Client()
+        trunk.set("ADD ann UTC", "FOLLOW ann day daily 00:00-24:00 desk mobile")
         check(*arguments)
         assert trunk.ask("CALL ann 1") == "RING desk mobile"
-    finally:
-        server.kill()
-        server.wait()
 
 
 most_files = resource.getrlimit(resource.RLIMIT_NOFILE)[1]

@@ -1,17 +1,12 @@
 #!/usr/bin/env python3
-"""Stalls the built server's log. Calls have to go on, and each has to be logged once or counted.
-
-The test runner starts this in an empty folder, and sets PROGRAM and PORT.
-"""
-import os
+"""Stalls the built server's log. Calls have to go on, and each has to be logged once or counted."""
 import re
 import select
-import socket
 import subprocess
 import time
 
-PORT = int(os.environ["PORT"])
-TOKEN = os.urandom(16).hex()
+from harness import Client, expect_clean_exit, running_server
+
 CALLS = 30_000  # Their lines are about four times what the pipe and the server can hold.
 REPLIES = {"ann": "RING desk", "bo": "BUSY unavailable", "cy": "DIVERT voicemail unavailable"}
 
@@ -19,17 +14,11 @@ REPLIES = {"ann": "RING desk", "bo": "BUSY unavailable", "cy": "DIVERT voicemail
 MAX_FOR_A_RING, MAX_FOR_ANOTHER_REPLY, MAX_FOR_ALL_CALLS = 20, 2, 40
 
 
-def ask(request, timeout=MAX_FOR_A_RING):
-    trunk.settimeout(timeout)
-    trunk.sendall(f"{request}\n".encode())
-    return replies.readline().rstrip("\n")
-
-
 def call(number):
     """The number is the caller, so that the call's line can be found. Few ring, as those wait for the disk."""
     callee = "ann" if number % 100 == 0 else ["bo", "cy"][number % 2]
-    timeout = MAX_FOR_A_RING if callee == "ann" else MAX_FOR_ANOTHER_REPLY
-    assert ask(f"CALL {callee} {number}", timeout) == REPLIES[callee]
+    trunk.socket.settimeout(MAX_FOR_A_RING if callee == "ann" else MAX_FOR_ANOTHER_REPLY)
+    assert trunk.ask(f"CALL {callee} {number}") == REPLIES[callee]
 
 
 def call_without_reading_the_log(numbers):
@@ -57,27 +46,16 @@ def check_log(text, numbers):
     assert unwritten > 0, "the log never fell far enough behind to test that"
 
 
-server = subprocess.Popen(
-    [os.environ["PROGRAM"], "--listen", f"127.0.0.1:{PORT}", "--data", "data"],
-    env={**os.environ, "TOKENS": f"admin:{TOKEN}"},
-    stdout=subprocess.PIPE,
-    stderr=subprocess.PIPE,
-    bufsize=0,
-)
-try:
-    assert server.stdout.readline().startswith(b"listening on "), read_log()
-    trunk = socket.create_connection(("127.0.0.1", PORT))
-    replies = trunk.makefile("r")
-    for request in [
-        f"AUTH {TOKEN}",
+with running_server(stderr=subprocess.PIPE) as server:
+    trunk = Client(timeout=MAX_FOR_A_RING)
+    trunk.set(
         "ADD ann UTC",
         "FOLLOW ann all daily 00:00-24:00 desk",
         "CAP ann 1000 1",
         "ADD bo UTC",
         "ADD cy UTC",
         "DIVERT cy voicemail",
-    ]:
-        assert ask(request) == "OK", request
+    )
 
     # The count comes with the next line.
     call_without_reading_the_log(range(CALLS))
@@ -91,6 +69,4 @@ try:
     text = read_log()
     server.terminate()
     check_log(text + server.stderr.readall().decode(), later)
-    assert server.wait(60) == 0, "the server didn't stop cleanly"
-finally:
-    server.kill()
+    expect_clean_exit(server)

@@ -1,59 +1,17 @@
 #!/usr/bin/env python3
-"""Runs the built server on real sockets: many trunks at once, the largest state, and a kill.
-
-The test runner starts this in an empty folder, and sets PROGRAM and PORT.
+"""Takes the built server to its limits: the largest office, the longest lines, many trunks at once
+and a full room. It also checks that a kill loses nothing, and that the saved files are private.
 """
 import datetime
-import os
-import resource
-import socket
-import subprocess
 import time
 from concurrent.futures import ThreadPoolExecutor
 from pathlib import Path
 
-PORT = int(os.environ["PORT"])
-TOKENS = {user: os.urandom(16).hex() for user in ["admin", "trunk", "ann"]}
+from harness import LOG, ROOM, TOKENS, Client, allow_few_files, launched_server, running_server, stop_cleanly
+
 CALLEES, RULES, CALENDARS, HOLIDAYS, RINGS = 1000, 64, 300, 1000, 1000
 ENTRIES = 200
 DEVICES = " ".join(f"{i}".ljust(96, "x") for i in range(10))
-
-
-def launch(data="data", **options):
-    return subprocess.Popen(
-        [os.environ["PROGRAM"], "--listen", f"127.0.0.1:{PORT}", "--data", data],
-        env={**os.environ, "TOKENS": ",".join(f"{user}:{token}" for user, token in TOKENS.items())},
-        stdout=subprocess.PIPE,
-        stderr=open("log", "a"),
-        umask=0o022,  # so that it's the server that keeps its files private
-        **options,
-    )
-
-
-def start_server(**options):
-    server = launch(**options)
-    assert server.stdout.readline().startswith(b"listening on "), open("log").read()[-2000:]
-    return server
-
-
-class Client:
-    def __init__(self, user="admin"):
-        self.socket = socket.create_connection(("127.0.0.1", PORT), timeout=60)
-        self.replies = self.socket.makefile("r")
-        if user:
-            self.set(f"AUTH {TOKENS[user]}")
-
-    def ask(self, request):
-        self.socket.sendall(f"{request}\n".encode())
-        return self.replies.readline().rstrip("\n")
-
-    def set(self, request):
-        reply = self.ask(request)
-        assert reply == "OK", (request[:80], reply)
-
-    def listing(self, request):
-        count = int(self.ask(request).removeprefix("OK "))
-        return [self.replies.readline().rstrip("\n") for _ in range(count)]
 
 
 def on_many_connections(count, work):
@@ -87,7 +45,7 @@ def redial_from_many_trunks():
     assert replies.count(f"RING {DEVICES}") == RINGS
     assert sum(reply.startswith("BUSY cap ") for reply in replies) == len(replies) - RINGS
 
-    logged = [line for line in open("log") if "routed" in line]
+    logged = [line for line in open(LOG) if "routed" in line]
     assert len(logged) == len(replies)
     assert sum(f'rule="follow:r63" devices="{DEVICES}"' in line for line in logged) == RINGS
 
@@ -179,20 +137,12 @@ def check_that_nothing_was_lost():
 def check_that_nothing_is_exposed():
     for path in [Path("data"), *Path("data").rglob("*")]:
         assert path.stat().st_mode & 0o077 == 0, f"other users can get at {path}"
-    assert not any(token in Path("log").read_text() for token in TOKENS.values())
+    assert not any(token in Path(LOG).read_text() for token in TOKENS.values())
 
 
 def check_that_the_port_cannot_be_shared():
-    second = launch(data="other-data")
-    try:
+    with launched_server(data="other-data") as second:
         assert second.wait(60) == 1
-    finally:
-        second.kill()
-
-
-def allow_few_files():
-    """Leaves the server room for 448 connections."""
-    resource.setrlimit(resource.RLIMIT_NOFILE, (1024, 1024))
 
 
 def expect_full(user):
@@ -203,7 +153,7 @@ def expect_full(user):
 
 
 def take_every_connection():
-    phones = [Client("ann") for _ in range(224)]
+    phones = [Client("ann") for _ in range(ROOM // 2)]
     expect_full("ann")
     trunks = [Client("trunk")]
     assert trunks[0].ask("CALL c1 100") == f"RING {DEVICES}"
@@ -214,38 +164,33 @@ def take_every_connection():
     expect_full("ann")
 
     # Two tokens can fill the server between them, and it still answers those who are in.
-    trunks += [Client("trunk") for _ in range(223)]
+    trunks += [Client("trunk") for _ in range(ROOM // 2 - 1)]
     expect_full("admin")
     assert trunks[0].ask("CALL c1 100") == f"RING {DEVICES}"
 
 
 def timed(step):
     began = time.monotonic()
-    result = step()
+    step()
     print(f"{step.__name__}: {time.monotonic() - began:.1f} s")
-    return result
 
 
-server = start_server()
-try:
+with running_server() as server:
     timed(fill_the_office)
     timed(redial_from_many_trunks)
     timed(send_the_longest_lines)
     timed(divert_the_largest_callee)
     timed(screen_the_largest_callee)
     timed(move_the_largest_callee)
-
     server.kill()
-    server.wait()
-    server = timed(start_server)
-    timed(check_that_nothing_was_lost)
 
-    server.terminate()
-    assert server.wait(60) == 0, "the server didn't stop cleanly"
+killed = time.monotonic()
+with running_server() as server:
+    print(f"the start after a kill: {time.monotonic() - killed:.1f} s")
+    timed(check_that_nothing_was_lost)
+    stop_cleanly(server)
     check_that_nothing_is_exposed()
 
-    server = start_server(preexec_fn=allow_few_files)
+with running_server(preexec_fn=allow_few_files):
     check_that_the_port_cannot_be_shared()
     take_every_connection()
-finally:
-    server.kill()
