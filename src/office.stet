@@ -22,6 +22,7 @@ pub type Office {
     if callee.calendar is some(name) { @calendars.has(name) }
   }
 
+// Earlier builds saved this field as last_call, and their data has to open.
 pub Office is Bytes { last_reading as "last_call" }
 
 pub type Command =

@@ -7,11 +7,13 @@ import ./replies
 import ./requests
 import ./ring_cap
 
+const test_start = Moment.from_seconds(1_800_000_000)
+
 fn run(edit office: Office, line: [u8]) -> Answer {
   match requests.parse(line) {
     :command(command) => office.execute(command)
     :query(query) => office.answer(query)
-    :call(call) => office.execute(:take_call(call, now_at(Moment.from_seconds(1_800_000_000))))
+    :call(call) => office.execute(:take_call(call, now_at(test_start)))
   }
 }
 
@@ -20,12 +22,30 @@ fn now_at(t: Moment) -> Now {
   Now { actual: instant, steady: instant }
 }
 
-// Returns the devices that a call to ann rings. The server asks a query first, which has to agree.
-fn call_ann(edit office: Office, t: Moment) -> List<Text> {
-  call = Call { callee: "ann", caller: "100" }
+fn always_at_her_desk() -> Office {
+  var office = new()
+  for line in ["ADD ann UTC", "FOLLOW ann always daily 00:00-24:00 desk"] {
+    _ = run(edit office, line)
+  }
+
+  office
+}
+
+// The server asks a query before it runs the command, and the two have to agree.
+fn call_ann(edit office: Office, caller: Address, t: Moment) -> Answer {
+  call = Call { callee: "ann", caller }
   foreseen = office.look_up(:decide(call, now_at(t)))
   answer = office.execute(:take_call(call, now_at(t)))
   expect foreseen == :found(answer)
+  answer
+}
+
+// Calls ann this long after `test_start`, and returns the reply.
+fn call_from(edit office: Office, caller: Address, elapsed: Duration) -> Text {
+  replies.answer_text(call_ann(edit office, caller, test_start + elapsed))
+}
+
+fn devices_rung(answer: Answer) -> List<Text> {
   :decided(decision) = answer else panic("not a decision")
   if decision.outcome is :ring(devices) { devices.map(device => "{device}") } else { [] }
 }
@@ -130,7 +150,8 @@ test "calls around a clock change ring what the model says" (
   midnight = model_instant(place, date, 0)
   for quarter in -24..24 {
     for t in [midnight + 15m * quarter - 1us, midnight + 15m * quarter] {
-      expect call_ann(edit office, t) == model_devices(place, date, rules, holiday, here_until, t)
+      expect devices_rung(call_ann(edit office, "100", t))
+        == model_devices(place, date, rules, holiday, here_until, t)
     }
   }
 }
@@ -143,17 +164,14 @@ type Step = call | pause(seconds: Few) | set_cap(rings: Few, seconds: Few) | sav
 test "a call rings exactly when its window has room, through changes of cap and reloads" (
   steps: [Step],
 ) {
-  var office = new(), rung = List<Moment>(), t = Moment.from_seconds(1_800_000_000)
+  var office = always_at_her_desk(), rung = List<Moment>(), t = test_start
   var allowed = 2, window = 3s
-  for line in ["ADD ann UTC", "FOLLOW ann always daily 00:00-24:00 desk", "CAP ann 2 3"] {
-    _ = run(edit office, line)
-  }
-
+  _ = run(edit office, "CAP ann 2 3")
   for step in steps {
     match step {
       :call => {
         has_room = rung.count(earlier => t - earlier < window) < allowed
-        expect call_ann(edit office, t).is_empty() != has_room
+        expect devices_rung(call_ann(edit office, "100", t)).is_empty() != has_room
         if has_room { rung.push(t) }
       }
       :pause(seconds) => t += 1s * seconds
@@ -222,25 +240,6 @@ fn CapsModel.call(edit self, caller: Str) -> Text {
   if for_cap > 0 { return "BUSY cap {for_cap.ceil_div(4)}\n" }
   @rings.push(ModelRing { caller, at: @now })
   "RING desk\n"
-}
-
-fn always_at_her_desk() -> Office {
-  var office = new()
-  for line in ["ADD ann UTC", "FOLLOW ann always daily 00:00-24:00 desk"] {
-    _ = run(edit office, line)
-  }
-
-  office
-}
-
-// Calls ann, and returns the reply.
-fn call_from(edit office: Office, caller: Address, elapsed: Duration) -> Text {
-  call = Call { callee: "ann", caller }
-  now = now_at(Moment.from_seconds(1_800_000_000) + elapsed)
-  foreseen = office.look_up(:decide(call, now))
-  answer = office.execute(:take_call(call, now))
-  expect foreseen == :found(answer)
-  replies.answer_text(answer)
 }
 
 type Adjustment =

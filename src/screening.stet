@@ -105,6 +105,8 @@ pub fn Screening.entry_for(self, caller: Address) -> read Entry? {
 
   var longest: read Entry? = none
   for entry in @entries {
+    // A caller's own word may end in *. A longer wildcard would then beat a block of that word, and
+    // a caller whose block got OK would still ring.
     if entry.treatment is :block and entry.pattern == caller { return entry }
     if entry.pattern.bytes.strip_suffix("*") is some(start) {
       is_longer = entry.pattern.size > (longest?.pattern.size else 0)

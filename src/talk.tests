@@ -26,7 +26,7 @@ test "a decision's line has its instant, with microseconds only if there are any
   call = Call { callee: "bo", caller: "100" }
   now = Now { actual: instant(actual), steady: instant("2020-01-01T00:00:00Z") }
   log_decision("admin", call, Callee.new("UTC").decide(call, now, []))
-  old_fields =
+  fields_before_at =
     `callee="bo" caller="100" user="admin" rule="none" devices="" reply="BUSY unavailable"`
-  expect Log.lines == ["info: routed {old_fields} at=\"{written}\""]
+  expect Log.lines == ["info: routed {fields_before_at} at=\"{written}\""]
 }
