@@ -17,9 +17,9 @@ pub fn has_holiday_on(holidays: [Holiday], date: time.Date) -> Bool {
 }
 
 // Reads 2027-03-29, or 12-25 for a day that's a holiday every year.
-pub fn Holiday.parse(text: Str) -> Holiday? {
-  if time.Date.parse(text) is some(date) { return :once(date) }
-  in_leap_year = try time.Date.parse("2000-{text}")
+pub fn Holiday.parse(word: [u8]) -> Holiday? {
+  if time.Date.parse(word) is some(date) { return :once(date) }
+  in_leap_year = try time.Date.parse(concat(["2000-", word]))
   :yearly(in_leap_year.month, in_leap_year.day)
 }
 

@@ -63,7 +63,7 @@ pub fn parse(line: [u8]) -> Request {
     (:call, [callee, caller, ..]) => :call(Call {
       callee: parse_name(callee),
       caller: names.tidy_caller(caller),
-      via: arguments[2..].filter_map(word => Address.of(try word.utf8())),
+      via: arguments[2..].filter_map(word => Address.of((try word.ascii()).as_str())),
     })
     (:add, [name, zone]) => :command(:add_callee(parse_name(name), parse_zone(zone)))
     (:remove, [name]) => :command(:remove_callee(parse_name(name)))
@@ -136,11 +136,9 @@ fn parse_devices(words: [[u8]]) -> Devices {
 }
 
 fn parse_calendar(words: [[u8]]) -> Calendar {
-  holidays = words.map(word => parse_holiday(word) else fail Rejection.bad_date)
+  holidays = words.map(word => Holiday.parse(word) else fail Rejection.bad_date)
   Calendar.of(holidays) else fail Rejection.too_many
 }
-
-fn parse_holiday(word: [u8]) -> Holiday? { Holiday.parse(try word.utf8()) }
 
 fn parse_period(days: [u8], hours: [u8]) -> Period? {
   Period.parse(try days.utf8(), try hours.utf8())
