@@ -72,12 +72,5 @@
 - A connection counts against its token from `AUTH` until the server ends it or sees it end. One that
   hasn't signed in, or that the server is closing, counts against none. One token can fill the server
   if there's only room for one connection.
-- Removing a callee doesn't revoke their token. Until `TOKENS` is changed and the server restarted,
-  it can still call, and can see and change a new callee who's given the same name.
-- The limits are 1,000 callees, 64 rules and 200 caller entries each, 10 different devices in a list,
-  300 calendars of 1,000 dates, caps of 1 to 1,000 rings in 1 to 86,400 seconds, and 16 KB in a line.
-- A name is 1 to 32 of `a-z 0-9 - _ .`. An address is 1 to 96 visible ASCII characters, and is
-  compared exactly as it's written. A device or a divert has to be one, and a pattern once it's
-  escaped.
 - A space, tab, carriage return or form feed ends a caller, as it does any word. Those four are the
   only white space, so a line with a no-break space isn't blank.

@@ -1,96 +1,81 @@
 # followme
-A signaling server for a small office or guest house. A phone or trunk asks it about each call, and
-is told which devices to ring and in what order, or to answer busy or divert. It goes by the
-callee's follow-me rules, do-not-disturb hours and holidays, in their own time zone, and by who's
-calling. It caps how often anyone is rung, in all and by each caller. It speaks a line protocol over
-TCP, and logs each decision to standard error.
+This server makes calls follow the staff of a small office or guest house. Each callee keeps a
+schedule in their own time zone, such as a desk phone by day, a mobile in the evening, and
+do-not-disturb at night and on holidays. They can also block callers, and cap how often they're rung.
 
-## Running it
+When a call arrives, a phone or trunk asks the server about it. The server replies with the devices to
+ring and their order, or says to answer busy or divert. It rings nothing itself. It speaks a line
+protocol of its own over TCP, and not SIP, and logs each decision to standard error.
+
+Its main rules, such as the caps and do-not-disturb, are proved. Parsing, the wording of replies and
+surviving a crash are only tested. [What's proved](#whats-proved) has the details.
+
+## Trying it
+Run these commands in bash, in this folder. They build the server and start it, with one token for the
+administrator and one for a trunk. It saves its state in the folder `data`, which shouldn't exist yet,
+so it warns that it's starting with none.
+
     stet build
-    export ADMIN=$(openssl rand -hex 16) TRUNK=$(openssl rand -hex 16)
+    ADMIN=$(openssl rand -hex 16) TRUNK=$(openssl rand -hex 16)
     TOKENS=admin:$ADMIN,trunk:$TRUNK tmp/main --listen 127.0.0.1:5070 --data data &
+    SERVER=$!
+    sleep 1
 
-Once it says that it's listening, set up a callee and try a call:
+Sign in, add a callee who may be rung once a minute, and call her twice:
 
-    exec 3<> /dev/tcp/127.0.0.1/5070    # in bash
+    exec 3<> /dev/tcp/127.0.0.1/5070
     cat >&3 << END
     AUTH $ADMIN
-    HOLIDAYS de 01-01 05-01 10-03 12-25 12-26 2027-03-26 2027-03-29
     ADD ann Europe/Berlin
-    FOLLOW ann evening daily 17:00-22:00 mobile
-    FOLLOW ann work mon-fri 09:00-17:00 desk mobile
-    DND ann night daily 22:00-07:00
-    OBSERVE ann de
-    BREAKTHROUGH ann pager
-    CAP ann 5 60
+    FOLLOW ann anytime daily 00:00-24:00 mobile
+    CAP ann 1 60
     DIVERT ann voicemail
-    PREVIEW ann 2027-03-01T10:00
-    PREVIEW ann 2027-03-28T02:30
+    CALL ann +15550100
     CALL ann +15550100
     END
-    head -13 <&3
+    head -7 <&3
 
-The previews give these lines. Berlin's clocks skip 02:30 that night.
+The first five replies are `OK`. The first call rings her mobile, and the second goes to her voicemail,
+since her cap is full for 60 more seconds. The server's log shows a line for each call too.
+
+    RING mobile
+    DIVERT voicemail cap 60
+
+Now give her working hours, quiet nights and holidays, and ask what would ring at two times:
+
+    cat >&3 << END
+    FOLLOW ann work mon-fri 09:00-17:00 desk mobile
+    DND ann night daily 22:00-07:00
+    BREAKTHROUGH ann pager
+    HOLIDAYS de 01-01 05-01 10-03 12-25 12-26 2027-03-26 2027-03-29
+    OBSERVE ann de
+    PREVIEW ann 2027-03-01T10:00
+    PREVIEW ann 2027-03-28T02:30
+    END
+    head -7 <&3
+
+After five more `OK`s, each preview gives the instant in UTC, the rule and the devices. Berlin's clocks
+skip 02:30 on that second date, so it means the first instant after the gap.
 
     OK 2027-03-01T09:00:00.000Z follow:work desk mobile
     OK 2027-03-28T01:00:00.000Z dnd:night pager
 
-- There's no TLS, so keep the server on a network that you trust.
-- Zone rules are built into the program. Build it again with a newer Stet when a country changes them.
-- Stop it with SIGTERM before an upgrade. After a crash, a different build refuses the saved log.
-- A build from before `HERE` refuses the data that this one saves, so keep a copy if you may go back.
-- The data holds the caller of each callee's latest 1,000 rings, whether or not `REDIAL` is on.
-- With every callee at every limit, the server takes about 250 MB, and up to 850 MB while it saves.
+To stop the server, send it SIGTERM, and wait while it saves its state:
 
-## The log
-Each decision is one line. `rule` is what chose the devices, and `devices` are those that rang. `at`
-is the instant at which the schedule was read for that reply, written as `PREVIEW` writes it: in UTC,
-with three decimals, or six if it has microseconds.
+    kill $SERVER
+    wait $SERVER
 
-    info: routed callee="ann" caller="100" user="trunk" rule="follow:work" devices="desk" reply="RING desk" at="2027-03-01T09:00:00.000Z"
+## Using it
+A request is one line of words, and replies come in order. The first line is `AUTH token`. After that,
+a line that's empty or all white space is ignored and gets no reply, so it will do as a keepalive.
 
-Calls go on if standard error is a pipe that isn't read. The server holds 1 MB of lines, and drops
-the rest. Once the pipe is read, the next line or the shutdown brings one that says how many weren't
-written. The limit is that a stalled log loses its lines, and their count, if the server ends first.
-A shutdown waits about 5 seconds for the pipe to be read, and a kill doesn't wait.
+A change replies `OK`, and a listing is `OK n` followed by n lines. Any request may get
+`ERR word explanation` (src/rejection.stet has them all), and then changes nothing, except that
+after `ERR unsure` or no reply it may have been saved.
 
-## The protocol
-A request is one line of words, and replies come in order. The first line is `AUTH token`. The
-token named `admin` may do everything. Any other may call and read calendars, and may see and change
-the settings of the callee who has the token's name. After `AUTH`, a line that's empty or all white
-space is ignored and gets no reply, so it will do as a keepalive.
-
-One token, even the administrator's, may hold at most half of the connections that the server has
-room for, rounded up. Its next `AUTH` gets `ERR full`, and that connection is closed. A place comes
-back when a connection ends. With a limit of 1,024 open files there's room for 448, so a token gets 224.
-
-A connection that the server is closing stays open for up to 8 seconds while its client keeps sending,
-so that the client can read its `ERR` line. Only the latest to end may do so: as many as a quarter of
-the room that isn't signed in, and at least one. Older ones are cut off, so a flood of refused
-connections doesn't keep phones out, even at the flood's own address. The limits are:
-
-- In a flood, or on a server that's nearly full, a refused client that's still sending may be cut off
-  before it has read its `ERR` line.
-- That quarter is worked out as each connection ends. Sign-ins that need more than the other three
-  quarters may get `ERR full` in the meantime.
-- If a stranger fills the room with first lines that never end, newcomers take the places of those at
-  the busiest address. So a phone at the stranger's own address can get `ERR full` if it doesn't send
-  `AUTH` as soon as it connects.
-
-`CALL callee [caller [via…]]` asks about a call. `via` lists those who have already diverted or
-forwarded it, so after a divert, add that callee's name when you ask about the next one. The
-devices are chosen as for any call. Then those that are in `via` are left out, and the rest ring in
-their order. So a phone that forwards to its callee isn't rung again, if `via` spells it as the
-callee's settings do.
-
-A trunk has to send the caller as one word, with `%20` for a space, since the next word is read as
-`via`. `CALL ann` is just the same as `CALL ann anonymous`. If a call's ID is withheld and it has a
-`via`, send `anonymous` as its caller.
-
-Any word will do for a caller. Each byte that isn't visible ASCII becomes `%` and two upper-case hex
-digits, and the first 96 characters are kept, even if that cuts an escape. So `Müller` is
-`M%C3%BCller`, in the log and when it's compared with a divert or a pattern. A word in `via` that
-isn't a valid address is ignored.
+### Asking about a call
+`CALL callee [caller [via…]]` asks what to do with a call. `via` lists those who have already diverted
+or forwarded it. The reply is one of these:
 
 | Reply | Meaning |
 |-|-|
@@ -107,10 +92,20 @@ The reason is the first of these that applies:
 4. `cap SECONDS` or `redial SECONDS`, with the wait until that cap allows an attempt, rounded up. If
    both are full, it's the one with the longer exact wait, and `cap` on a tie.
 
-A call that's turned away writes nothing to the disk. The limit is a call that would have rung when
-it arrived, and then loses a race to another call or a change: it may be written before it's turned
-away. It counts against neither cap, but on a full disk it gets an error in place of its reply.
+After a divert, add that callee's name to `via` when you ask about the next one. The devices are chosen
+as for any call. Then those that are in `via` are left out, and the rest ring in their order. So a
+phone that forwards to its callee isn't rung again, if `via` spells it as the callee's settings do.
 
+A trunk has to send the caller as one word, with `%20` for a space, since the next word is read as
+`via`. `CALL ann` is just the same as `CALL ann anonymous`. If a call's ID is withheld and it has a
+`via`, send `anonymous` as its caller.
+
+Any word will do for a caller. Each byte that isn't visible ASCII becomes `%` and two upper-case hex
+digits, and the first 96 characters are kept, even if that cuts an escape. So `Müller` is
+`M%C3%BCller`, in the log and when it's compared with a divert or a pattern. A word in `via` that
+isn't a valid address is ignored.
+
+### Setting up callees
 | A callee's settings | |
 |-|-|
 | `FOLLOW callee rule days hours device…` | Adds or replaces a rule. Of those that cover a time, the last one added wins |
@@ -136,10 +131,6 @@ away. It counts against neither cap, but on a full disk it gets an error in plac
 
 Days are `daily`, or like `mon-thu,sat`. Hours are like `09:00-17:00` or `00:00-24:00`, and stop just
 before their end. `22:00-07:00` runs into the morning after each of its days.
-
-These commands reply `OK`, and a listing is `OK n` followed by n lines. Any request may get
-`ERR word explanation` (src/rejection.stet has them all), and then changes nothing, except that
-after `ERR unsure` or no reply it may have been saved.
 
 A rule only replaces one of its own kind. A `FOLLOW` with the name of a `DND` rule, or the reverse,
 gets `ERR other_kind` until `DROP` has freed that name.
@@ -196,7 +187,81 @@ against both caps, and a call that rings nothing counts against neither. These s
 - The redial cap looks only at the callee's latest 1,000 rings. Once 1,000 others have followed a
   ring, it no longer counts, even inside the window.
 
+### Tokens
+`TOKENS` gives each token a name. The token named `admin` may do everything. Any other may call and
+read calendars, and may see and change the settings of the callee who has the token's name.
+
+Removing a callee doesn't revoke their token. It can still call, and can see and change a new callee
+who's given the same name. To revoke a token, take it out of `TOKENS` and restart the server.
+
+## Running it for real
+- There's no TLS, so keep the server on a network that you trust.
+- Zone rules are built into the program. Build it again with a newer Stet when a country changes them.
+- The data holds the caller of each callee's latest 1,000 rings, whether or not `REDIAL` is on.
+- With every callee at every limit, the server takes about 250 MB of memory, and about 870 MiB
+  (910 MB) while it saves.
+
+### Upgrading
+Stop the server with SIGTERM before you start a new build. After a crash or a kill, the same build
+starts as usual, but a different one refuses the data and exits with 2, since its rules could give the
+last commands other results. There are two ways to go on:
+
+- Start the old build, stop it with SIGTERM, and then start the new one.
+- Set `DATA_NEW_RULES=1` for one start of the new build, which then runs those commands by its own rules.
+
+A build from before `HERE` refuses the data that this one saves, so keep a copy if you may go back.
+
+### The log
+Each decision is one line. `rule` is what chose the devices, and `devices` are those that rang. `at`
+is the instant at which the schedule was read for that reply, written as `PREVIEW` writes it: in UTC,
+with three decimals, or six if it has microseconds.
+
+    info: routed callee="ann" caller="100" user="trunk" rule="follow:work" devices="desk" reply="RING desk" at="2027-03-01T09:00:00.000Z"
+
+Calls go on if standard error is a pipe that isn't read. The server holds 1 MB of lines, and drops
+the rest. Once the pipe is read, the next line or the shutdown brings one that says how many weren't
+written. The limit is that a stalled log loses its lines, and their count, if the server ends first.
+A shutdown waits about 5 seconds for the pipe to be read, and a kill doesn't wait.
+
+### The disk
+A change, or a call that rings, is saved before it gets its reply. If a ring can't be saved, as on a
+full disk, the call gets an error and nothing rings, because a restart would forget that ring and could
+go over the cap.
+
+A call that's turned away writes nothing to the disk. The limit is a call that would have rung when
+it arrived, and then loses a race to another call or a change: it may be written before it's turned
+away. It counts against neither cap, but on a full disk it gets an error in place of its reply.
+
+### Sizes
+- An office may have 1,000 callees, and 300 calendars of 1,000 dates each.
+- A callee may have 64 rules and 200 caller entries, and a list may have 10 different devices.
+- A cap allows 1 to 1,000 rings in 1 to 86,400 seconds.
+- A line may have 16 KB.
+- The name of a callee, a rule or a calendar is 1 to 32 of `a-z 0-9 - _ .`.
+- An address is 1 to 96 visible ASCII characters, and is compared exactly as it's written. A device or
+  a divert has to be one, and so does a pattern once it's escaped.
+
+### Connections and floods
+One token, even the administrator's, may hold at most half of the connections that the server has
+room for, rounded up. Its next `AUTH` gets `ERR full`, and that connection is closed. A place comes
+back when a connection ends. With a limit of 1,024 open files there's room for 448, so a token gets 224.
+
+A connection that the server is closing stays open for up to 8 seconds while its client keeps sending,
+so that the client can read its `ERR` line. Only the latest to end may do so: as many as a quarter of
+the room that isn't signed in, and at least one. Older ones are cut off, so a flood of refused
+connections doesn't keep phones out, even at the flood's own address. The limits are:
+
+- In a flood, or on a server that's nearly full, a refused client that's still sending may be cut off
+  before it has read its `ERR` line.
+- That quarter is worked out as each connection ends. Sign-ins that need more than the other three
+  quarters may get `ERR full` in the meantime.
+- If a stranger fills the room with first lines that never end, newcomers take the places of those at
+  the busiest address. So a phone at the stranger's own address can get `ERR full` if it doesn't send
+  `AUTH` as soon as it connects.
+
 ## What's proved
+The compiler proves each of these rules for every input, when you run `stet prove`.
+
 - **The cap.** Over any run of commands, with changing caps and calls in any order, a call only rings
   if fewer than the cap then in force rang in the window before it. So no window holds more rings
   than its cap. A cap that's lowered can't undo earlier rings, and `REMOVE` starts the count again.
@@ -229,7 +294,8 @@ against both caps, and a call that rings nothing counts against neither. These s
 - **Callers.** A `CALL` that fits in a line is never refused for how its caller or `via` is spelled, or
   for having no caller. Tidying leaves a valid address as it is.
 - **Calls and previews.** Both are routed the same way, by the callee's own zone, rules, holidays,
-  `HERE` and caller entries. No call gets `RING` without being counted.
+  `HERE` and caller entries. No call gets `RING` without being counted. Working out what a callee's
+  call gets always ends, with no panic.
 - **Changes.** A command changes the setting, callee or calendar that it names, and no other. An
   allowed one is only refused if what it names is missing, already there or still observed, if it's past
   a limit or out of range, if it names a rule of the other kind, or if it would make the divert a
@@ -262,25 +328,29 @@ after a restart.
 - A log line is proved to be handed to the logger, and no further.
 
 ### What's only tested
-- Parsing requests, which error a refusal gives, and the words of replies and log lines.
-- That a blank line is ignored, and that a call with no caller is from `anonymous`.
-- That `PREVIEW` answers for every time in range.
-- Which addresses count as a callee's own devices, for `ERR own_device` and for holding back a divert.
-  It's proved that no call is diverted to anything that their schedule or `HERE` rings at any time.
-- That reading an odd caller never panics, what it's tidied to, and which words of a `via` are kept.
-- That `CALLER` takes any word that fits once it's escaped, and spells it as `CALL` does.
-- That an earlier build's settings load unchanged, and its rings count against `CAP` and no caller.
-- That a call that's turned away needs no write to the disk, unless it loses a race.
-- That while the log is stalled calls go on, and each line is either written later or counted.
-- That confirmed changes and counted rings survive a crash or a power failure.
-- Calls and changes that arrive together, and that an allowed request gets to the engine at all.
-- That the clock that caps go by keeps real time when a running server's date is set, and through
-  the restarts after that.
-- That the engine is given these rules, and each call the present time.
-- That the room is the server's real one, and that a connection keeps its place until it ends and
-  then gives it back.
-- That connections which are being closed leave room for sign-ins, and still get their `ERR` line.
-- Checking tokens, the other limits on connections, and that the saved files are private.
+Tests check each of these, and no proof does.
+
+- Requests are parsed correctly, each refusal gives the right error, and replies and log lines have the
+  right words.
+- A blank line is ignored, and a call with no caller is from `anonymous`.
+- `PREVIEW` answers for every time in range.
+- The right addresses count as a callee's own devices, for `ERR own_device` and for holding back a
+  divert. It's proved that no call is diverted to anything that their schedule or `HERE` rings at any
+  time.
+- Reading an odd caller never panics, it's tidied as described, and the right words of a `via` are kept.
+- `CALLER` takes any word that fits once it's escaped, and spells it as `CALL` does.
+- An earlier build's settings load unchanged, and its rings count against `CAP` and no caller.
+- A call that's turned away needs no write to the disk, unless it loses a race.
+- While the log is stalled calls go on, and each line is either written later or counted.
+- Confirmed changes and counted rings survive a crash or a power failure.
+- Calls and changes that arrive together keep to the rules, and an allowed request gets to the engine.
+- The clock that caps go by keeps real time when a running server's date is set, and through the
+  restarts after that.
+- The engine is given these rules, and each call is given the present time.
+- The room is the server's real one, and a connection keeps its place until it ends and then gives it
+  back.
+- Connections that are being closed leave room for sign-ins, and still get their `ERR` line.
+- Tokens are checked, the other limits on connections hold, and the saved files are private.
 
 Generated tests also compare the whole server with a plain model through changes and restarts, both
 caps' waits with another, and calls around clock changes with the zone library. slow/full_office.py,
