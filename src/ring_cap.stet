@@ -93,6 +93,7 @@ pub fn RingLog.made_by(self, caller: Address) -> RingLog {
   known = @times.last_items(@callers.size)
   var times = List<Instant>()
   for i, other in @callers {
+    // So the times stay sorted, as a RingLog's have to be.
     invariant if times.last() is some(last) { last <= known[i - 1] }
     invariant every cutoff: Int {
       count_after(times, cutoff) == count_made_by(known[..i], @callers[..i], caller, cutoff)
